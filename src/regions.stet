@@ -1,0 +1,89 @@
+// Every page is responsible for a rectangle of keys and time, and every query asks about one.
+
+pub const before_time = Moment.from_seconds(-576_460_752_303)
+pub const end_of_time = Moment.from_seconds(576_460_752_303)
+
+// The keys from `low` up to but not including `high`, at the times later than `after` and no later
+// than `through`. With no `high`, the keys have no upper limit.
+pub data Region {
+  low: Text = "",
+  high: Text? = none,
+  after: Moment = before_time,
+  through: Moment = end_of_time,
+}
+
+pub fn everything() -> Region { Region {} }
+
+// The keys from `first` through `last`, at all times. A limit that's none is left open.
+pub fn of_keys(first: Str?, last: Str?) -> Region {
+  // No key lies between `last` and `last` followed by a zero byte.
+  Region { low: first else "", high: last.map(key => "{key}\u{0}") }
+}
+
+pub fn of_key(key: Str) -> Region { of_keys(key, key) }
+
+// The same keys at one instant. Time is counted in microseconds.
+pub fn Region.at(self, time: Moment) -> Region {
+  Region { ..self, after: time - 1us, through: time }
+}
+
+pub fn Region.has_key(self, key: Str) -> Bool { @low <= key and is_below(key, @high) }
+
+pub fn Region.has_time(self, time: Moment) -> Bool { @after < time <= @through }
+
+pub fn Region.has(self, key: Str, time: Moment) -> Bool { @has_key(key) and @has_time(time) }
+
+pub fn is_below(key: Str, high: Str?) -> Bool {
+  limit = high else return true
+  key < limit
+}
+
+pub fn Region.overlaps(self, other: Region) -> Bool {
+  claim every key: Text, time: Moment {
+    if @has(key, time) and other.has(key, time) { result }
+  }
+
+  @after < other.through
+    and other.after < @through
+    and is_below(@low, other.high)
+    and is_below(other.low, @high)
+}
+
+pub fn Region.intersection(self, other: Region) -> Region {
+  claim every key: Text, time: Moment {
+    result.has(key, time) == (@has(key, time) and other.has(key, time))
+  }
+
+  Region {
+    low: if @low < other.low { other.low } else { @low },
+    high: if @high is some(high) and is_below(high, other.high) { @high } else { other.high },
+    after: max(@after, other.after),
+    through: min(@through, other.through),
+  }
+}
+
+// Returns the part below `boundary`, and the rest.
+pub fn Region.cut_at_key(self, boundary: Str) -> (Region, Region) {
+  claim every key: Text, time: Moment {
+    result.0.has(key, time) == (@has(key, time) and key < boundary)
+      and result.1.has(key, time) == (@has(key, time) and key >= boundary)
+  }
+
+  (
+    @intersection(Region { ..self, high: boundary }),
+    @intersection(Region { ..self, low: boundary }),
+  )
+}
+
+// Returns the part through `boundary`, and the part after it.
+pub fn Region.cut_at_time(self, boundary: Moment) -> (Region, Region) {
+  claim every key: Text, time: Moment {
+    result.0.has(key, time) == (@has(key, time) and time <= boundary)
+      and result.1.has(key, time) == (@has(key, time) and time > boundary)
+  }
+
+  (
+    Region { ..self, through: min(@through, boundary) },
+    Region { ..self, after: max(@after, boundary) },
+  )
+}
