@@ -1,0 +1,146 @@
+// The contents of a current page at the bottom of the tree.
+import ./records { Record, Version, key_weight, value_weight }
+
+// A version that a transaction has written but not committed, and so has no stamp. A Record can't
+// hold one, which is what keeps drafts out of sealed pages and off the disk.
+pub data Draft { key: Text, owner: TransactionId, value: Text? }
+
+pub type TransactionId = distinct Int
+
+// Both lists are in the order of their keys, and have each key at most once.
+pub data Leaf { records: List<Record> = [], drafts: List<Draft> = [] }
+
+// A draft weighs as much as it can once it's committed, so a commit never fills a page.
+fn Draft.weight(self) -> Int { key_weight(@key) + value_weight(@value) }
+
+pub fn Leaf.draft(self, key: Str) -> read Draft? { @drafts.get(try @find_draft(key)) }
+
+fn Leaf.find_draft(self, key: Str) -> Int? {
+  at = @drafts.partition_point(draft => draft.key < key)
+  if @drafts.get(at)?.key == key { at } else { none }
+}
+
+// Returns false, and changes nothing, if another transaction has a draft of that record.
+pub fn Leaf.add_draft(edit self, take draft: Draft) -> Bool {
+  claim @records == old @records
+  claim if result { @drafts.has(old draft) } else { @drafts == old @drafts }
+
+  if @find_draft(draft.key) is some(at) {
+    if @drafts[at].owner != draft.owner { return false }
+    @drafts[at] = draft
+  } else {
+    @drafts.insert(@drafts.partition_point(other => other.key < draft.key), draft)
+  }
+
+  true
+}
+
+pub fn Leaf.remove_draft(edit self, key: Str) -> Draft {
+  claim @records == old @records
+
+  @drafts.remove(@find_draft(key) else panic("a draft stays until its transaction ends"))
+}
+
+// Turns a draft into a version. Deleting a record that doesn't exist leaves none.
+pub fn Leaf.commit_draft(edit self, key: Str, stamp: Moment) {
+  version = Version { stamp, value: @remove_draft(key).value }
+  at = @records.partition_point(record => record.key < key)
+  if edit @records.get(at) is some(record) and record.key == key {
+    if version.value is not none or not record.is_deleted() { record.add(version) }
+  } else if version.value is not none {
+    @records.insert(at, Record(key, version))
+  }
+}
+
+pub spec fn Leaf.exact_weight(self) -> Int {
+  @records.sum(record => record.exact_weight()) + @drafts.sum(draft => draft.weight())
+}
+
+// A draft supersedes nothing, since it may never be committed.
+pub spec fn Leaf.exact_superseded_weight(self) -> Int {
+  @records.sum(record => record.exact_superseded_weight())
+}
+
+pub fn Leaf.weight(self) -> Int {
+  claim result == @exact_weight()
+
+  @records.sum(record => record.weight()) + @drafts.sum(draft => draft.weight())
+}
+
+pub fn Leaf.superseded_weight(self) -> Int {
+  claim result == @exact_superseded_weight()
+
+  @records.sum(record => record.superseded_weight())
+}
+
+// The time at which to split off the past: the page's last commit. Any later commit has a later
+// stamp, so nothing can arrive that would belong in the sealed page.
+pub fn Leaf.time_boundary(self) -> Moment? {
+  claim if result is some(boundary) {
+    every record in @records { record.newest().stamp <= boundary }
+  }
+
+  @records.map(record => record.newest().stamp).max()
+}
+
+// Returns every committed version, to be sealed. The leaf keeps its drafts, and a copy of each
+// version that spans the boundary.
+pub fn Leaf.split_off_past(edit self) -> List<Record> {
+  claim result == old @records and @drafts == old @drafts
+
+  // No record that exists today is lost or changed.
+  claim every record in result {
+    record.is_deleted() or any kept in @records {
+      kept.key == record.key and kept.versions == [record.newest()]
+    }
+  }
+
+  // Nothing else is kept, so no deleted record or old value comes back.
+  claim every kept in @records {
+    not kept.is_deleted() and any record in result {
+      kept.key == record.key and kept.versions == [record.newest()]
+    }
+  }
+
+  present = @records.filter_map(record => record.without_past())
+  replace(edit @records, present)
+}
+
+// The key that divides the weight most evenly, or none if the page is about a single record.
+pub fn Leaf.key_boundary(self) -> Text? {
+  var items = List<(Str, Int)>()
+  for record in @records { items.push((record.key, record.weight())) }
+  for draft in @drafts { items.push((draft.key, draft.weight())) }
+  items.sort()
+
+  total = @weight()
+  var candidates = List<(Int, Str)>(), below = 0
+  for at, (key, weight) in items {
+    if at > 0 and key != items[at - 1].0 { candidates.push(((total - 2 * below).abs(), key)) }
+    below += weight
+  }
+
+  (try candidates.min()).1
+}
+
+// Returns the keys from `boundary` up, with all their versions and drafts.
+pub fn Leaf.split_off_keys(edit self, boundary: Str) -> Leaf {
+  claim every record: Record {
+    @records.has(record) == ((old @records).has(record) and record.key < boundary)
+      and result.records.has(record) == ((old @records).has(record) and record.key >= boundary)
+  }
+
+  claim every draft: Draft {
+    @drafts.has(draft) == ((old @drafts).has(draft) and draft.key < boundary)
+      and result.drafts.has(draft) == ((old @drafts).has(draft) and draft.key >= boundary)
+  }
+
+  upper = Leaf {
+    records: @records.filter(record => record.key >= boundary),
+    drafts: @drafts.filter(draft => draft.key >= boundary),
+  }
+
+  @records.retain(record => record.key < boundary)
+  @drafts.retain(draft => draft.key < boundary)
+  upper
+}
