@@ -1,0 +1,126 @@
+// The two kinds of page, and the choice of how to split a full one.
+import ./indexes { Index, SealedLink }
+import ./leaves { Leaf }
+import ./records { Record }
+
+// A page that covers the present.
+pub type Page = leaf(Leaf) | index(Index)
+
+// A page of the past. It has no place for a draft, or for a link to a current page.
+pub type SealedPage = leaf(List<Record>) | index(List<SealedLink>)
+
+pub type PageSize = Int where 128 <= it <= 1 << 20
+
+// At 100, a record that's often changed and never deleted could never shed its past.
+pub type Percent = Int where 1 <= it <= 99
+
+// The choices that are made when a database is created.
+pub data Policy {
+  page_size: PageSize = 4096,  // the size of a page, in bytes
+  superseded: Percent = 50,    // split by time when this percentage of a full page is superseded
+}
+
+pub type Split =
+  | not_split
+  | by_time(boundary: Moment, past: SealedPage)
+  | by_key(boundary: Text, upper: Page)
+
+// What the file format adds to a page's contents, rounded up.
+const page_overhead = 40
+
+// An index with fewer links isn't full however long its keys are. Otherwise each new root could
+// be as full as the last, and the tree would grow without end.
+const min_links_to_split = 8
+
+pub spec fn Page.exact_weight(self) -> Int {
+  match self {
+    :leaf(leaf) => leaf.exact_weight()
+    :index(index) => index.exact_weight()
+  }
+}
+
+pub spec fn Page.exact_superseded_weight(self) -> Int {
+  match self {
+    :leaf(leaf) => leaf.exact_superseded_weight()
+    :index(index) => index.exact_superseded_weight()
+  }
+}
+
+pub fn Page.weight(self) -> Int {
+  claim result == @exact_weight()
+
+  match self {
+    :leaf(leaf) => leaf.weight()
+    :index(index) => index.weight()
+  }
+}
+
+fn Page.superseded_weight(self) -> Int {
+  claim result == @exact_superseded_weight()
+
+  match self {
+    :leaf(leaf) => leaf.superseded_weight()
+    :index(index) => index.superseded_weight()
+  }
+}
+
+fn Page.is_full(self, policy: Policy) -> Bool {
+  if self is :index(index) and index.link_count() < min_links_to_split { return false }
+  @weight() + page_overhead > policy.page_size
+}
+
+pub fn Policy.is_enough(self, superseded_weight: Int, weight: Int) -> Bool {
+  100 * superseded_weight >= @superseded * weight
+}
+
+// Splits the page once if it's full, and returns the part that leaves it. A page that's full of a
+// single record stays as it is until enough of that is superseded, and takes more blocks meanwhile.
+pub fn Page.split(edit self, policy: Policy) -> Split {
+  // A full page is split by time exactly when enough of it is superseded.
+  claim (result is :by_time(_, _))
+    == ((old self).is_full(policy)
+      and 100 * (old self).exact_superseded_weight()
+        >= policy.superseded * (old self).exact_weight())
+
+  // A page that has room is left alone.
+  claim if (old self).exact_weight() + page_overhead <= policy.page_size { result is :not_split }
+  claim if result is :not_split { self == old self }
+
+  // A sealed leaf has the committed versions and nothing else, and the drafts all stay.
+  claim if old self is :leaf(was) and result is :by_time(boundary, past) {
+    past is :leaf(sealed)
+      and sealed == was.records
+      and sealed.all(record => record.newest().stamp <= boundary)
+      and self is :leaf(now)
+      and now.drafts == was.drafts
+  }
+
+  if not @is_full(policy) { return :not_split }
+  if policy.is_enough(@superseded_weight(), @weight()) { @split_by_time() } else { @split_by_key() }
+}
+
+fn Page.split_by_time(edit self) -> Split {
+  match edit self {
+    :leaf(leaf) => {
+      boundary = leaf.time_boundary() else panic("what's superseded was once committed")
+      :by_time(boundary, :leaf(leaf.split_off_past()))
+    }
+    :index(index) => {
+      boundary = index.time_boundary()
+      :by_time(boundary, :index(index.split_off_past(boundary)))
+    }
+  }
+}
+
+fn Page.split_by_key(edit self) -> Split {
+  match edit self {
+    :leaf(leaf) => {
+      boundary = leaf.key_boundary() else return :not_split
+      :by_key(boundary, :leaf(leaf.split_off_keys(boundary)))
+    }
+    :index(index) => {
+      boundary = index.key_boundary() else return :not_split
+      :by_key(boundary, :index(index.split_off_keys(boundary)))
+    }
+  }
+}

@@ -1,0 +1,43 @@
+import ./leaves { Draft, TransactionId }
+import ./samples { record, second }
+
+const small = Policy { page_size: 128 }
+
+// Each version here weighs 12 more than its value, and each record 13 more than its versions.
+fn leaf_with(old_value_size: Size) -> Page {
+  :leaf(Leaf {
+    records: [record("a", [(1, "x".repeat(old_value_size)), (2, "y")]), record("b", [(3, "y")])],
+  })
+}
+
+test "a page that has room isn't split" {
+  var page = leaf_with(24)
+  expect page.split(small) is :not_split
+}
+
+test "half of a page is enough to split it by time, and a byte less isn't" {
+  var enough = leaf_with(40), too_little = leaf_with(39)
+  expect enough.superseded_weight() == 52 and enough.weight() == 104
+  expect enough.split(small) is :by_time(boundary, _) and boundary == second(3)
+  expect too_little.split(small) is :by_key("b", _)
+}
+
+test "the policy says how much is enough" {
+  var strict = leaf_with(40), lenient = leaf_with(39)
+  expect strict.split(Policy { ..small, superseded: 51 }) is :by_key(_, _)
+  expect lenient.split(Policy { ..small, superseded: 49 }) is :by_time(_, _)
+}
+
+test "a draft doesn't supersede the version that it would replace" {
+  var page = Page.leaf(Leaf {
+    records: [record("a", [(1, "x".repeat(500))]), record("b", [(1, "x")])],
+    drafts: [Draft { key: "a", owner: TransactionId(1), value: none }],
+  })
+
+  expect page.split(small) is :by_key("b", _)
+}
+
+test "one large record stays whole" {
+  var page = Page.leaf(Leaf { records: [record("a", [(1, "x"), (2, "y".repeat(500))])] })
+  expect page.split(small) is :not_split
+}
