@@ -1,13 +1,19 @@
 // The contents of a current page above the leaves: links whose regions tile the page's own.
 import ./regions { Region, is_below }
 
-// Where a current page begins in its file, counted in blocks.
+// The position of a block in the file of current pages.
 pub type Slot = u32
+
+// Each save makes a new generation of the tree. The first is 1.
+pub type Generation = Size
+
+// A current page's first block, and the save that wrote it there.
+pub data Place { slot: Slot, generation: Generation }
 
 // Where a sealed page is in its file, counted in bytes.
 pub data Extent { offset: Size, size: Size }
 
-pub data CurrentLink { region: Region, slot: Slot }
+pub data CurrentLink { region: Region, place: Place }
 
 // Several pages may have a copy of one sealed link, so its region can reach beyond theirs.
 pub data SealedLink { region: Region, extent: Extent }
@@ -16,7 +22,7 @@ pub data SealedLink { region: Region, extent: Extent }
 pub data Index { current: List<CurrentLink> = [], sealed: List<SealedLink> = [] }
 
 // What the file format adds to a link's two keys, rounded up.
-const current_link_overhead = 38
+const current_link_overhead = 48
 const sealed_link_overhead = 50
 
 fn keys_weight(region: Region) -> Int { region.low.size + (region.high?.size else 0) }

@@ -1,7 +1,10 @@
 import ./samples { second }
 
 fn current(low: Str, high: Str?, after: Int) -> CurrentLink {
-  CurrentLink { region: Region { low, high, after: second(after) }, slot: 0 }
+  CurrentLink {
+    region: Region { low, high, after: second(after) },
+    place: Place { slot: 0, generation: 1 },
+  }
 }
 
 fn sealed(low: Str, high: Str?, after: Int, through: Int) -> SealedLink {
