@@ -1,14 +1,18 @@
 // The contents of a current page at the bottom of the tree.
+import bytes { Bytes }
 import ./records { Record, Version, key_weight, value_weight }
 
 // A version that a transaction has written but not committed, and so has no stamp. A Record can't
-// hold one, which is what keeps drafts out of sealed pages and off the disk.
+// hold one, which is what keeps drafts out of sealed pages.
 pub data Draft { key: Text, owner: TransactionId, value: Text? }
 
 pub type TransactionId = distinct Int
 
 // Both lists are in the order of their keys, and have each key at most once.
 pub data Leaf { records: List<Record> = [], drafts: List<Draft> = [] }
+
+// Drafts aren't saved, so after a kill there's nothing to roll back.
+pub Leaf is Bytes { skip drafts }
 
 // A draft weighs as much as it can once it's committed, so a commit never fills a page.
 fn Draft.weight(self) -> Int { key_weight(@key) + value_weight(@value) }

@@ -1,4 +1,5 @@
 // The two kinds of page, and the choice of how to split a full one.
+import bytes { Bytes }
 import ./indexes { Index, SealedLink }
 import ./leaves { Leaf }
 import ./records { Record }
@@ -8,6 +9,9 @@ pub type Page = leaf(Leaf) | index(Index)
 
 // A page of the past. It has no place for a draft, or for a link to a current page.
 pub type SealedPage = leaf(List<Record>) | index(List<SealedLink>)
+
+pub Page is Bytes { is_saved = true }
+pub SealedPage is Bytes { is_saved = true }
 
 pub type PageSize = Int where 128 <= it <= 1 << 20
 

@@ -1,4 +1,5 @@
 // A record and its committed versions, as one page holds them.
+import bytes { Bytes }
 
 // A version with no value says that the record was deleted.
 pub data Version { stamp: Moment, value: Text? }
@@ -7,6 +8,8 @@ pub type Record { pub readonly key: Text, pub readonly versions: List<Version> }
   // There's at least one version, and they're in the order of their stamps.
   claim @versions.size > 0
   claim every i in 1..@versions.size { @versions[i - 1].stamp < @versions[i].stamp }
+
+pub Record is Bytes
 
 // Weights are sizes in bytes, rounded up to cover what the file format adds around the texts.
 const record_overhead = 12

@@ -1,0 +1,157 @@
+// The pages of one database, in its folder and in memory.
+//
+// Changes wait in memory until `save`, which writes them where the saved tree has nothing, syncs
+// them, and only then replaces the head. So the files always hold a whole tree, and there's no
+// recovery to run. After any failure, a Store has to be dropped without saving.
+import bytes
+import io
+import ./current_file { CurrentFile }
+import ./head_file { Head }
+import ./history_file { HistoryFile }
+import ./indexes { Extent, Generation, Place, Slot }
+import ./pages { Page, Policy, SealedPage }
+
+pub type Store {
+  folder: Path,
+  pub readonly head: Head,  // Its generation is the last one saved. The rest is up to date.
+  current: CurrentFile,
+  history: HistoryFile,
+  changed: Map<Slot, Page> = Map(),
+  kept: Map<Slot, SavedPage> = Map(),
+  turn: io.Lock?,  // This keeps other writers out.
+}
+
+data SavedPage { page: Page, slots: List<Slot> }
+
+pub table FolderProblem | message: Str {
+  no_database           | "there's no database in that folder"
+  taken                 | "there's already a database in that folder"
+}
+
+pub fn create(folder: Path, policy: Policy) {
+  io.make_folders(folder)
+  _turn = io.lock("{folder}/")
+  if head_file.exists(folder) { fail FolderProblem.taken }
+
+  // Pages that have lost their head are still someone's data.
+  current = io.open_to_write("{folder}/current")
+  history = io.open_to_write("{folder}/history")
+  if current.size() > 0 or history.size() > 0 { fail FolderProblem.taken }
+  head_file.save(folder, Head { policy })
+}
+
+// Waits for any other writer to finish.
+pub fn open_to_write(folder: Path) -> Store {
+  if not head_file.exists(folder) { fail FolderProblem.no_database }
+  turn = io.lock("{folder}/")
+
+  // The last writer may have been killed before its head was durable. The blocks that it retired
+  // can't be used until it is.
+  io.sync(folder)
+  head = head_file.read(folder)
+  current = io.open_to_write("{folder}/current", create: false)
+  history = io.open_to_write("{folder}/history", create: false)
+  var store = Store.of(folder, head, current, history, turn)
+  store.reclaim()
+  store
+}
+
+fn Store.of(
+  folder: Path,
+  head: Head,
+  take current: io.File,
+  take history: io.File,
+  take turn: io.Lock?,
+) -> Store {
+  Store {
+    folder,
+    head,
+    current: CurrentFile { file: current, block_size: head.policy.page_size },
+    history: HistoryFile(history, head.history_size),
+    turn,
+  }
+}
+
+fn Store.reclaim(edit self) { @head.space.reclaim(_ => false) }
+
+fn Store.next_generation(self) -> Generation { @head.generation + 1 }
+
+pub fn Store.set_root(edit self, root: Place) { @head.root = root }
+
+pub fn Store.set_last_commit(edit self, stamp: Moment) { @head.last_commit = stamp }
+
+// Lends a current page to `use`. Reading keeps nothing in memory, so that a long query can't crowd
+// out the pages of today's work.
+pub fn Store.with_page<E>(self, place: Place, use: fn(Page) fails E) {
+  if @changed.get(place.slot) is some(page) { return use(page) }
+  if @kept.get(place.slot) is some(saved) { return use(saved.page) }
+  use(@read_page(place).page)
+}
+
+fn Store.read_page(self, place: Place) -> SavedPage {
+  (stored, slots) = @current.read(place)
+  page = bytes.try_decode<Page>(stored) else fail current_file.damaged(place)
+  SavedPage { page, slots }
+}
+
+// Removes a current page, so that it can be changed and then added at another place.
+pub fn Store.take_page(edit self, place: Place) -> Page {
+  if @changed.swap_remove(place.slot) is some(page) {
+    @head.space.release(place.slot)
+    return page
+  }
+
+  saved = @kept.swap_remove(place.slot) else @read_page(place)
+  @head.space.retire(saved.slots, @head.generation)
+  saved.page
+}
+
+pub fn Store.add_page(edit self, take page: Page) -> Place {
+  slot = @head.space.allocate()
+  @changed[slot] = page
+  Place { slot, generation: @next_generation() }
+}
+
+pub fn Store.seal(edit self, page: SealedPage) -> Extent {
+  extent = @history.add(bytes.encode(page))
+  @head.history_size = @history.size()
+  extent
+}
+
+pub fn Store.sealed_page(self, extent: Extent) -> SealedPage {
+  bytes.try_decode<SealedPage>(@history.read(extent)) else fail history_file.damaged(extent)
+}
+
+// Roughly how many bytes the next save will write.
+pub fn Store.unsaved_size(self) -> Int {
+  @changed.size * @head.policy.page_size + @history.unsaved.size
+}
+
+pub fn Store.save(edit self) {
+  // The head is only replaced once the pages that it leads to are durable.
+  claim before head_file.save(_, _) { CurrentFile.save returned _ and HistoryFile.save returned _ }
+  claim if succeeds { head_file.save returned _ }
+
+  for slot in @changed.keys().sorted() { @write_page(slot) }
+  @current.save(@head.space.block_count)
+  @history.save()
+  @head.generation = @next_generation()
+  head_file.save(@folder, @head)
+  @reclaim()
+}
+
+fn Store.write_page(edit self, slot: Slot) {
+  page = @changed.swap_remove(slot) else panic("only a changed page is written")
+  encoded = bytes.encode(page)
+  var slots: List<Slot> = [slot]
+  while slots.size < @current.blocks_needed(encoded) { slots.push(@head.space.allocate()) }
+  @current.write(encoded, slots, @next_generation())
+
+  // Drafts exist only in memory, and the index will soon be needed again.
+  stays_in_memory = match page {
+    :leaf(leaf) => not leaf.drafts.is_empty()
+    :index(_) => true
+  }
+
+  if stays_in_memory { @kept[slot] = SavedPage { page, slots } }
+}

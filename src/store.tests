@@ -1,0 +1,68 @@
+import system { FakeDisk }
+import ./checksums { Damaged }
+import ./leaves { Draft, Leaf, TransactionId }
+import ./samples { record }
+
+with Fs, Disk, FileInfo, FileControl = FakeDisk.new()
+
+fn new_store() -> Store {
+  create("db", Policy { page_size: 128 })
+  open_to_write("db")
+}
+
+fn page_of(value: Str) -> Page { :leaf(Leaf { records: [record("ann", [(1, value)])] }) }
+
+test "saved pages of any size are there when the store is opened again" {
+  page = page_of("x".repeat(each(1, 1000)))
+  past = SealedPage.leaf([record("bo", [(1, "cook")])])
+  var store = new_store()
+  place = store.add_page(page)
+  extent = store.seal(past)
+  store.set_root(place)
+  store.save()
+  _ = take store
+
+  var reopened = open_to_write("db")
+  expect reopened.head.root == place
+  expect reopened.take_page(place) == page and reopened.sealed_page(extent) == past
+}
+
+test "a draft outlasts a save in memory, but never reaches the disk" {
+  draft = Draft { key: "ann", owner: TransactionId(1), value: "unconfirmed" }
+  page = Page.leaf(Leaf { drafts: [draft] })
+  var store = new_store()
+  place = store.add_page(page)
+  store.save()
+  expect store.take_page(place) == page
+  expect not io.read("db/current").contains("unconfirmed")
+}
+
+test "a page that keeps changing doesn't make the file grow" {
+  var store = new_store()
+  var place = store.add_page(page_of("first"))
+  for _ in 0..20 {
+    store.save()
+    moved = store.add_page(store.take_page(place))
+    expect moved.slot != place.slot
+    place = moved
+  }
+
+  expect io.read("db/current").size <= 2 * 128
+}
+
+test "a database is never made over another" {
+  var store = new_store()
+  _ = store.add_page(page_of("clerk"))
+  store.save()
+  _ = take store
+  expect create("db", Policy {}) fails FolderProblem.taken
+  io.remove("db/head")
+  expect create("db", Policy {}) fails FolderProblem.taken
+}
+
+test "a missing or damaged head is reported" {
+  expect open_to_write("db") fails FolderProblem.no_database
+  create("db", Policy {})
+  io.open_to_write("db/head").write_at(9, "?")
+  expect open_to_write("db") fails Damaged { problem: "its head can't be read" }
+}
