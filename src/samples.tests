@@ -1,5 +1,9 @@
 // Short ways to write the values that tests need.
+import ./leaves { Draft, TransactionId }
+import ./pages { Policy }
 import ./records { Record, Version }
+import ./store { Store }
+import ./tree
 
 pub fn second(n: Int) -> Moment { Moment.from_seconds(n) }
 
@@ -12,4 +16,18 @@ pub fn record(key: Str, changes: [(Int, Str)]) -> Record {
   var made = Record(key, versions[0])
   for version in versions[1..] { made.add(version) }
   made
+}
+
+// Opens a new database whose pages hold only a few versions.
+pub fn small_store() -> Store {
+  store.create("db", Policy { page_size: 128 })
+  store.open_to_write("db")
+}
+
+// Commits one version at that second, where "" is a deletion.
+pub fn write(edit pages: Store, key: Str, value: Str, n: Int) {
+  draft = Draft { key, owner: TransactionId(0), value: if value.is_empty() { none } else { value } }
+  tree.change_leaf(edit pages, key, (edit leaf) => { _ = leaf.add_draft(draft) })
+  tree.change_leaf(edit pages, key, (edit leaf) => leaf.commit_draft(key, second(n)))
+  pages.set_last_commit(second(n))
 }

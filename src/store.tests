@@ -1,21 +1,16 @@
 import system { FakeDisk }
 import ./checksums { Damaged }
 import ./leaves { Draft, Leaf, TransactionId }
-import ./samples { record }
+import ./samples { record, small_store }
 
 with Fs, Disk, FileInfo, FileControl = FakeDisk.new()
-
-fn new_store() -> Store {
-  create("db", Policy { page_size: 128 })
-  open_to_write("db")
-}
 
 fn page_of(value: Str) -> Page { :leaf(Leaf { records: [record("ann", [(1, value)])] }) }
 
 test "saved pages of any size are there when the store is opened again" {
   page = page_of("x".repeat(each(1, 1000)))
   past = SealedPage.leaf([record("bo", [(1, "cook")])])
-  var store = new_store()
+  var store = small_store()
   place = store.add_page(page)
   extent = store.seal(past)
   store.set_root(place)
@@ -30,7 +25,7 @@ test "saved pages of any size are there when the store is opened again" {
 test "a draft outlasts a save in memory, but never reaches the disk" {
   draft = Draft { key: "ann", owner: TransactionId(1), value: "unconfirmed" }
   page = Page.leaf(Leaf { drafts: [draft] })
-  var store = new_store()
+  var store = small_store()
   place = store.add_page(page)
   store.save()
   expect store.take_page(place) == page
@@ -38,7 +33,7 @@ test "a draft outlasts a save in memory, but never reaches the disk" {
 }
 
 test "a page that keeps changing doesn't make the file grow" {
-  var store = new_store()
+  var store = small_store()
   var place = store.add_page(page_of("first"))
   for _ in 0..20 {
     store.save()
@@ -51,7 +46,7 @@ test "a page that keeps changing doesn't make the file grow" {
 }
 
 test "a database is never made over another" {
-  var store = new_store()
+  var store = small_store()
   _ = store.add_page(page_of("clerk"))
   store.save()
   _ = take store
