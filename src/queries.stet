@@ -1,0 +1,104 @@
+// Reading the tree. Every query is one walk over the pages that overlap a region.
+//
+// On the way down, the region is narrowed to each link's. The regions that reach the leaves then
+// tile the one that was asked for, even where two index pages link to the same sealed page. So each
+// key and time is looked up in exactly one leaf, and copies of a version are never seen twice.
+import ./indexes { CurrentLink, Extent, Place, SealedLink }
+import ./records { Record, Version }
+import ./regions { Region }
+import ./store { Store }
+
+pub type Address = current(Place) | sealed(Extent)
+
+// A page, and the part of the query that it has to answer.
+data Step { address: Address, part: Region }
+
+// The pages that a query read, in order, each with the first part that it was asked for.
+pub type Visits { pub readonly pages: Map<Address, Region> = Map() }
+
+pub fn Visits.new() -> Visits { Visits {} }
+
+pub fn Visits.sealed_count(self) -> Int { @pages.count((address, _) => address is :sealed(_)) }
+
+// Passes `found` each record among the region's keys as it stood at `time`, in the order of keys.
+pub fn scan<E>(
+  store: Store,
+  keys: Region,
+  time: Moment,
+  edit visits: Visits,
+  found: fn(Str, Str) fails E,
+) {
+  walk_from_root(store, keys.at(time), edit visits, (record, _) => {
+    if record.value_at(time) is some(value) { found(record.key, value) }
+  })
+}
+
+// Passes `found` each version of a record that was committed later than `after`, oldest first.
+pub fn history<E>(
+  store: Store,
+  key: Str,
+  after: Moment,
+  edit visits: Visits,
+  found: fn(Version) fails E,
+) {
+  walk_from_root(store, Region { ..regions.of_key(key), after }, edit visits, (record, part) => {
+    // A copy was stamped before its page began, so only the original is listed.
+    for version in record.versions {
+      if part.has_time(version.stamp) { found(version) }
+    }
+  })
+}
+
+fn walk_from_root<E>(
+  store: Store,
+  region: Region,
+  edit visits: Visits,
+  found: fn(Record, Region) fails E,
+) {
+  root = store.head.root else return
+  walk(store, Step { address: :current(root), part: region }, edit visits, found)
+}
+
+fn walk<E>(store: Store, step: Step, edit visits: Visits, found: fn(Record, Region) fails E) {
+  _ = visits.pages.get_or_insert(step.address, step.part)
+  var below = List<Step>()
+  match step.address {
+    :current(place) => store.with_page(place, page => match page {
+      :leaf(leaf) => each_record(leaf.records, step.part, found)
+      :index(index) => below = steps_below(index.current, index.sealed, step.part)
+    })
+    :sealed(extent) => match store.sealed_page(extent) {
+      :leaf(records) => each_record(records, step.part, found)
+      :index(links) => below = steps_below([], links, step.part)
+    }
+  }
+
+  for next in below { walk(store, next, edit visits, found) }
+}
+
+fn each_record<E>(records: [Record], part: Region, found: fn(Record, Region) fails E) {
+  for record in records[records.partition_point(record => record.key < part.low)..] {
+    if not part.has_key(record.key) { return }
+    found(record, part)
+  }
+}
+
+// A query has one time or one key, so this order is by key for the first and by time for the
+// second.
+fn steps_below(current: [CurrentLink], sealed: [SealedLink], part: Region) -> List<Step> {
+  var steps = List<Step>()
+  for link in current {
+    if link.region.overlaps(part) {
+      steps.push(Step { address: :current(link.place), part: link.region.intersection(part) })
+    }
+  }
+
+  for link in sealed {
+    if link.region.overlaps(part) {
+      steps.push(Step { address: :sealed(link.extent), part: link.region.intersection(part) })
+    }
+  }
+
+  steps.sort_by(step => (step.part.low[..], step.part.after))
+  steps
+}

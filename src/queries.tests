@@ -1,0 +1,85 @@
+import random
+import system { FakeDisk }
+import ./pages { Policy }
+import ./regions { before_time, end_of_time }
+import ./samples { second, small_store, write }
+
+with Fs, Disk, FileInfo, FileControl = FakeDisk.new()
+
+fn scanned(tree: Store, keys: Region, time: Moment, edit visits: Visits) -> List<Text> {
+  var rows = List<Text>()
+  scan(tree, keys, time, edit visits, (key, value) => rows.push("{key}={value}"))
+  rows
+}
+
+fn listed(tree: Store, key: Str, edit visits: Visits) -> List<(Moment, Text)> {
+  var rows = List<(Moment, Text)>()
+  history(tree, key, before_time, edit visits, version => {
+    rows.push((version.stamp, version.value else ""))
+  })
+
+  rows
+}
+
+test "an empty database has no records and no pages" {
+  var visits = Visits()
+  expect scanned(small_store(), regions.everything(), end_of_time, edit visits).is_empty()
+  expect visits.pages.is_empty()
+}
+
+test "a version that's copied into many pages is listed once" {
+  store.create("db", Policy { page_size: 256 })
+  var tree = store.open_to_write("db"), visits = Visits()
+  write(edit tree, "a", "1", 0)
+  for n in 1..500 { write(edit tree, "b", "{n}", n) }
+  expect listed(tree, "a", edit visits) == [(second(0), "1")]
+  expect visits.sealed_count() > 40
+}
+
+// The log has the key and the value that were committed at each second.
+fn model_scan(log: [(Text, Text)], first: Str, last: Str, n: Int) -> List<Text> {
+  var state = Map<Text, Text>()
+  for (key, value) in log.first_items(n + 1) { state[key] = value }
+  keys = state.keys().sorted().filter(key => first <= key <= last and state[key] != "")
+  keys.map(key => "{key}={state[key]}")
+}
+
+fn model_history(log: [(Text, Text)], key: Str) -> List<(Moment, Text)> {
+  var rows = List<(Moment, Text)>()
+  for n, (changed, value) in log {
+    exists = (rows.last()?.1 else "") != ""
+    if changed == key and (value != "" or exists) { rows.push((second(n), value)) }
+  }
+
+  rows
+}
+
+test "a deep tree answers as a plain log does" (seed: u8, key_count: u8) {
+  var rng = random.new(seed), tree = small_store(), log = List<(Text, Text)>()
+  keys = List.filled_by(1 + key_count % 40, n => "k{n}")
+  for n in 0..400 {
+    // Some records change much more often than others.
+    key = keys[rng.below(1 + rng.below(keys.size))]
+    value = if rng.below(6) == 0 { "" } else { "v{n}" }
+    write(edit tree, key, value, n)
+    log.push((key, value))
+    if rng.below(50) == 0 { tree.save() }
+  }
+
+  var visits = Visits()
+  for key in keys {
+    expect listed(tree, key, edit visits) == model_history(log, key)
+  }
+
+  for n in 0..400 {
+    (first, last) = if n % 2 == 0 { ("", "z") } else { ("k{rng.below(40)}", "k{rng.below(40)}") }
+    expect scanned(tree, regions.of_keys(first, last), second(n), edit visits)
+      == model_scan(log, first, last, n)
+  }
+
+  expect visits.sealed_count() > 0
+  var today = Visits()
+  expect scanned(tree, regions.everything(), end_of_time, edit today)
+    == model_scan(log, "", "z", 400)
+  expect today.sealed_count() == 0
+}
