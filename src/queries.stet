@@ -4,8 +4,9 @@
 // tile the one that was asked for, even where two index pages link to the same sealed page. So each
 // key and time is looked up in exactly one leaf, and copies of a version are never seen twice.
 import ./indexes { CurrentLink, Extent, Place, SealedLink }
+import ./leaves { Draft, TransactionId }
 import ./records { Record, Version }
-import ./regions { Region }
+import ./regions { Region, end_of_time }
 import ./store { Store }
 
 pub type Address = current(Place) | sealed(Extent)
@@ -28,9 +29,26 @@ pub fn scan<E>(
   edit visits: Visits,
   found: fn(Str, Str) fails E,
 ) {
-  walk_from_root(store, keys.at(time), edit visits, (record, _) => {
-    if record.value_at(time) is some(value) { found(record.key, value) }
+  walk_from_root(store, keys.at(time), edit visits, (records, _, part) => {
+    for record in within(records, part) {
+      if record.value_at(time) is some(value) { found(record.key, value) }
+    }
   })
+}
+
+// Returns one transaction's drafts among the region's keys, in the order of keys.
+pub fn drafts(
+  store: Store,
+  keys: Region,
+  owner: TransactionId,
+  edit visits: Visits,
+) -> List<Draft> {
+  var found = List<Draft>()
+  walk_from_root(store, keys.at(end_of_time), edit visits, (_, in_leaf, part) => {
+    found.append(in_leaf.filter(draft => draft.owner == owner and part.has_key(draft.key)))
+  })
+
+  found
 }
 
 // Passes `found` each version of a record that was committed later than `after`, oldest first.
@@ -41,46 +59,57 @@ pub fn history<E>(
   edit visits: Visits,
   found: fn(Version) fails E,
 ) {
-  walk_from_root(store, Region { ..regions.of_key(key), after }, edit visits, (record, part) => {
-    // A copy was stamped before its page began, so only the original is listed.
-    for version in record.versions {
-      if part.has_time(version.stamp) { found(version) }
-    }
-  })
+  walk_from_root(
+    store,
+    Region { ..regions.of_key(key), after },
+    edit visits,
+    (records, _, part) => {
+      [record] = within(records, part) else return
+
+      // A copy was stamped before its page began, so only the original is listed.
+      for version in record.versions {
+        if part.has_time(version.stamp) { found(version) }
+      }
+    },
+  )
 }
 
+fn within(records: [Record], part: Region) -> [Record] {
+  rest = records[records.partition_point(record => record.key < part.low)..]
+  rest[..rest.partition_point(record => part.has_key(record.key))]
+}
+
+// Passes `found` the contents of each leaf that the region overlaps, with that leaf's part of it.
 fn walk_from_root<E>(
   store: Store,
   region: Region,
   edit visits: Visits,
-  found: fn(Record, Region) fails E,
+  found: fn([Record], [Draft], Region) fails E,
 ) {
   root = store.head.root else return
   walk(store, Step { address: :current(root), part: region }, edit visits, found)
 }
 
-fn walk<E>(store: Store, step: Step, edit visits: Visits, found: fn(Record, Region) fails E) {
+fn walk<E>(
+  store: Store,
+  step: Step,
+  edit visits: Visits,
+  found: fn([Record], [Draft], Region) fails E,
+) {
   _ = visits.pages.get_or_insert(step.address, step.part)
   var below = List<Step>()
   match step.address {
     :current(place) => store.with_page(place, page => match page {
-      :leaf(leaf) => each_record(leaf.records, step.part, found)
+      :leaf(leaf) => found(leaf.records, leaf.drafts, step.part)
       :index(index) => below = steps_below(index.current, index.sealed, step.part)
     })
     :sealed(extent) => match store.sealed_page(extent) {
-      :leaf(records) => each_record(records, step.part, found)
+      :leaf(records) => found(records, [], step.part)
       :index(links) => below = steps_below([], links, step.part)
     }
   }
 
   for next in below { walk(store, next, edit visits, found) }
-}
-
-fn each_record<E>(records: [Record], part: Region, found: fn(Record, Region) fails E) {
-  for record in records[records.partition_point(record => record.key < part.low)..] {
-    if not part.has_key(record.key) { return }
-    found(record, part)
-  }
 }
 
 // A query has one time or one key, so this order is by key for the first and by time for the

@@ -1,7 +1,7 @@
 import random
 import system { FakeDisk }
 import ./pages { Policy }
-import ./regions { before_time, end_of_time }
+import ./regions { before_time }
 import ./samples { second, small_store, write }
 
 with Fs, Disk, FileInfo, FileControl = FakeDisk.new()
