@@ -11,15 +11,22 @@ import ./store { Store }
 
 pub type Address = current(Place) | sealed(Extent)
 
+pub fn Address.name(self) -> Text {
+  match self {
+    :current(place) => "current page {place.slot}"
+    :sealed(extent) => "sealed page {extent.offset}"
+  }
+}
+
 // A page, and the part of the query that it has to answer.
 data Step { address: Address, part: Region }
 
-// The pages that a query read, in order, each with the first part that it was asked for.
-pub type Visits { pub readonly pages: Map<Address, Region> = Map() }
+// The pages that a query read, in the order that it first reached them.
+pub type Visits { pub readonly pages: Set<Address> = Set() }
 
 pub fn Visits.new() -> Visits { Visits {} }
 
-pub fn Visits.sealed_count(self) -> Int { @pages.count((address, _) => address is :sealed(_)) }
+pub fn Visits.sealed_count(self) -> Int { @pages.count(address => address is :sealed(_)) }
 
 // Passes `found` each record among the region's keys as it stood at `time`, in the order of keys.
 pub fn scan<E>(
@@ -96,7 +103,7 @@ fn walk<E>(
   edit visits: Visits,
   found: fn([Record], [Draft], Region) fails E,
 ) {
-  _ = visits.pages.get_or_insert(step.address, step.part)
+  _ = visits.pages.add(step.address)
   var below = List<Step>()
   match step.address {
     :current(place) => store.with_page(place, page => match page {

@@ -1,0 +1,61 @@
+// The text that a query prints: a line with a tab for each row, and then the pages that it visited.
+import ./queries { Visits }
+import ./regions { Region, before_time, end_of_time }
+import ./stamps { Period }
+import ./store { Store }
+import ./transactions { Transaction }
+
+// The records as they stood at the end of the period, or as they stand now.
+pub fn records<E>(
+  store: Store,
+  keys: Region,
+  period: Period?,
+  traces: Bool,
+  print: fn(Str) fails E,
+) {
+  var visits = Visits(), count = 0
+  queries.scan(store, keys, period?.last else end_of_time, edit visits, (key, value) => {
+    count += 1
+    print(record_row(key, value))
+  })
+
+  print(report(count.with_noun("record", "records"), visits, traces))
+}
+
+pub fn records_in(store: Store, keys: Region, reader: Transaction, traces: Bool, print: fn(Str)) {
+  var visits = Visits(), count = 0
+  reader.scan(store, keys, edit visits, (key, value) => {
+    count += 1
+    print(record_row(key, value))
+  })
+
+  print(report(count.with_noun("record", "records"), visits, traces))
+}
+
+pub fn history<E>(store: Store, key: Str, traces: Bool, print: fn(Str) fails E) {
+  var visits = Visits(), count = 0
+  queries.history(store, key, before_time, edit visits, version => {
+    count += 1
+    print(match version.value {
+      some(value) => "{version.stamp}\tput\t{value}\n"
+      none => "{version.stamp}\tdelete\n"
+    })
+  })
+
+  print(report(count.with_noun("version", "versions"), visits, traces))
+}
+
+fn record_row(key: Str, value: Str) -> Text { "{key}\t{value}\n" }
+
+// With `traces`, each page gets a line too.
+fn report(found: Str, visits: Visits, traces: Bool) -> Text {
+  var text = ""
+  if traces {
+    for address in visits.pages { text.add("# visited {address.name()}\n") }
+  }
+
+  total = visits.pages.size
+  sealed = visits.sealed_count()
+  pages = total.with_noun("page", "pages")
+  text + "# {found}; {pages} visited: {total - sealed} current, {sealed} sealed\n"
+}
