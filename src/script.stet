@@ -1,0 +1,86 @@
+// The language of scripts, which has one statement on each line.
+import ./regions { Region }
+import ./stamps { Period }
+
+pub type Statement =
+  | begin(name: Text)
+  | write(name: Text, key: Text, value: Text?)
+  | commit(name: Text, asked: Period?)
+  | abort(name: Text)
+  | scan(keys: Region, view: View)
+  | history(key: Text)
+
+pub type View = committed(Period?) | inside(name: Text)
+
+table Verb | usage: Str {
+  begin    | "begin NAME"
+  put      | "put NAME KEY VALUE"
+  delete   | "delete NAME KEY"
+  commit   | "commit NAME [at TIME]"
+  abort    | "abort NAME"
+  get      | "get KEY [at TIME | in NAME]"
+  scan     | "scan [from KEY] [to KEY] [at TIME | in NAME]"
+  history  | "history KEY"
+}
+
+// A line that can't be carried out. It ends the script.
+pub data Mistake { message: Text }
+
+// Returns none for a blank line or a comment.
+pub fn parse(line: [u8]) -> Statement? {
+  text = line.utf8() else fail Mistake { message: "the line isn't UTF-8" }
+  words = text.words().list()
+  first = try words.first()
+  if first.starts_with("#") { return none }
+
+  verb = Verb.from_name(first) else fail Mistake { message: "there's no statement called {first}" }
+  parse_operands(verb, words[1..], text) else fail Mistake { message: "expected {verb.usage}" }
+}
+
+fn parse_operands(verb: Verb, operands: [Str], line: Str) -> Statement? {
+  match (verb, operands) {
+    (:begin, [name]) => :begin(name)
+    (:put, [name, key, _, ..]) => :write(name, key, after_words(line, ["put", name, key]))
+    (:delete, [name, key]) => :write(name, key, none)
+    (:commit, [name]) => :commit(name, none)
+    (:commit, [name, "at", time]) => :commit(name, parse_period(time))
+    (:abort, [name]) => :abort(name)
+    (:get, [key, ..]) => :scan(regions.of_key(key), try parse_view(operands[1..]))
+    (:scan, _) => parse_scan(operands)
+    (:history, [key]) => :history(key)
+    else => none
+  }
+}
+
+// A value is the rest of its line, so it needs no quotes.
+fn after_words(line: Str, words: [Str]) -> Str {
+  var rest = line
+  for word in words { rest = rest.trim_start()[word.size..] }
+  rest.trim()
+}
+
+fn parse_scan(operands: [Str]) -> Statement? {
+  (first, after_first) = parse_option("from", operands)
+  (last, rest) = parse_option("to", after_first)
+  :scan(regions.of_keys(first, last), try parse_view(rest))
+}
+
+// Returns the word after `keyword`, if the words begin with that, and the words that remain.
+fn parse_option(keyword: Str, words: [Str]) -> (Str?, [Str]) {
+  if words is [word, value, ..] and word == keyword { (value, words[2..]) } else { (none, words) }
+}
+
+fn parse_view(words: [Str]) -> View? {
+  match words {
+    [] => :committed(none)
+    ["at", time] => :committed(parse_period(time))
+    ["in", name] => :inside(name)
+    else => none
+  }
+}
+
+fn parse_period(word: Str) -> Period {
+  Period.parse(word) else fail Mistake {
+    message: "{word} isn't a date such as 1994-03-01, or a time such as 1994-03-01T09:30:00Z",
+  }
+}
