@@ -1,0 +1,115 @@
+// One run of a script. Its output is held back until the commits that it reports are durable, so
+// many commits can share one save.
+import ./answers
+import ./leaves { TransactionId }
+import ./script { Mistake, Statement }
+import ./stamps { Period, StampProblem }
+import ./store { Store }
+import ./transactions { Transaction }
+
+// These bound the memory that a batch of commits takes.
+const max_unsaved_bytes = 64 << 20
+const max_held_output = 1 << 20
+
+pub type Session {
+  store: Store,
+  traces: Bool,
+  saved_through: Moment,
+  named: Map<Text, State> = Map(),
+  begun: Int = 0,
+  output: Text = "",
+  pub readonly has_lost_work: Bool = false,  // A transaction was rolled back without an `abort`.
+}
+
+// After a conflict, a name stays in use until its `commit` or `abort`. That lets the script go on,
+// without the rest of that transaction's writes.
+type State = open(Transaction) | rolled_back
+
+pub fn Session.new(take store: Store, traces: Bool) -> Session {
+  saved_through = store.head.last_commit
+  Session { store, traces, saved_through }
+}
+
+// After a Mistake, the commits so far can still be saved. After any other failure they can't.
+pub fn Session.execute(edit self, statement: Statement, now: Moment) {
+  match statement {
+    :begin(name) => @begin(name)
+    :write(name, key, value) => @write(name, key, value)
+    :commit(name, asked) => @commit(name, asked, now)
+    :abort(name) => {
+      if take @remove(name) is :open(transaction) { transaction.roll_back(edit @store) }
+      @output.add("{name} aborted\n")
+    }
+    :scan(keys, :committed(period)) => {
+      answers.records(@store, keys, period, @traces, text => @output.add(text))
+    }
+    :scan(keys, :inside(name)) => match @named.get(name) else fail not_begun(name) {
+      :open(reader) => answers.records_in(@store, keys, reader, @traces, text => @output.add(text))
+      :rolled_back => @output.add("{name} can't read: it was rolled back\n")
+    }
+    :history(key) => answers.history(@store, key, @traces, text => @output.add(text))
+  }
+}
+
+fn not_begun(name: Str) -> Mistake { Mistake { message: "no transaction called {name} is open" } }
+
+fn Session.remove(edit self, name: Str) -> State {
+  @named.swap_remove(name) else fail not_begun(name)
+}
+
+fn Session.begin(edit self, name: Str) {
+  if @named.has(name) { fail Mistake { message: "{name} has already begun" } }
+  @begun += 1
+  @named[name] = :open(transactions.begin(@store, TransactionId(@begun)))
+}
+
+fn Session.write(edit self, name: Str, key: Str, value: Str?) {
+  edit state = @named.get(name) else fail not_begun(name)
+  :open(transaction) = edit state else return
+  if transaction.write(edit @store, key, value) { return }
+
+  transaction.roll_back(edit @store)
+  state = :rolled_back
+  @has_lost_work = true
+  @output.add("{name} rolled back: another transaction wrote {key}\n")
+}
+
+fn Session.commit(edit self, name: Str, asked: Period?, now: Moment) {
+  :open(transaction) =
+    take @remove(name) else return @output.add("{name} not committed: it was rolled back\n")
+
+  stamp = transaction.commit(edit @store, now, asked) catch StampProblem(problem) {
+    fail Mistake {
+      message: match problem {
+        :too_early(last_commit) => "{name} has to be later than the last commit, at {last_commit}"
+        :in_the_future => "{name} can't be committed in the future"
+      },
+    }
+  }
+
+  @output.add("{name} committed at {stamp}\n")
+}
+
+// Gives up the transactions that are still open. Their drafts were never saved.
+pub fn Session.end(edit self) {
+  for name in @named.keys().sorted() {
+    if @named[name] is :open(_) { @output.add("{name} rolled back: the script ended\n") }
+    @has_lost_work = true
+  }
+}
+
+pub fn Session.is_batch_full(self) -> Bool {
+  @store.unsaved_size() >= max_unsaved_bytes or @output.size >= max_held_output
+}
+
+// Saves the commits so far, and returns the output that was waiting for that.
+pub fn Session.end_batch(edit self) -> Text {
+  claim if succeeds and old @store.head.last_commit != old @saved_through { Store.save returned _ }
+
+  if @store.head.last_commit != @saved_through or @store.unsaved_size() >= max_unsaved_bytes {
+    @store.save()
+    @saved_through = @store.head.last_commit
+  }
+
+  replace(edit @output, "")
+}
