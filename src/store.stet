@@ -10,6 +10,7 @@ import ./head_file { Head }
 import ./history_file { HistoryFile }
 import ./indexes { Extent, Generation, Place, Slot }
 import ./pages { Page, Policy, SealedPage }
+import ./readers
 
 pub type Store {
   folder: Path,
@@ -56,6 +57,14 @@ pub fn open_to_write(folder: Path) -> Store {
   store
 }
 
+// Opens the tree as it was last saved. A writer can carry on meanwhile.
+pub fn open_to_read(folder: Path) -> Store {
+  if not head_file.exists(folder) { fail FolderProblem.no_database }
+  current = io.open("{folder}/current")
+  head = readers.join(folder, current)
+  Store.of(folder, head, current, io.open("{folder}/history"), none)
+}
+
 fn Store.of(
   folder: Path,
   head: Head,
@@ -72,7 +81,9 @@ fn Store.of(
   }
 }
 
-fn Store.reclaim(edit self) { @head.space.reclaim(_ => false) }
+fn Store.reclaim(edit self) {
+  @head.space.reclaim(generation => readers.any_through(@current.file, generation))
+}
 
 fn Store.next_generation(self) -> Generation { @head.generation + 1 }
 

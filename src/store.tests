@@ -45,6 +45,45 @@ test "a page that keeps changing doesn't make the file grow" {
   expect io.read("db/current").size <= 2 * 128
 }
 
+fn Store.rewrite_root(edit self, value: Str) {
+  if @head.root is some(place) { _ = @take_page(place) }
+  @set_root(@add_page(page_of(value)))
+  @save()
+}
+
+fn Store.has_root(self, value: Str) -> Bool {
+  @head.root is some(place) and @read_page(place).page == page_of(value)
+}
+
+test "a reader keeps its tree while writers come and go" {
+  var writer = small_store()
+  writer.rewrite_root("first")
+  reader = open_to_read("db")
+  for n in 0..5 { writer.rewrite_root("v{n}") }
+  _ = take writer
+
+  var next_writer = open_to_write("db")
+  for n in 5..10 { next_writer.rewrite_root("v{n}") }
+  expect reader.has_root("first") and open_to_read("db").has_root("v9")
+
+  _ = take reader
+  for n in 10..14 { next_writer.rewrite_root("v{n}") }
+  expect io.read("db/current").size <= 2 * 128
+}
+
+test "readers that always overlap don't make the file grow" {
+  var writer = small_store()
+  writer.rewrite_root("v0")
+  var reader = open_to_read("db")
+  for n in 1..30 {
+    writer.rewrite_root("v{n}")
+    expect reader.has_root("v{n - 1}")
+    reader = open_to_read("db")
+  }
+
+  expect io.read("db/current").size <= 3 * 128
+}
+
 test "a database is never made over another" {
   var store = small_store()
   _ = store.add_page(page_of("clerk"))
