@@ -6,10 +6,6 @@ pub const checksum_size = 4
 // The files don't hold what the engine wrote.
 pub data Damaged { problem: Text }
 
-pub Damaged is Shown {
-  fn text(self) -> Text { "the database is damaged: {@problem}" }
-}
-
 // The checksum also covers `identity`, which says where the bytes belong and isn't stored. So a
 // page that's intact, but isn't the one that a link meant, counts as damaged too.
 fn checksum(identity: [Int], body: [u8]) -> u32 {

@@ -18,10 +18,14 @@ pub type PageSize = Int where 128 <= it <= 1 << 20
 // At 100, a record that's often changed and never deleted could never shed its past.
 pub type Percent = Int where 1 <= it <= 99
 
-// The choices that are made when a database is created.
+pub const default_page_size = 4096
+pub const default_superseded = 50
+
+// The choices that are made when a database is created. A full page is split by time if at least
+// `superseded` percent of it is superseded.
 pub data Policy {
-  page_size: PageSize = 4096,  // the size of a page, in bytes
-  superseded: Percent = 50,    // split by time when this percentage of a full page is superseded
+  page_size: PageSize = default_page_size,
+  superseded: Percent = default_superseded,
 }
 
 pub type Split =

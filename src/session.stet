@@ -68,8 +68,7 @@ fn Session.write(edit self, name: Str, key: Str, value: Str?) {
   :open(transaction) = edit state else return
   if transaction.write(edit @store, key, value) { return }
 
-  transaction.roll_back(edit @store)
-  state = :rolled_back
+  if take replace(edit state, :rolled_back) is :open(refused) { refused.roll_back(edit @store) }
   @has_lost_work = true
   @output.add("{name} rolled back: another transaction wrote {key}\n")
 }

@@ -13,6 +13,15 @@ pub fn Period.parse(text: Str) -> Period? {
   Period { first: instant, last: instant }
 }
 
+pub Period is Shown, FromText {
+  fn text(self) -> Text {
+    if @first == @last { "{@first}" } else { "{time.date(@first)}" }
+  }
+
+  fn read(text: Str) -> Period? { Period.parse(text) }
+  misfit = "must be a date such as 1994-03-01, or a time such as 1994-03-01T09:30:00Z"
+}
+
 pub type StampProblem = too_early(last_commit: Moment) | in_the_future
 
 // Chooses a commit's stamp: the first free microsecond of the period that was asked for, or else

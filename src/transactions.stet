@@ -7,7 +7,7 @@ import ./stamps { Period }
 import ./store { Store }
 import ./tree
 
-pub type Transaction { id: TransactionId, snapshot: Moment, written: Set<Text> = Set() }
+pub unique type Transaction { id: TransactionId, snapshot: Moment, written: Set<Text> = Set() }
 
 // No other open transaction may have this id.
 pub fn begin(store: Store, id: TransactionId) -> Transaction {
