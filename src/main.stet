@@ -3,6 +3,7 @@ import cli
 import io
 import system
 import ./answers
+import ./audit
 import ./checksums { Damaged }
 import ./pages { Policy }
 import ./regions
@@ -23,6 +24,7 @@ type Command =
   | get(folder: cli.File, key: Text, When)    // print a record
   | scan(folder: cli.File, Range)             // print a range of records
   | history(folder: cli.File, key: Text)      // print every version of a record
+  | check(folder: cli.File)                   // check every page, and count what they hold
 
 data Init {
   page_size: pages.PageSize = pages.default_page_size,   // the size of a page
@@ -82,6 +84,7 @@ fn run(command: Command, traces: Bool) -> u8 {
       database = store.open_to_read(folder.path())
       io.with_stdout(add => answers.history(database, key, traces, text => add(text)))
     }
+    :check(folder) => io.write_stdout(audit.check(store.open_to_read(folder.path())).report())
   }
 
   0

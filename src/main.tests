@@ -53,6 +53,19 @@ test "records are read as they stood on a date" with scenarios {
   })
 }
 
+test "check counts what the pages hold" with scenarios {
+  with_careers(() => {
+    expect run_command("check db") == printed([
+      "records: 2",
+      "versions: 5",
+      "copies of versions: 0",
+      "levels: 1",
+      "current pages: 1 leaf and 0 indexes, in 4096 bytes",
+      "sealed pages: 0 leaves and 0 indexes, in 0 bytes",
+    ])
+  })
+}
+
 test "a mistake ends a script, and keeps the commits before it" with scenarios {
   with_careers(() => {
     input = "begin a\nput a di nurse\ncommit a at 2001-01-01\n"

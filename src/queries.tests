@@ -1,5 +1,6 @@
 import random
 import system { FakeDisk }
+import ./audit
 import ./pages { Policy }
 import ./regions { before_time }
 import ./samples { second, small_store, write }
@@ -82,4 +83,7 @@ test "a deep tree answers as a plain log does" (seed: u8, key_count: u8) {
   expect scanned(tree, regions.everything(), end_of_time, edit today)
     == model_scan(log, "", "z", 400)
   expect today.sealed_count() == 0
+
+  tree.save()
+  expect audit.check(tree).versions == keys.sum(key => model_history(log, key).size)
 }

@@ -22,7 +22,7 @@ pub type Store {
   turn: io.Lock?,  // This keeps other writers out.
 }
 
-data SavedPage { page: Page, slots: List<Slot> }
+pub data SavedPage { page: Page, slots: List<Slot> }
 
 pub table FolderProblem | message: Str {
   no_database           | "there's no database in that folder"
@@ -99,7 +99,8 @@ pub fn Store.with_page<E>(self, place: Place, use: fn(Page) fails E) {
   use(@read_page(place).page)
 }
 
-fn Store.read_page(self, place: Place) -> SavedPage {
+// Reads a page from the file, so it has to have been saved.
+pub fn Store.read_page(self, place: Place) -> SavedPage {
   (stored, slots) = @current.read(place)
   page = bytes.try_decode<Page>(stored) else fail current_file.damaged(place)
   SavedPage { page, slots }

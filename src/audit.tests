@@ -1,0 +1,70 @@
+import io
+import system { FakeDisk }
+import ./indexes { CurrentLink }
+import ./pages { Page }
+import ./samples { record, second, small_store, write }
+
+with Fs, Disk, FileInfo, FileControl = FakeDisk.new()
+
+// Builds a tree by hand, which was split by time at second 3, and checks it.
+fn check_split(past: List<Record>, present: List<Record>, present_after: Int = 3) -> Totals {
+  var db = small_store()
+  sealed = SealedLink { region: Region { through: second(3) }, extent: db.seal(:leaf(past)) }
+  place = db.add_page(:leaf(Leaf { records: present }))
+  current = CurrentLink { region: Region { after: second(present_after) }, place }
+  db.set_root(db.add_page(:index(Index { current: [current], sealed: [sealed] })))
+  db.set_last_commit(second(9))
+  db.save()
+  check(db)
+}
+
+fn busy() -> Record {
+  record("ann", [(0, "cook"), (1, "cook"), (2, "cook"), (3, "chef")])
+}
+
+fn spanning() -> Record { record("ann", [(3, "chef")]) }
+
+test "a sound tree is counted" {
+  totals = check_split([busy()], [spanning(), record("bo", [(4, "cook"), (5, "")])])
+  expect (totals.records, totals.versions, totals.copies, totals.height) == (1, 6, 1, 2)
+  expect totals.current == PageCount { leaves: 1, indexes: 1, bytes: 2 * 128 }
+  expect totals.sealed.leaves == 1
+}
+
+test "a copy that's missing or wrong is found" {
+  present: List<Record> = each([], [record("ann", [(3, "cook")])])
+  expect check_split([busy()], present) fails Damaged {
+    problem: "current page 0 doesn't begin as the pages before it end",
+  }
+}
+
+test "a version or a key out of place is found" {
+  expect check_split([busy()], [record("bo", [(4, "cook")]), spanning()]) fails Damaged {
+    problem: "current page 0 has a key out of place",
+  }
+
+  io.remove_tree("db")
+  expect check_split([busy(), record("bo", [(4, "cook")])], [spanning()]) fails Damaged {
+    problem: "sealed page 0 has a version that's too late",
+  }
+}
+
+test "a gap or an overlap between links is found" {
+  expect check_split([busy()], [spanning()], present_after: each(2, 4)) fails Damaged {
+    problem: "current page 1 has links that overlap or leave a gap",
+  }
+}
+
+test "a page that was sealed too soon is found" {
+  expect check_split([record("ann", [(2, "cook"), (3, "chef")])], [spanning()]) fails Damaged {
+    problem: "sealed page 0 was sealed before enough of it was superseded",
+  }
+}
+
+test "a page that nothing links to is found" {
+  var db = small_store()
+  write(edit db, "ann", "cook", 0)
+  if each(true, false) { _ = db.add_page(Page.leaf(Leaf {})) } else { _ = db.seal(:leaf([])) }
+  db.save()
+  expect check(db) fails Damaged { .. }
+}
