@@ -1,0 +1,134 @@
+// Runs generated scripts on the engine and on a plain list of commits, and compares what they
+// print.
+import io
+import random
+import system { FakeDisk }
+import ./audit
+import ./pages { Policy }
+import ./samples { second }
+import ./script
+import ./session { Session }
+import ./store
+
+with Fs, Disk, FileInfo, FileControl = FakeDisk.new()
+
+// A transaction sees the first `snapshot` commits. A write of "" deletes.
+data Open { snapshot: Int, writes: Map<Text, Text> = Map(), is_rolled_back: Bool = false }
+
+// Commit n is made at second n.
+data Model { commits: List<Map<Text, Text>> = [], open: Map<Text, Open> = Map() }
+
+fn Model.state(self, commit_count: Int) -> Map<Text, Text> {
+  var state = Map<Text, Text>()
+  for commit in @commits[..commit_count] {
+    for key, value in commit { state[key] = value }
+  }
+
+  state
+}
+
+fn rows(state: Map<Text, Text>, first: Str, last: Str) -> List<Text> {
+  keys = state.keys().sorted().filter(key => first <= key <= last and state[key] != "")
+  keys.map(key => "{key}\t{state[key]}")
+}
+
+fn Model.write(edit self, name: Str, key: Str, value: Str) -> List<Text> {
+  mine = copy @open[name]
+  if mine.is_rolled_back { return [] }
+  if @commits[mine.snapshot..].any(commit => commit.has(key))
+      or @open.any((other, theirs) => other != name and theirs.writes.has(key)) {
+    @open[name] = Open { snapshot: 0, is_rolled_back: true }
+    return ["{name} rolled back: another transaction wrote {key}"]
+  }
+
+  @open[name].writes[key] = value
+  []
+}
+
+fn Model.commit(edit self, name: Str) -> List<Text> {
+  var mine = @open.swap_remove(name) else panic("not open")
+  if mine.is_rolled_back { return ["{name} not committed: it was rolled back"] }
+  before = @state(@commits.size)
+  mine.writes.retain((key, value) => value != "" or (before.get(key) else "") != "")
+  @commits.push(mine.writes)
+  ["{name} committed at {second(@commits.size - 1)}"]
+}
+
+fn Model.scan_inside(self, name: Str, first: Str, last: Str) -> List<Text> {
+  if @open[name].is_rolled_back { return ["{name} can't read: it was rolled back"] }
+  var state = @state(@open[name].snapshot)
+  for key, value in @open[name].writes { state[key] = value }
+  rows(state, first, last)
+}
+
+fn Model.history(self, key: Str) -> List<Text> {
+  var lines = List<Text>()
+  for n, commit in @commits {
+    value = commit.get(key) else continue
+    lines.push(if value == "" { "{second(n)}\tdelete" } else { "{second(n)}\tput\t{value}" })
+  }
+
+  lines
+}
+
+// Makes up a statement and takes it. Returns it with the lines that it should print.
+fn Model.step(edit self, edit rng: random.Rng, keys: [Text]) -> (Text, List<Text>) {
+  name = "t{rng.below(1 + rng.below(3))}"
+  if not @open.has(name) {
+    @open[name] = Open { snapshot: @commits.size }
+    return ("begin {name}", [])
+  }
+
+  key = keys[rng.below(1 + rng.below(keys.size))]
+  last = keys[rng.below(keys.size)]
+  match rng.below(20) {
+    0..=7 => {
+      // Some values are larger than a page.
+      value = "v{rng.below(1000)}".repeat(if rng.below(25) == 0 { 90 } else { 1 })
+      ("put {name} {key} {value}", @write(name, key, value))
+    }
+    8..=9 => ("delete {name} {key}", @write(name, key, ""))
+    10..=14 => ("commit {name} at {second(@commits.size)}", @commit(name))
+    15 => {
+      _ = @open.swap_remove(name)
+      ("abort {name}", ["{name} aborted"])
+    }
+    16 => ("scan from {key} to {last} in {name}", @scan_inside(name, key, last))
+    17 => ("history {key}", @history(key))
+    18 => ("scan to {last}", rows(@state(@commits.size), "", last))
+    else => {
+      seen = rng.below(@commits.size + 1)
+      ("scan from {key} at {second(seen - 1)}", rows(@state(seen), key, "z"))
+    }
+  }
+}
+
+test "interleaved transactions do what the model says, over several runs" (seed: u16) {
+  var rng = random.new(seed), model = Model {}, sealed = List<u8>()
+  policy = Policy { page_size: 128 + rng.below(300), superseded: 1 + rng.below(99) }
+  keys = List.filled_by(2 + rng.below(60), n => "k{n}".repeat(if n % 13 == 5 { 70 } else { 1 }))
+  store.create("db", policy)
+  for _ in 0..4 {
+    var session = Session(store.open_to_write("db"), false), expected = List<Text>()
+    for step in 1..=400 {
+      (line, output) = model.step(edit rng, keys)
+      session.execute(script.parse(line) else panic("a blank line"), second(1_000_000))
+      expected.extend(output)
+      if step < 400 and rng.below(30) != 0 { continue }
+
+      expect session.end_batch().lines().filter(text => not text.starts_with("#")).join("\n")
+        == expected.join("\n")
+      expected.clear()
+
+      // What was sealed is still there, byte for byte.
+      expect io.read("db/history").starts_with(sealed)
+      sealed = io.read("db/history")
+    }
+
+    // The run ends with transactions still open, and none of their drafts may show.
+    model.open.clear()
+    totals = audit.check(store.open_to_read("db"))
+    expect totals.versions == model.commits.sum(commit => commit.size)
+    expect totals.records == rows(model.state(model.commits.size), "", "z").size
+  }
+}
