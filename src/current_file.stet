@@ -53,8 +53,14 @@ pub fn damaged(place: Place) -> Damaged {
   Damaged { problem: "current page {place.slot} can't be read" }
 }
 
-// Gives the file this many blocks, and makes all that was written durable.
-pub fn CurrentFile.save(self, block_count: Slot) {
-  @file.resize(Int(block_count) * @block_size)
-  @file.sync()
+pub fn CurrentFile.sync(self) { @file.sync() }
+
+pub fn CurrentFile.cut_to(self, block_count: Slot) {
+  size = Int(block_count) * @block_size
+  found = @file.size()
+  if found < size {
+    fail Damaged { problem: "the current file has been cut short" }
+  }
+
+  if found > size { @file.resize(size) }
 }

@@ -22,6 +22,10 @@ pub fn exists(folder: Path) -> Bool { io.exists("{folder}/head") }
 
 pub fn read(folder: Path) -> Head {
   stored = io.read("{folder}/head")
+
+  // Whoever saved it may not have made it durable yet, or may have been killed first. Until it is,
+  // a power cut could undo what a reader has shown, or bring back blocks that a writer has reused.
+  io.sync(folder)
   body = checksums.unwrap([], stored) else fail Damaged { problem: "its head can't be read" }
   bytes.try_decode<Head>(body) else fail Damaged { problem: "its head has an unknown format" }
 }

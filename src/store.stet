@@ -46,9 +46,6 @@ pub fn open_to_write(folder: Path) -> Store {
   if not head_file.exists(folder) { fail FolderProblem.no_database }
   turn = io.lock("{folder}/")
 
-  // The last writer may have been killed before its head was durable. The blocks that it retired
-  // can't be used until it is.
-  io.sync(folder)
   head = head_file.read(folder)
   current = io.open_to_write("{folder}/current", create: false)
   history = io.open_to_write("{folder}/history", create: false)
@@ -81,7 +78,11 @@ fn Store.of(
   }
 }
 
+// Call this only while the head is the one that's saved.
 fn Store.reclaim(edit self) {
+  // A block that was first written before a failed sync can stay lost, even if it's written again.
+  // Cutting it off is the only cure. So the file always ends just where a saved head says it does.
+  @current.cut_to(@head.space.block_count)
   @head.space.reclaim(generation => readers.any_through(@current.file, generation))
 }
 
@@ -141,11 +142,11 @@ pub fn Store.unsaved_size(self) -> Int {
 
 pub fn Store.save(edit self) {
   // The head is only replaced once the pages that it leads to are durable.
-  claim before head_file.save(_, _) { CurrentFile.save returned _ and HistoryFile.save returned _ }
+  claim before head_file.save(_, _) { CurrentFile.sync returned _ and HistoryFile.save returned _ }
   claim if succeeds { head_file.save returned _ }
 
   for slot in @changed.keys().sorted() { @write_page(slot) }
-  @current.save(@head.space.block_count)
+  @current.sync()
   @history.save()
   @head.generation = @next_generation()
   head_file.save(@folder, @head)

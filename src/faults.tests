@@ -1,0 +1,160 @@
+// Runs the real main on a simulated machine that's killed, loses power, has a failing disk, or runs
+// other commands at the same time.
+import sim
+import server/scenarios {
+  becomes_true, check_all_or_nothing, check_concurrent, power_loss, read_file_bytes, run_command,
+  start_command, write_file,
+}
+import ./main
+
+const staff = ["ann", "bo", "cy", "di", "ed", "flo"]
+
+// A transaction that gives everyone the same grade, and is large enough to split pages.
+fn regrade(grade: Int, date: Str = "") -> Text {
+  puts = staff.map(name => "put g{grade} {name} grade {grade} of the pay scale\n").join("")
+  "begin g{grade}\n{puts}commit g{grade} {date}\n"
+}
+
+fn on_its_date(grade: Int) -> Text { regrade(grade, "at {1980 + grade}-01-01") }
+
+fn rows(command: Str) -> List<Text> {
+  outcome = run_command(command)
+  expect outcome.exit_code == 0
+  outcome.stdout.lines().filter(line => not line.starts_with("#")).map(line => Text(line))
+}
+
+fn all_at(grade: Int) -> List<Text> { staff.map(name => "{name}\tgrade {grade} of the pay scale") }
+
+// Starts with grades 1 to 3 committed, and with both sealed pages and blocks to use again.
+fn with_staff(scene: fn()) {
+  files: [(Str, [u8])] = [
+    ("four", on_its_date(4)),
+    ("also-four", on_its_date(4).replace("pay", "new")),
+  ]
+  scenarios.run(main.main, autostart: false, files: files, () => {
+    expect run_command("init db --page-size 256 --superseded 20").exit_code == 0
+    for grade in 1..=3 {
+      expect run_command("run db", input: on_its_date(grade)).exit_code == 0
+    }
+
+    scene()
+  })
+}
+
+fn sealed_bytes() -> List<u8> { read_file_bytes("db/history") else panic("no history file") }
+
+test "whatever fails, a transaction is saved whole or not at all" with scenarios {
+  with_staff(() => {
+    script = regrade(4, "at 1984-01-01T00:00:00Z")
+    check_all_or_nothing("run db", input: script, reads: ["scan db", "history db ann", "check db"])
+  })
+}
+
+test "whatever fails, a database is made or can still be made" with scenarios {
+  scenarios.run(main.main, autostart: false, () => {
+    _ = simulate(() => run_command("init db"))
+    if run_command("check db").exit_code != 0 { expect run_command("init db").exit_code == 0 }
+    expect run_command("run db", input: on_its_date(1)).exit_code == 0
+    power_loss()
+    expect rows("scan db") == all_at(1)
+  })
+}
+
+test "whatever fails, reported commits and sealed pages last, and work goes on" with scenarios {
+  with_staff(() => {
+    sealed = sealed_bytes()
+    expect not sealed.is_empty()
+    output = simulate(() => {
+      writer = start_command("run db")
+      writer.type_text("begin open\nput open bob never committed\n")
+      for grade in 4..=6 {
+        writer.type_text(on_its_date(grade))
+        _ = becomes_true(
+          1h,
+          () => writer.stdout().contains("g{grade}") or writer.exit_code() is not none,
+        )
+      }
+
+      writer.close_input()
+      _ = writer.wait_for_exit(1h)
+      writer.stdout()
+    })
+
+    // The commit that was being saved may have made it, too.
+    reported = 3 + output.count("committed at")
+    saved = rows("history db ann").size
+    expect reported <= saved <= reported + 1
+    expect rows("scan db") == all_at(saved)
+
+    // The next run builds on whatever it finds, so that has to be durable as well.
+    expect run_command("run db", input: on_its_date(7)).exit_code == 0
+    power_loss()
+    for grade in 1..=saved {
+      expect rows("scan db --at {1980 + grade}-06-01") == all_at(grade)
+    }
+
+    expect rows("scan db") == all_at(7)
+    expect run_command("check db").exit_code == 0
+    expect sealed_bytes().starts_with(sealed) and not sealed_bytes().contains("never committed")
+  })
+}
+
+table Command | arguments: Str {
+  write       | "run db four"
+  other_write | "run db also-four"
+  read_past   | "history db ann"
+  check       | "check db"
+}
+
+test "two commands at once act as if one ran after the other" with scenarios {
+  (first, second) = each(
+    (Command.write, Command.other_write),
+    (Command.write, Command.read_past),
+    (Command.read_past, Command.write),
+    (Command.check, Command.write),
+  )
+
+  with_staff(() => check_concurrent(first.arguments, second.arguments, reads: ["history db ann"]))
+}
+
+test "a reader that stalls holds up no writer, and still reads one whole state" with scenarios {
+  with_staff(() => {
+    operation = each(1..=25)
+    (outcome, writes) = sim.pause_at_file_operation(
+      operation,
+      1m,
+      () => rows("scan db"),
+      _ => {
+        started = Clock.monotonic()
+        for grade in 4..=7 {
+          expect run_command("run db", input: on_its_date(grade)).exit_code == 0
+        }
+
+        expect Clock.monotonic() - started < 10s
+      },
+    )
+
+    if operation == 25 { expect writes is none }  // So no operation was left out.
+    expect outcome == all_at(3) or outcome == all_at(7)
+  })
+}
+
+test "a damaged byte is reported, and never changes an answer" (position: u16) with scenarios {
+  with_staff(() => {
+    commands = ["scan db", "scan db --at 1981-06-01", "history db flo", "check db"]
+    sound = commands.map(command => run_command(command))
+    file = each("db/head", "db/current", "db/history")
+    var contents = read_file_bytes(file) else panic("no such file")
+    contents[position % contents.size] ^= 0x10
+    write_file(file, contents)
+
+    for at, command in commands {
+      outcome = run_command(command)
+      is_reported = outcome.exit_code == 3 and outcome.stderr.contains("is damaged")
+      expect outcome == sound[at] or (is_reported and sound[at].stdout.starts_with(outcome.stdout))
+
+      // Only the current file has blocks that are free, where damage does no harm.
+      if command == "check db" and file != "db/current" { expect is_reported }
+    }
+  })
+}
