@@ -19,7 +19,7 @@ pub fn records<E>(
     print(record_row(key, value))
   })
 
-  print(report(count.with_noun("record", "records"), visits, traces))
+  print(report(counted(count, "record", "records"), visits, traces))
 }
 
 pub fn records_in(store: Store, keys: Region, reader: Transaction, traces: Bool, print: fn(Str)) {
@@ -29,7 +29,7 @@ pub fn records_in(store: Store, keys: Region, reader: Transaction, traces: Bool,
     print(record_row(key, value))
   })
 
-  print(report(count.with_noun("record", "records"), visits, traces))
+  print(report(counted(count, "record", "records"), visits, traces))
 }
 
 pub fn history<E>(store: Store, key: Str, traces: Bool, print: fn(Str) fails E) {
@@ -42,8 +42,11 @@ pub fn history<E>(store: Store, key: Str, traces: Bool, print: fn(Str) fails E) 
     })
   })
 
-  print(report(count.with_noun("version", "versions"), visits, traces))
+  print(report(counted(count, "version", "versions"), visits, traces))
 }
+
+// The number has no commas, so that programs can read it too.
+pub fn counted(n: Int, one: Str, many: Str) -> Text { "{n} {if n == 1 { one } else { many }}" }
 
 fn record_row(key: Str, value: Str) -> Text { "{key}\t{value}\n" }
 
@@ -56,6 +59,6 @@ fn report(found: Str, visits: Visits, traces: Bool) -> Text {
 
   total = visits.pages.size
   sealed = visits.sealed_count()
-  pages = total.with_noun("page", "pages")
+  pages = counted(total, "page", "pages")
   text + "# {found}; {pages} visited: {total - sealed} current, {sealed} sealed\n"
 }

@@ -40,3 +40,5 @@ test "a history prints each version, and a trace names each page" {
     "# 5 versions; 3 pages visited: 2 current, 1 sealed",
   ]
 }
+
+expect counted(25_261, "page", "pages") == "25261 pages"

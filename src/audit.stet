@@ -1,4 +1,5 @@
 // Reads every page of a database, checks that they fit together, and counts what they hold.
+import ./answers { counted }
 import ./checksums { Damaged }
 import ./indexes { Index, Place, SealedLink, Slot }
 import ./leaves { Leaf }
@@ -183,5 +184,5 @@ pub fn Totals.report(self) -> Text {
 }
 
 fn PageCount.report(self) -> Text {
-  "{@leaves.with_noun("leaf", "leaves")} and {@indexes.with_noun("index", "indexes")}, in {@bytes} bytes"
+  "{counted(@leaves, "leaf", "leaves")} and {counted(@indexes, "index", "indexes")}, in {@bytes} bytes"
 }
