@@ -33,11 +33,14 @@ pub fn CurrentFile.write(self, page: [u8], slots: [Slot], generation: Generation
 // Returns a page's bytes, and the slots that they take.
 pub fn CurrentFile.read(self, place: Place) -> (List<u8>, List<Slot>) {
   var page = List<u8>(), slots = List<Slot>(), slot = place.slot
+  var remaining = u64.max_value()
   loop {
-    if slots.has(slot) { fail damaged(place) }
     slots.push(slot)
     block = @file.read_exact(Int(slot) * @block_size, @block_size) else fail damaged(place)
     body = checksums.unwrap([slot, place.generation], block) else fail damaged(place)
+
+    // This rules out a chain that goes round in a circle.
+    if body.load_le64(4) >= remaining { fail damaged(place) }
     remaining = body.load_le64(4)
     if remaining <= u64(@capacity()) {
       page.extend(body[header_size..header_size + Int(remaining)])

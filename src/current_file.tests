@@ -25,3 +25,11 @@ test "a block that's changed, missing or from another save is reported" {
   current.file.write_at(each(0, 4, 8, 16, 127), "?")
   expect current.read(Place { slot: 0, generation: 7 }) fails Damaged { .. }
 }
+
+test "a chain that leads back to itself is reported" {
+  current = open()
+  var body = List.filled(128 - checksum_size, u8(0))
+  body.store_le64(4, 300)
+  current.file.write_at(0, checksums.wrap([0, 7], body))
+  expect current.read(Place { slot: 0, generation: 7 }) fails Damaged { .. }
+}
