@@ -1,7 +1,7 @@
 # Notes
 
 ## Open questions about the spec
-- **How much is "enough of it is superseded"?** The spec gives no figure. It's half of the page's
+- **How much is "enough of it is superseded"?** The spec gives no figure. It's 33% of the page's
   bytes, unless another share was chosen when the database was made.
 - **Where do time stamps come from?** From the clock. But decades of made-up records can't wait for
   it, so a script may date a commit itself, as long as time only moves forward.

@@ -19,7 +19,9 @@ pub type PageSize = Int where 128 <= it <= 1 << 20
 pub type Percent = Int where 1 <= it <= 99
 
 pub const default_page_size = 4096
-pub const default_superseded = 50
+
+// A lower share keeps the current pages fuller, and puts more copies in the sealed ones.
+pub const default_superseded = 33
 
 // The choices that are made when a database is created. A full page is split by time if at least
 // `superseded` percent of it is superseded.

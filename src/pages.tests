@@ -1,7 +1,7 @@
 import ./leaves { Draft, TransactionId }
 import ./samples { record, second }
 
-const small = Policy { page_size: 128 }
+const small = Policy { page_size: 128, superseded: 50 }
 
 // Each version here weighs 12 more than its value, and each record 13 more than its versions.
 fn leaf_with(old_value_size: Size) -> Page {

@@ -20,7 +20,7 @@ pub fn record(key: Str, changes: [(Int, Str)]) -> Record {
 
 // Opens a new database whose pages hold only a few versions.
 pub fn small_store() -> Store {
-  store.create("db", Policy { page_size: 128 })
+  store.create("db", Policy { page_size: 128, superseded: 50 })
   store.open_to_write("db")
 }
 
