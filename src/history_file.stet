@@ -10,7 +10,7 @@ pub type HistoryFile {
   pub readonly saved_size: Size,
   pub readonly unsaved: List<u8> = [],
 }
-  // Pages are only added, and those that wait to be saved don't change either.
+  // The file never shrinks, and what has been saved stays saved.
   claim every method {
     @size() >= (old self).size() and @saved_size >= old @saved_size
   }

@@ -50,6 +50,11 @@ Init is cli.Cli {
 When is cli.Cli { at as "--at TIME" }
 Range is cli.Cli { from as "--from KEY", to as "--to KEY", at as "--at TIME" }
 
+// The only pages that are ever sealed are those that `Page.split` chose to split off by time.
+claim before store.Store.seal(_, page) {
+  any pages.Page.split(_, _) returned split { split is :by_time(_, past) and past == page }
+}
+
 const exit_lost_work: u8 = 1
 const exit_mistake: u8 = 2
 const exit_files: u8 = 3

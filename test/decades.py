@@ -127,4 +127,5 @@ for key, versions in histories.items():
 # Today's records are read from current pages alone, and those take little more room than they must.
 rows, current, sealed = query("scan", "db")
 assert rows == rows_of(state) and sealed == 0
+assert f"in {current * 4096} bytes" in totals, "a page of small records took more than one block"
 assert current * 4096 <= 5 * sum(map(len, rows)), current
