@@ -17,8 +17,6 @@ pub Leaf is Bytes { skip drafts }
 // A draft weighs as much as it can once it's committed, so a commit never fills a page.
 fn Draft.weight(self) -> Int { key_weight(@key) + value_weight(@value) }
 
-pub fn Leaf.draft(self, key: Str) -> read Draft? { @drafts.get(try @find_draft(key)) }
-
 fn Leaf.find_draft(self, key: Str) -> Int? {
   at = @drafts.partition_point(draft => draft.key < key)
   if @drafts.get(at)?.key == key { at } else { none }

@@ -94,6 +94,14 @@ test "a database is never made over another" {
   expect create("db", Policy {}) fails FolderProblem.taken
 }
 
+test "a writer doesn't build on a file that has been cut short" {
+  var store = small_store()
+  store.rewrite_root("clerk")
+  _ = take store
+  io.open_to_write("db/current").resize(127)
+  expect open_to_write("db") fails Damaged { problem: "the current file has been cut short" }
+}
+
 test "a missing or damaged head is reported" {
   expect open_to_write("db") fails FolderProblem.no_database
   create("db", Policy {})
