@@ -1,19 +1,23 @@
 #!/bin/sh
-# Tries the built program, $PROGRAM, on real files. It runs in an empty folder.
+# Runs the example in README.md on the built program, $PROGRAM. It starts in an empty folder.
 set -eu
+project=$(dirname "$0")/..
 
-"$PROGRAM" init db
-printf 'begin t\nput t ann clerk\ncommit t at 1979-04-02\n' > hire
-"$PROGRAM" run db hire > out
-printf 'begin t\nput t ann manager\ncommit t at 1994-03-01\n' | "$PROGRAM" run db >> out
-"$PROGRAM" get db ann --at 1990-01-01 >> out
-"$PROGRAM" scan db >> out
+"$PROGRAM" init office --page-size 512
+"$PROGRAM" run office "$project/examples/careers.txt" > committed
+test "$(grep -c 'committed at' committed)" = 7
+
+"$PROGRAM" scan office --to emp/002 --at 1985-06-30 > out
+"$PROGRAM" get office emp/003 >> out
+"$PROGRAM" history office emp/003 >> out
 
 printf '%b\n' \
-  't committed at 1979-04-02T00:00:00.000Z' \
-  't committed at 1994-03-01T00:00:00.000Z' \
-  'ann\tclerk' \
-  '# 1 record; 1 page visited: 1 current, 0 sealed' \
-  'ann\tmanager' \
-  '# 1 record; 1 page visited: 1 current, 0 sealed' > expected
+  'emp/001\tAda Quill, clerk, grade 2' \
+  'emp/002\tBram Oake, driver, grade 3' \
+  '# 2 records; 2 pages visited: 1 current, 1 sealed' \
+  'emp/003\tCleo Marsh, head nurse, grade 7' \
+  '# 1 record; 2 pages visited: 2 current, 0 sealed' \
+  '1979-04-02T00:00:00.000Z\tput\tCleo Marsh, nurse, grade 3' \
+  '2015-12-31T00:00:00.000Z\tput\tCleo Marsh, head nurse, grade 7' \
+  '# 2 versions; 3 pages visited: 2 current, 1 sealed' > expected
 diff expected out
