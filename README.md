@@ -84,12 +84,13 @@ Proved, for each call that returns:
 - A sealed leaf gets the page's committed versions and nothing else. The uncommitted ones stay in
   the current page, along with just the latest version of each record that still exists.
 - Splitting a leaf by key loses no version, and splitting an index either way loses no link.
-- Saving sealed pages never writes or cuts the file below the end of those already saved. That the
-  next run knows where that is, is only tested.
+- Saving sealed pages never writes or cuts the file below the end of those already saved. Carrying that
+  position from one run to the next is only tested.
 - Among a page's versions of a record, a read picks the one that held at the time asked for.
 - The stamp that's chosen for a commit is later than the last commit's.
 
 Only tested:
+- The parts of a split page are linked into the tree correctly.
 - Queries find the right pages, a history lists each version once, transactions are isolated, and
   reading today's records visits no sealed page. Generated scripts are compared with a plain list of
   commits, and test/decades.py takes the built program through forty years of careers.

@@ -75,6 +75,10 @@ fn Page.superseded_weight(self) -> Int {
 }
 
 fn Page.is_full(self, policy: Policy) -> Bool {
+  claim result
+    == (@exact_weight() + page_overhead > policy.page_size
+      and if self is :index(index) { index.current.size + index.sealed.size >= min_links_to_split })
+
   if self is :index(index) and index.link_count() < min_links_to_split { return false }
   @weight() + page_overhead > policy.page_size
 }
