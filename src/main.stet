@@ -8,7 +8,7 @@ import ./checksums { Damaged }
 import ./pages { Policy }
 import ./regions
 import ./script { Mistake }
-import ./session { Session }
+import ./session { BatchLimits, Session }
 import ./stamps { Period }
 import ./store { FolderProblem }
 
@@ -59,9 +59,11 @@ const exit_lost_work: u8 = 1
 const exit_mistake: u8 = 2
 const exit_files: u8 = 3
 
-fn main() -> u8 {
+fn main() -> u8 { main_with(BatchLimits {}) }
+
+fn main_with(limits: BatchLimits) -> u8 {
   options = cli.read<Decades>("decades") catch e { return cli.report(e) }
-  run(options.command, options.trace) catch e {
+  run(options.command, options.trace, limits) catch e {
     match e {
       Mistake(mistake) => report(exit_mistake, mistake.message)
       FolderProblem(problem) => report(exit_mistake, problem.message)
@@ -75,12 +77,12 @@ fn report(exit_code: u8, message: Str) -> u8 {
   io.report(exit_code, "decades: {system.unquoted_line(message)}")
 }
 
-fn run(command: Command, traces: Bool) -> u8 {
+fn run(command: Command, traces: Bool, limits: BatchLimits) -> u8 {
   match command {
     :init(folder, init) => {
       store.create(folder.path(), Policy { page_size: init.page_size, superseded: init.superseded })
     }
-    :run(folder, file) => return run_script(folder.path(), file?.path(), traces)
+    :run(folder, file) => return run_script(folder.path(), file?.path(), traces, limits)
     :get(folder, key, when) => print_records(folder.path(), regions.of_key(key), when.at, traces)
     :scan(folder, range) => {
       print_records(folder.path(), regions.of_keys(range.from, range.to), range.at, traces)
@@ -100,9 +102,9 @@ fn print_records(folder: Path, keys: regions.Region, at: Period?, traces: Bool) 
   io.with_stdout(add => answers.records(database, keys, at, traces, text => add(text)))
 }
 
-fn run_script(folder: Path, file: Path?, traces: Bool) -> u8 {
+fn run_script(folder: Path, file: Path?, traces: Bool, limits: BatchLimits) -> u8 {
   var input = io.reader_or_stdin(file)
-  var running = Session(store.open_to_write(folder), traces), line_number = 0
+  var running = Session(store.open_to_write(folder), traces, limits), line_number = 0
   while input.read_line() is some(line) {
     line_number += 1
     {

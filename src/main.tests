@@ -1,5 +1,7 @@
 // These tests run the real main on a simulated machine.
-import server/scenarios { CommandResult, becomes_true, run_command, start_command }
+import server/scenarios {
+  CommandResult, becomes_true, power_loss, read_file_bytes, run_command, start_command,
+}
 
 const careers = """
   begin hire
@@ -108,5 +110,49 @@ test "a script in a pipe is answered as it goes, and others read meanwhile" with
     expect run_command("get db ann").stdout.starts_with("ann\tdirector")
     writer.close_input()
     expect writer.wait_for_exit(1s) == 0
+  })
+}
+
+// Gives each of six people the same post.
+fn appoint(name: Str) -> Text {
+  "begin {name}\n" + List.filled_by(6, n => "put {name} k{n} the {name} post\n").join("")
+}
+
+fn appointed(name: Str) -> Text {
+  List.filled_by(6, n => "k{n}\tthe {name} post\n").join("") + "#"
+}
+
+fn file_bytes(name: Str) -> List<u8> { read_file_bytes(name) else panic("no such file") }
+
+test "whatever fails, a transaction that fills batches is saved whole or not at all"
+    with scenarios {
+  past = appoint("old") + "commit old at 1980-01-01\n" + appoint("mid") + "commit mid\n"
+  commits = each(true, false)
+  large = appoint("new") + if commits { "commit new\n" } else { "" }
+  limits = BatchLimits { unsaved_bytes: 3 * 192 }
+  scenarios.run(() => main_with(limits), autostart: false, files: [("large", large)], () => {
+    expect run_command("init db --page-size 192 --superseded 10").exit_code == 0
+    expect run_command("run db", input: past).exit_code == 0
+    sealed = file_bytes("db/history")
+
+    outcome = simulate(() => run_command("run db large"))
+
+    // With nothing committed, only a full batch can have saved these pages.
+    if outcome.exit_code == 1 { expect file_bytes("db/history").size > sealed.size }
+
+    expect run_command("run db", input: "begin t\nput t a clerk\ncommit t\n").exit_code == 0
+    power_loss()
+    today = run_command("scan db --from k").stdout
+    is_saved = today.starts_with(appointed("new"))
+    expect is_saved or today.starts_with(appointed("mid"))
+    if outcome.stdout.contains("new committed") { expect is_saved }
+    if not commits {
+      expect not is_saved
+      expect not (file_bytes("db/current") + file_bytes("db/history")).contains("new post")
+    }
+
+    expect run_command("scan db --at 1980-01-01").stdout.starts_with(appointed("old"))
+    expect run_command("check db").exit_code == 0
+    expect file_bytes("db/history").starts_with(sealed)
   })
 }

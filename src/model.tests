@@ -7,7 +7,7 @@ import ./audit
 import ./pages { Policy }
 import ./samples { second }
 import ./script
-import ./session { Session }
+import ./session { BatchLimits, Session }
 import ./store
 
 with Fs, Disk, FileInfo, FileControl = FakeDisk.new()
@@ -109,12 +109,14 @@ test "interleaved transactions do what the model says, over several runs" (seed:
   keys = List.filled_by(2 + rng.below(60), n => "k{n}".repeat(if n % 13 == 5 { 70 } else { 1 }))
   store.create("db", policy)
   for _ in 0..4 {
-    var session = Session(store.open_to_write("db"), false), expected = List<Text>()
+    small = BatchLimits { unsaved_bytes: rng.below(8000), held_output: rng.below(4000) }
+    limits = if rng.below(3) == 0 { small } else { BatchLimits {} }
+    var session = Session(store.open_to_write("db"), false, limits), expected = List<Text>()
     for step in 1..=400 {
       (line, output) = model.step(edit rng, keys)
       session.execute(script.parse(line) else panic("a blank line"), second(1_000_000))
       expected.extend(output)
-      if step < 400 and rng.below(30) != 0 { continue }
+      if step < 400 and rng.below(30) != 0 and not session.is_batch_full() { continue }
 
       expect session.end_batch().lines().filter(text => not text.starts_with("#")).join("\n")
         == expected.join("\n")

@@ -8,12 +8,12 @@ import ./store { Store }
 import ./transactions { Transaction }
 
 // These bound the memory that a batch of commits takes.
-const max_unsaved_bytes = 64 << 20
-const max_held_output = 1 << 20
+pub data BatchLimits { unsaved_bytes: Size = 64 << 20, held_output: Size = 1 << 20 }
 
 pub type Session {
   store: Store,
   traces: Bool,
+  limits: BatchLimits,
   saved_through: Moment,
   named: Map<Text, State> = Map(),
   begun: Int = 0,
@@ -25,9 +25,13 @@ pub type Session {
 // without the rest of that transaction's writes.
 type State = open(Transaction) | rolled_back
 
-pub fn Session.new(take store: Store, traces: Bool) -> Session {
+pub fn Session.new(
+  take store: Store,
+  traces: Bool,
+  limits: BatchLimits = BatchLimits {},
+) -> Session {
   saved_through = store.head.last_commit
-  Session { store, traces, saved_through }
+  Session { store, traces, limits, saved_through }
 }
 
 // After a Mistake, the commits so far can still be saved. After any other failure they can't.
@@ -98,14 +102,14 @@ pub fn Session.end(edit self) {
 }
 
 pub fn Session.is_batch_full(self) -> Bool {
-  @store.unsaved_size() >= max_unsaved_bytes or @output.size >= max_held_output
+  @store.unsaved_size() >= @limits.unsaved_bytes or @output.size >= @limits.held_output
 }
 
 // Saves the commits so far, and returns the output that was waiting for that.
 pub fn Session.end_batch(edit self) -> Text {
   claim if succeeds and old @store.head.last_commit != old @saved_through { Store.save returned _ }
 
-  if @store.head.last_commit != @saved_through or @store.unsaved_size() >= max_unsaved_bytes {
+  if @store.head.last_commit != @saved_through or @store.unsaved_size() >= @limits.unsaved_bytes {
     @store.save()
     @saved_through = @store.head.last_commit
   }

@@ -1,4 +1,6 @@
+import io
 import system { FakeDisk }
+import ./audit
 import ./head_file
 import ./samples { second, small_store }
 
@@ -52,4 +54,36 @@ test "a name has to be open, and only once" {
   }
 
   expect session.run("begin b") fails Mistake { message: "b has already begun" }
+}
+
+test "an open transaction that fills a batch has its pages saved without its drafts" {
+  var session = Session(small_store(), false, BatchLimits { unsaved_bytes: 4 * 128 }), saves = 0
+  session.run("begin big")
+  for n in 0..40 {
+    session.run("put big k{n} unconfirmed")
+    if not session.is_batch_full() { continue }
+
+    expect session.end_batch() == "" and not session.is_batch_full()
+    saves += 1
+    expect head_file.read("db").generation == 1 + saves
+    expect audit.check(store.open_to_read("db")).versions == 0
+    expect not io.read("db/current").contains("unconfirmed")
+  }
+
+  expect saves >= 5
+  (ending, records) = each(("commit big", 39), ("abort big", 0))
+  session.run("{ending}; begin next; delete next k7; commit next")
+  _ = session.end_batch()
+  expect audit.check(store.open_to_read("db")).records == records
+  expect not session.has_lost_work
+}
+
+test "output that fills a batch is let out, with no need for a save" {
+  var session = Session(small_store(), false, BatchLimits { held_output: 20 })
+  session.run("begin a; abort a")
+  expect not session.is_batch_full()
+  session.run("begin b; abort b")
+  expect session.is_batch_full()
+  expect session.end_batch() == "a aborted\nb aborted\n" and not session.is_batch_full()
+  expect head_file.read("db").generation == 1
 }
