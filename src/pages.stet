@@ -83,6 +83,17 @@ fn Page.is_full(self, policy: Policy) -> Bool {
   @weight() + page_overhead > policy.page_size
 }
 
+// Roughly how many bytes the page takes beyond its first block. Only a page with few items is left
+// that large, so the others aren't weighed.
+pub fn Page.overflow(self, policy: Policy) -> Int {
+  has_few_items = match self {
+    :leaf(leaf) => leaf.records.size <= 1 and leaf.drafts.size <= 1
+    :index(index) => index.link_count() < min_links_to_split
+  }
+
+  if has_few_items { max(@weight() + page_overhead - policy.page_size, 0) } else { 0 }
+}
+
 pub fn Policy.is_enough(self, superseded_weight: Int, weight: Int) -> Bool {
   100 * superseded_weight >= @superseded * weight
 }

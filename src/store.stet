@@ -18,6 +18,7 @@ pub type Store {
   current: CurrentFile,
   history: HistoryFile,
   changed: Map<Slot, Page> = Map(),
+  overflow: Int = 0,  // What the changed pages take beyond a block each.
   kept: Map<Slot, SavedPage> = Map(),
   turn: io.Lock?,  // This keeps other writers out.
 }
@@ -110,6 +111,7 @@ pub fn Store.read_page(self, place: Place) -> SavedPage {
 // Removes a current page, so that it can be changed and then added at another place.
 pub fn Store.take_page(edit self, place: Place) -> Page {
   if @changed.swap_remove(place.slot) is some(page) {
+    @overflow -= page.overflow(@head.policy)
     @head.space.release(place.slot)
     return page
   }
@@ -121,6 +123,7 @@ pub fn Store.take_page(edit self, place: Place) -> Page {
 
 pub fn Store.add_page(edit self, take page: Page) -> Place {
   slot = @head.space.allocate()
+  @overflow += page.overflow(@head.policy)
   @changed[slot] = page
   Place { slot, generation: @next_generation() }
 }
@@ -137,7 +140,7 @@ pub fn Store.sealed_page(self, extent: Extent) -> SealedPage {
 
 // Roughly how many bytes the next save will write.
 pub fn Store.unsaved_size(self) -> Int {
-  @changed.size * @head.policy.page_size + @history.unsaved.size
+  @changed.size * @head.policy.page_size + @overflow + @history.unsaved.size
 }
 
 pub fn Store.save(edit self) {
@@ -155,6 +158,7 @@ pub fn Store.save(edit self) {
 
 fn Store.write_page(edit self, slot: Slot) {
   page = @changed.swap_remove(slot) else panic("only a changed page is written")
+  @overflow -= page.overflow(@head.policy)
   encoded = bytes.encode(page)
   var slots: List<Slot> = [slot]
   while slots.size < @current.blocks_needed(encoded) { slots.push(@head.space.allocate()) }

@@ -45,6 +45,18 @@ test "a page that keeps changing doesn't make the file grow" {
   expect io.read("db/current").size <= 2 * 128
 }
 
+test "a large record counts in full toward the next save" {
+  var store = small_store()
+  _ = store.add_page(page_of("clerk"))
+  large = store.add_page(page_of("x".repeat(10_000)))
+  expect 10_128 <= store.unsaved_size() <= 10_256
+  page = store.take_page(large)
+  expect store.unsaved_size() == 128
+  _ = store.add_page(page)
+  store.save()
+  expect store.unsaved_size() == 0
+}
+
 fn Store.rewrite_root(edit self, value: Str) {
   if @head.root is some(place) { _ = @take_page(place) }
   @set_root(@add_page(page_of(value)))
