@@ -32,6 +32,15 @@ fn rows(state: Map<Text, Text>, first: Str, last: Str) -> List<Text> {
   keys.map(key => "{key}\t{state[key]}")
 }
 
+// Adds the start of a query's last line.
+fn with_count(lines: [Text], noun: Str) -> List<Text> {
+  lines + ["# {lines.size} {noun}{if lines.size == 1 { "" } else { "s" }}"]
+}
+
+fn scan(state: Map<Text, Text>, first: Str, last: Str) -> List<Text> {
+  with_count(rows(state, first, last), "record")
+}
+
 fn Model.write(edit self, name: Str, key: Str, value: Str) -> List<Text> {
   mine = copy @open[name]
   if mine.is_rolled_back { return [] }
@@ -58,7 +67,7 @@ fn Model.scan_inside(self, name: Str, first: Str, last: Str) -> List<Text> {
   if @open[name].is_rolled_back { return ["{name} can't read: it was rolled back"] }
   var state = @state(@open[name].snapshot)
   for key, value in @open[name].writes { state[key] = value }
-  rows(state, first, last)
+  scan(state, first, last)
 }
 
 fn Model.history(self, key: Str) -> List<Text> {
@@ -68,7 +77,7 @@ fn Model.history(self, key: Str) -> List<Text> {
     lines.push(if value == "" { "{second(n)}\tdelete" } else { "{second(n)}\tput\t{value}" })
   }
 
-  lines
+  with_count(lines, "version")
 }
 
 // Makes up a statement and takes it. Returns it with the lines that it should print.
@@ -95,31 +104,61 @@ fn Model.step(edit self, edit rng: random.Rng, keys: [Text]) -> (Text, List<Text
     }
     16 => ("scan from {key} to {last} in {name}", @scan_inside(name, key, last))
     17 => ("history {key}", @history(key))
-    18 => ("scan to {last}", rows(@state(@commits.size), "", last))
+    18 => ("scan to {last}", scan(@state(@commits.size), "", last))
     else => {
       seen = rng.below(@commits.size + 1)
-      ("scan from {key} at {second(seen - 1)}", rows(@state(seen), key, "z"))
+      ("scan from {key} at {second(seen - 1)}", scan(@state(seen), key, "z"))
     }
   }
 }
 
+// The model has no pages. So this checks each query's counts against its trace, and drops both.
+fn without_pages(output: Str) -> Text {
+  var kept = List<Str>(), traced = List<Str>()
+  for line in output.lines() {
+    if line.strip_prefix("# visited ") is some(page) {
+      expect not traced.has(page)
+      traced.push(page)
+      continue
+    }
+
+    (start, rest) = line.cut(';')
+    kept.push(start)
+    counts = rest else continue
+    current = traced.count(page => page.starts_with("current"))
+    sealed = traced.count(page => page.starts_with("sealed"))
+    pages = traced.size.with_noun("page", "pages").replace(",", "")
+    expect counts == " {pages} visited: {current} current, {sealed} sealed"
+    traced.clear()
+  }
+
+  kept.join("\n")
+}
+
+fn draw_policy(edit rng: random.Rng) -> Policy {
+  Policy { page_size: 128 + rng.below(300), superseded: 1 + rng.below(99) }
+}
+
+fn draw_keys(edit rng: random.Rng) -> List<Text> {
+  List.filled_by(2 + rng.below(60), n => "k{n}".repeat(if n % 13 == 5 { 70 } else { 1 }))
+}
+
 test "interleaved transactions do what the model says, over several runs" (seed: u16) {
   var rng = random.new(seed), model = Model {}, sealed = List<u8>()
-  policy = Policy { page_size: 128 + rng.below(300), superseded: 1 + rng.below(99) }
-  keys = List.filled_by(2 + rng.below(60), n => "k{n}".repeat(if n % 13 == 5 { 70 } else { 1 }))
+  policy = draw_policy(edit rng)
+  keys = draw_keys(edit rng)
   store.create("db", policy)
   for _ in 0..4 {
     small = BatchLimits { unsaved_bytes: rng.below(8000), held_output: rng.below(4000) }
     limits = if rng.below(3) == 0 { small } else { BatchLimits {} }
-    var session = Session(store.open_to_write("db"), false, limits), expected = List<Text>()
+    var session = Session(store.open_to_write("db"), true, limits), expected = List<Text>()
     for step in 1..=400 {
       (line, output) = model.step(edit rng, keys)
       session.execute(script.parse(line) else panic("a blank line"), second(1_000_000))
       expected.extend(output)
       if step < 400 and rng.below(30) != 0 and not session.is_batch_full() { continue }
 
-      expect session.end_batch().lines().filter(text => not text.starts_with("#")).join("\n")
-        == expected.join("\n")
+      expect without_pages(session.end_batch()) == expected.join("\n")
       expected.clear()
 
       // What was sealed is still there, byte for byte.
@@ -132,5 +171,63 @@ test "interleaved transactions do what the model says, over several runs" (seed:
     totals = audit.check(store.open_to_read("db"))
     expect totals.versions == model.commits.sum(commit => commit.size)
     expect totals.records == rows(model.state(model.commits.size), "", "z").size
+  }
+}
+
+// Runs one query. If it's inside a transaction, a new one stands in for that.
+fn ask(edit session: Session, query: Str) -> Text {
+  (start, name) = query.cut_text(" in ")
+  lines: List<Text> = if name is none { [query] } else { ["begin q", "{start} in q", "abort q"] }
+  for line in lines {
+    session.execute(script.parse(line) else panic("a blank line"), second(1_000_000))
+  }
+
+  session.end_batch()
+}
+
+// Where the pages in a trace begin in their files, and any further blocks that they take.
+fn traced_offsets(output: Str, page_size: Int) -> Set<Int> {
+  var offsets = Set<Int>()
+  current = Fs.files["db/current"]
+  for line in output.lines() {
+    ["#", "visited", kind, "page", digits] = line.words().list() else continue
+    number = digits.to_int() else panic("not a number")
+    var offset = if kind == "sealed" { number } else { number * page_size }
+    _ = offsets.add(offset)
+    while kind == "current" and current.load_le64(offset + 8) > u64(page_size - 16) {
+      offset = Int(current.load_le32(offset + 4)) * page_size
+      _ = offsets.add(offset)
+    }
+  }
+
+  offsets
+}
+
+test "a query reports the pages that a new reader takes from the disk" (seed: u16) {
+  var rng = random.new(seed), model = Model {}, queries = List<Text>()
+  policy = draw_policy(edit rng)
+  keys = draw_keys(edit rng)
+  store.create("db", policy)
+  var writer = Session(store.open_to_write("db"), true)
+  for _ in 0..600 {
+    (line, _) = model.step(edit rng, keys)
+    if line.starts_with("scan") or line.starts_with("history") {
+      queries.push(line)
+    } else {
+      writer.execute(script.parse(line) else panic("a blank line"), second(1_000_000))
+    }
+  }
+
+  _ = writer.end_batch()
+  for query in queries.last_items(20) + ["get k0", "get k1 at {second(5)}"] {
+    var reader = Session(store.open_to_read("db"), true)
+    earlier = Disk.read_at.calls.size
+    output = ask(edit reader, query)
+    read = Set.of(Disk.read_at.calls[earlier..].map(call => call.args.at))
+    expect read.size > 0 and read == traced_offsets(output, policy.page_size)
+    _ = without_pages(output)
+
+    // The writer has some of those pages in memory, and counts them all the same.
+    expect ask(edit writer, query) == output
   }
 }
