@@ -77,7 +77,7 @@ fn Audit.sealed_page(edit self, store: Store, link: SealedLink) {
     :leaf(records) => {
       @totals.sealed.leaves += 1
       @check_records(store, address, records, link.region)
-      leaf = Leaf { records }
+      leaf = Leaf(records)
       (leaf.superseded_weight(), leaf.weight())
     }
     :index(links) => {
@@ -102,10 +102,8 @@ fn Audit.check_records(
   region: Region,
 ) {
   var copies = List<(Text, Text?)>()
-  for at, record in records {
-    if not region.has_key(record.key) or (at > 0 and records[at - 1].key >= record.key) {
-      fail damaged(address, "has a key out of place")
-    }
+  for record in records {
+    if not region.has_key(record.key) { fail damaged(address, "has a key out of place") }
 
     if record.newest().stamp > min(region.through, store.head.last_commit) {
       fail damaged(address, "has a version that's too late")

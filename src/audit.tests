@@ -10,7 +10,7 @@ with Fs, Disk, FileInfo, FileControl = FakeDisk.new()
 fn check_split(past: List<Record>, present: List<Record>, present_after: Int = 3) -> Totals {
   var db = small_store()
   sealed = SealedLink { region: Region { through: second(3) }, extent: db.seal(:leaf(past)) }
-  place = db.add_page(:leaf(Leaf { records: present }))
+  place = db.add_page(:leaf(Leaf(present)))
   current = CurrentLink { region: Region { after: second(present_after) }, place }
   db.set_root(db.add_page(:index(Index { current: [current], sealed: [sealed] })))
   db.set_last_commit(second(9))
@@ -38,12 +38,40 @@ test "a copy that's missing or wrong is found" {
   }
 }
 
-test "a version or a key out of place is found" {
-  expect check_split([busy()], [record("bo", [(4, "cook")]), spanning()]) fails Damaged {
-    problem: "current page 0 has a key out of place",
+test "a sealed leaf whose keys are repeated or out of order is found" {
+  expect check_split(
+    [busy(), record(each("ann", "abe"), [(1, "cook")])],
+    [spanning()],
+  ) fails Damaged { problem: "sealed page 0 can't be read" }
+}
+
+test "a current leaf whose keys are repeated or out of order is found" {
+  _ = check_split([busy()], [spanning(), record("bob", [(4, "cook")])])
+
+  // No such Leaf can be made, so its block is changed on disk, and given a valid checksum.
+  sound = copy io.read("db/current")[4..128]
+  body = sound.replace("bob", each("ann", "abe"))
+  io.open_to_write("db/current").write_at(0, checksums.wrap([0, 2], body))
+  expect check(store.open_to_read("db")) fails Damaged { problem: "current page 0 can't be read" }
+
+  io.open_to_write("db/current").write_at(0, checksums.wrap([0, 2], sound))
+  expect check(store.open_to_read("db")) succeeds
+}
+
+test "a key outside its page's range is found" {
+  var db = small_store()
+  lower = CurrentLink {
+    region: Region { high: "a" },
+    place: db.add_page(:leaf(Leaf([spanning()]))),
   }
 
-  io.remove_tree("db")
+  upper = CurrentLink { region: Region { low: "a" }, place: db.add_page(:leaf(Leaf([]))) }
+  db.set_root(db.add_page(:index(Index { current: [lower, upper] })))
+  db.save()
+  expect check(db) fails Damaged { problem: "current page 0 has a key out of place" }
+}
+
+test "a version that's too late for its page is found" {
   expect check_split([busy(), record("bo", [(4, "cook")])], [spanning()]) fails Damaged {
     problem: "sealed page 0 has a version that's too late",
   }
@@ -64,7 +92,7 @@ test "a page that was sealed too soon is found" {
 test "a page that nothing links to is found" {
   var db = small_store()
   write(edit db, "ann", "cook", 0)
-  if each(true, false) { _ = db.add_page(Page.leaf(Leaf {})) } else { _ = db.seal(:leaf([])) }
+  if each(true, false) { _ = db.add_page(Page.leaf(Leaf([]))) } else { _ = db.seal(:leaf([])) }
   db.save()
   expect check(db) fails Damaged { .. }
 }

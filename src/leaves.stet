@@ -1,6 +1,6 @@
 // The contents of a current page at the bottom of the tree.
 import bytes { Bytes }
-import ./records { Record, Version, key_weight, value_weight }
+import ./records { Record, Version, are_ordered, in_key_order, key_weight, value_weight }
 
 // A version that a transaction has written but not committed, and so has no stamp. A Record can't
 // hold one, which is what keeps drafts out of sealed pages.
@@ -8,16 +8,39 @@ pub data Draft { key: Text, owner: TransactionId, value: Text? }
 
 pub type TransactionId = distinct Int
 
-// Both lists are in the order of their keys, and have each key at most once.
-pub data Leaf { records: List<Record> = [], drafts: List<Draft> = [] }
+pub type Leaf { pub readonly records: List<Record> = [], pub readonly drafts: List<Draft> = [] }
+  // Both lists are in the order of their keys, and have each key at most once.
+  claim in_key_order(@records)
+  claim drafts_in_key_order(@drafts)
 
 // Drafts aren't saved, so after a kill there's nothing to roll back.
 pub Leaf is Bytes { skip drafts }
+
+spec fn drafts_in_key_order(drafts: [Draft]) -> Bool {
+  every i in 1..drafts.size { drafts[i - 1].key < drafts[i].key }
+}
+
+proof fn drafts_ascend(drafts: [Draft]) {
+  require drafts_in_key_order(drafts)
+
+  about drafts_in_key_order
+  claim every j in 0..drafts.size {
+    every i in 0..j { drafts[i].key < drafts[j].key }
+  }
+}
+
+pub fn Leaf.new(take records: List<Record>) -> Leaf {
+  require are_ordered(records)
+
+  Leaf { records }
+}
 
 // A draft weighs as much as it can once it's committed, so a commit never fills a page.
 fn Draft.weight(self) -> Int { key_weight(@key) + value_weight(@value) }
 
 fn Leaf.find_draft(self, key: Str) -> Int? {
+  claim every at, draft in @drafts { (result == at) == (draft.key == key) }
+
   at = @drafts.partition_point(draft => draft.key < key)
   if @drafts.get(at)?.key == key { at } else { none }
 }
@@ -25,7 +48,12 @@ fn Leaf.find_draft(self, key: Str) -> Int? {
 // Returns false, and changes nothing, if another transaction has a draft of that record.
 pub fn Leaf.add_draft(edit self, take draft: Draft) -> Bool {
   claim @records == old @records
+  claim result
+    == every other in old @drafts { other.key != draft.key or other.owner == draft.owner }
   claim if result { @drafts.has(old draft) } else { @drafts == old @drafts }
+  claim every other: Draft {
+    if other.key != draft.key { @drafts.has(other) == (old @drafts).has(other) }
+  }
 
   if @find_draft(draft.key) is some(at) {
     if @drafts[at].owner != draft.owner { return false }
@@ -39,6 +67,10 @@ pub fn Leaf.add_draft(edit self, take draft: Draft) -> Bool {
 
 pub fn Leaf.remove_draft(edit self, key: Str) -> Draft {
   claim @records == old @records
+  claim result.key == key and (old @drafts).has(result)
+  claim every draft: Draft {
+    @drafts.has(draft) == ((old @drafts).has(draft) and draft.key != key)
+  }
 
   @drafts.remove(@find_draft(key) else panic("a draft stays until its transaction ends"))
 }

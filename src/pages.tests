@@ -1,13 +1,11 @@
 import ./leaves { Draft, TransactionId }
-import ./samples { record, second }
+import ./samples { leaf_page, record, second }
 
 const small = Policy { page_size: 128, superseded: 50 }
 
 // Each version here weighs 12 more than its value, and each record 13 more than its versions.
 fn leaf_with(old_value_size: Size) -> Page {
-  :leaf(Leaf {
-    records: [record("a", [(1, "x".repeat(old_value_size)), (2, "y")]), record("b", [(3, "y")])],
-  })
+  leaf_page([record("a", [(1, "x".repeat(old_value_size)), (2, "y")]), record("b", [(3, "y")])])
 }
 
 test "a page that has room isn't split" {
@@ -29,15 +27,15 @@ test "the policy says how much is enough" {
 }
 
 test "a draft doesn't supersede the version that it would replace" {
-  var page = Page.leaf(Leaf {
-    records: [record("a", [(1, "x".repeat(500))]), record("b", [(1, "x")])],
-    drafts: [Draft { key: "a", owner: TransactionId(1), value: none }],
-  })
+  var page = leaf_page(
+    [record("a", [(1, "x".repeat(500))]), record("b", [(1, "x")])],
+    [Draft { key: "a", owner: TransactionId(1), value: none }],
+  )
 
   expect page.split(small) is :by_key("b", _)
 }
 
 test "one large record stays whole" {
-  var page = Page.leaf(Leaf { records: [record("a", [(1, "x"), (2, "y".repeat(500))])] })
+  var page = leaf_page([record("a", [(1, "x"), (2, "y".repeat(500))])])
   expect page.split(small) is :not_split
 }

@@ -5,7 +5,7 @@
 // key and time is looked up in exactly one leaf, and copies of a version are never seen twice.
 import ./indexes { CurrentLink, Extent, Place, SealedLink }
 import ./leaves { Draft, TransactionId }
-import ./records { Record, Version }
+import ./records { Record, Version, in_key_order }
 import ./regions { Region, end_of_time }
 import ./store { Store }
 
@@ -82,6 +82,12 @@ pub fn history<E>(
 }
 
 fn within(records: [Record], part: Region) -> [Record] {
+  proved require in_key_order(records)
+  claim in_key_order(result)
+  claim every record: Record {
+    result.has(record) == (records.has(record) and part.has_key(record.key))
+  }
+
   rest = records[records.partition_point(record => record.key < part.low)..]
   rest[..rest.partition_point(record => part.has_key(record.key))]
 }

@@ -11,6 +11,26 @@ pub type Record { pub readonly key: Text, pub readonly versions: List<Version> }
 
 pub Record is Bytes
 
+// Each key is there once, and in order.
+pub spec fn in_key_order(records: [Record]) -> Bool {
+  every i in 1..records.size { records[i - 1].key < records[i].key }
+}
+
+pub fn are_ordered(records: [Record]) -> Bool {
+  claim result == in_key_order(records)
+
+  every i in 1..records.size { records[i - 1].key < records[i].key }
+}
+
+pub proof fn records_ascend(records: [Record]) {
+  require in_key_order(records)
+
+  about in_key_order
+  claim every j in 0..records.size {
+    every i in 0..j { records[i].key < records[j].key }
+  }
+}
+
 // Weights are sizes in bytes, rounded up to cover what the file format adds around the texts.
 const record_overhead = 12
 const version_overhead = 12

@@ -1,6 +1,6 @@
 // Short ways to write the values that tests need.
-import ./leaves { Draft, TransactionId }
-import ./pages { Policy }
+import ./leaves { Draft, Leaf, TransactionId }
+import ./pages { Page, Policy }
 import ./records { Record, Version }
 import ./store { Store }
 import ./tree
@@ -16,6 +16,12 @@ pub fn record(key: Str, changes: [(Int, Str)]) -> Record {
   var made = Record(key, versions[0])
   for version in versions[1..] { made.add(version) }
   made
+}
+
+pub fn leaf_page(records: List<Record>, drafts: [Draft] = []) -> Page {
+  var leaf = Leaf(records)
+  for draft in drafts { expect leaf.add_draft(draft) }
+  :leaf(leaf)
 }
 
 // Opens a new database whose pages hold only a few versions.

@@ -11,6 +11,7 @@ import ./history_file { HistoryFile }
 import ./indexes { Extent, Generation, Place, Slot }
 import ./pages { Page, Policy, SealedPage }
 import ./readers
+import ./records { are_ordered, in_key_order }
 
 pub type Store {
   folder: Path,
@@ -135,7 +136,11 @@ pub fn Store.seal(edit self, page: SealedPage) -> Extent {
 }
 
 pub fn Store.sealed_page(self, extent: Extent) -> SealedPage {
-  bytes.try_decode<SealedPage>(@history.read(extent)) else fail history_file.damaged(extent)
+  claim if succeeds and result is :leaf(records) { in_key_order(records) }
+
+  page = bytes.try_decode<SealedPage>(@history.read(extent)) else fail history_file.damaged(extent)
+  if page is :leaf(records) and not are_ordered(records) { fail history_file.damaged(extent) }
+  page
 }
 
 // Roughly how many bytes the next save will write.

@@ -1,11 +1,11 @@
 import system { FakeDisk }
 import ./checksums { Damaged }
-import ./leaves { Draft, Leaf, TransactionId }
-import ./samples { record, small_store }
+import ./leaves { Draft, TransactionId }
+import ./samples { leaf_page, record, small_store }
 
 with Fs, Disk, FileInfo, FileControl = FakeDisk.new()
 
-fn page_of(value: Str) -> Page { :leaf(Leaf { records: [record("ann", [(1, value)])] }) }
+fn page_of(value: Str) -> Page { leaf_page([record("ann", [(1, value)])]) }
 
 test "saved pages of any size are there when the store is opened again" {
   page = page_of("x".repeat(each(1, 1000)))
@@ -24,7 +24,7 @@ test "saved pages of any size are there when the store is opened again" {
 
 test "a draft outlasts a save in memory, but never reaches the disk" {
   draft = Draft { key: "ann", owner: TransactionId(1), value: "unconfirmed" }
-  page = Page.leaf(Leaf { drafts: [draft] })
+  page = leaf_page([], [draft])
   var store = small_store()
   place = store.add_page(page)
   store.save()

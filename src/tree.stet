@@ -7,7 +7,7 @@ import ./store { Store }
 
 // Calls `change` on the current leaf that covers `key`, and splits the pages that this fills.
 pub fn change_leaf(edit store: Store, key: Str, change: fn(edit Leaf)) {
-  root = if store.head.root is some(place) { store.take_page(place) } else { Page.leaf(Leaf {}) }
+  root = if store.head.root is some(place) { store.take_page(place) } else { Page.leaf(Leaf([])) }
   var top = change_below(edit store, root, regions.everything(), key, change)
   while top.link_count() > 1 {
     top = add_parts(edit store, :index(top), regions.everything())

@@ -25,7 +25,7 @@ test "superseded versions split a page by time" {
   expect tree.sealed_page(root.sealed[0].extent)
     == :leaf([record("ann", [(0, "v0"), (1, "v1"), (2, "v2"), (3, "v3"), (4, "v4")])])
   expect tree.take_page(root.current[0].place)
-    == :leaf(Leaf { records: [record("ann", [(4, "v4")]), record("b", [(5, "v5")])] })
+    == :leaf(Leaf([record("ann", [(4, "v4")]), record("b", [(5, "v5")])]))
 }
 
 test "a long history leaves few current pages" {
