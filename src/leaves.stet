@@ -1,12 +1,17 @@
 // The contents of a current page at the bottom of the tree.
 import bytes { Bytes }
-import ./records { Record, Version, are_ordered, in_key_order, key_weight, value_weight }
+import ./records {
+  Record, Version, are_ordered, has_version, in_key_order, key_weight, value_weight,
+}
 
 // A version that a transaction has written but not committed, and so has no stamp. A Record can't
 // hold one, which is what keeps drafts out of sealed pages.
 pub data Draft { key: Text, owner: TransactionId, value: Text? }
 
 pub type TransactionId = distinct Int
+
+// What a transaction does to one record. A value of none deletes it.
+pub type Change = write(owner: TransactionId, value: Text?) | commit(stamp: Moment) | roll_back
 
 pub type Leaf { pub readonly records: List<Record> = [], pub readonly drafts: List<Draft> = [] }
   // Both lists are in the order of their keys, and have each key at most once.
@@ -77,6 +82,20 @@ pub fn Leaf.remove_draft(edit self, key: Str) -> Draft {
 
 // Turns a draft into a version. Deleting a record that doesn't exist leaves none.
 pub fn Leaf.commit_draft(edit self, key: Str, stamp: Moment) {
+  claim @exact_weight() <= (old self).exact_weight()
+  claim @drafts.size == old @drafts.size - 1
+
+  // No version is lost or changed, and the only one that's added is the draft's.
+  claim every other: Text, version: Version {
+    has_version(@records, other, version)
+      == (has_version(old @records, other, version)
+        or (other == key
+          and version.stamp == stamp
+          and (old @drafts).any(draft => draft.key == key and draft.value == version.value)
+          and (version.value is not none
+            or (old @records).any(record => record.key == key and not record.is_deleted()))))
+  }
+
   version = Version { stamp, value: @remove_draft(key).value }
   at = @records.partition_point(record => record.key < key)
   if edit @records.get(at) is some(record) and record.key == key {
@@ -84,6 +103,17 @@ pub fn Leaf.commit_draft(edit self, key: Str, stamp: Moment) {
   } else if version.value is not none {
     @records.insert(at, Record(key, version))
   }
+}
+
+// Returns false if a write conflicts with another transaction's draft.
+pub fn Leaf.apply(edit self, key: Str, change: Change) -> Bool {
+  match change {
+    :write(owner, value) => return @add_draft(Draft { key, owner, value })
+    :commit(stamp) => @commit_draft(key, stamp)
+    :roll_back => _ = @remove_draft(key)
+  }
+
+  true
 }
 
 pub spec fn Leaf.exact_weight(self) -> Int {
@@ -142,14 +172,22 @@ pub fn Leaf.split_off_past(edit self) -> List<Record> {
 
 // The key that divides the weight most evenly, or none if the page is about a single record.
 pub fn Leaf.key_boundary(self) -> Text? {
+  claim if @drafts.size > 1 { result is not none }
+
   var items = List<(Str, Int)>()
   for record in @records { items.push((record.key, record.weight())) }
   for draft in @drafts { items.push((draft.key, draft.weight())) }
+  prove every draft in @drafts { items.any(item => item.0 == draft.key) }
   items.sort()
+  prove every draft in @drafts { items.any(item => item.0 == draft.key) }
+  prove if @drafts.size > 1 { @drafts[0].key != @drafts[1].key }
+  prove if @drafts.size > 1 { items.any(item => item.0 != items[0].0) }
 
   total = @weight()
   var candidates = List<(Int, Str)>(), below = 0
   for at, (key, weight) in items {
+    invariant candidates.size > 0 or every i in 0..at { items[i].0 == items[0].0 }
+
     if at > 0 and key != items[at - 1].0 { candidates.push(((total - 2 * below).abs(), key)) }
     below += weight
   }

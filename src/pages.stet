@@ -83,6 +83,16 @@ fn Page.is_full(self, policy: Policy) -> Bool {
   @weight() + page_overhead > policy.page_size
 }
 
+pub spec fn Page.has_room(self, policy: Policy) -> Bool {
+  @exact_weight() + page_overhead <= policy.page_size
+}
+
+// A commit stamps a leaf's drafts one at a time, and a time split in between would seal a page that
+// lacks the later ones. So a leaf with several drafts is never left full.
+pub spec fn Page.is_settled(self, policy: Policy) -> Bool {
+  if self is :leaf(leaf) and leaf.drafts.size > 1 { @has_room(policy) } else { true }
+}
+
 // Roughly how many bytes the page takes beyond its first block. Only a page with few items is left
 // that large, so the others aren't weighed.
 pub fn Page.overflow(self, policy: Policy) -> Int {
@@ -108,8 +118,8 @@ pub fn Page.split(edit self, policy: Policy) -> Split {
         >= policy.superseded * (old self).exact_weight())
 
   // A page that has room is left alone.
-  claim if (old self).exact_weight() + page_overhead <= policy.page_size { result is :not_split }
-  claim if result is :not_split { self == old self }
+  claim if (old self).has_room(policy) { result is :not_split }
+  claim if result is :not_split { self == old self and @is_settled(policy) }
 
   // A sealed leaf has the committed versions and nothing else, and the drafts all stay.
   claim if old self is :leaf(was) and result is :by_time(boundary, past) {

@@ -31,6 +31,10 @@ pub proof fn records_ascend(records: [Record]) {
   }
 }
 
+pub spec fn has_version(records: [Record], key: Str, version: Version) -> Bool {
+  any record in records { record.key == key and record.versions.has(version) }
+}
+
 // Weights are sizes in bytes, rounded up to cover what the file format adds around the texts.
 const record_overhead = 12
 const version_overhead = 12

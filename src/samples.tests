@@ -32,8 +32,8 @@ pub fn small_store() -> Store {
 
 // Commits one version at that second, where "" is a deletion.
 pub fn write(edit pages: Store, key: Str, value: Str, n: Int) {
-  draft = Draft { key, owner: TransactionId(0), value: if value.is_empty() { none } else { value } }
-  tree.change_leaf(edit pages, key, (edit leaf) => { _ = leaf.add_draft(draft) })
-  tree.change_leaf(edit pages, key, (edit leaf) => leaf.commit_draft(key, second(n)))
+  drafted: Text? = if value.is_empty() { none } else { value }
+  expect tree.change_leaf(edit pages, key, :write(TransactionId(0), drafted))
+  expect tree.change_leaf(edit pages, key, :commit(second(n)))
   pages.set_last_commit(second(n))
 }

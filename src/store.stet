@@ -23,6 +23,8 @@ pub type Store {
   kept: Map<Slot, SavedPage> = Map(),
   turn: io.Lock?,  // This keeps other writers out.
 }
+  claim every _, page in @changed { page.is_settled(@head.policy) }
+  claim every _, saved in @kept { saved.page.is_settled(@head.policy) }
 
 pub data SavedPage { page: Page, slots: List<Slot> }
 
@@ -106,11 +108,14 @@ pub fn Store.with_page<E>(self, place: Place, use: fn(Page) fails E) {
 pub fn Store.read_page(self, place: Place) -> SavedPage {
   (stored, slots) = @current.read(place)
   page = bytes.try_decode<Page>(stored) else fail current_file.damaged(place)
+  if page is :leaf(leaf) and not leaf.drafts.is_empty() { panic("drafts are never saved") }
   SavedPage { page, slots }
 }
 
 // Removes a current page, so that it can be changed and then added at another place.
 pub fn Store.take_page(edit self, place: Place) -> Page {
+  claim if succeeds { result.is_settled(@head.policy) }
+
   if @changed.swap_remove(place.slot) is some(page) {
     @overflow -= page.overflow(@head.policy)
     @head.space.release(place.slot)
@@ -123,6 +128,8 @@ pub fn Store.take_page(edit self, place: Place) -> Page {
 }
 
 pub fn Store.add_page(edit self, take page: Page) -> Place {
+  proved require page.is_settled(@head.policy)
+
   slot = @head.space.allocate()
   @overflow += page.overflow(@head.policy)
   @changed[slot] = page

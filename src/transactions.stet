@@ -1,6 +1,6 @@
 // Transactions, with snapshot isolation. Each reads the records as they stood when it began, with
 // its own drafts on top. It can't write a record that another has written since then.
-import ./leaves { Draft, TransactionId }
+import ./leaves { Leaf, TransactionId }
 import ./queries { Visits }
 import ./regions { Region }
 import ./stamps { Period }
@@ -19,9 +19,7 @@ pub fn begin(store: Store, id: TransactionId) -> Transaction {
 pub fn Transaction.write(edit self, edit store: Store, key: Str, value: Str?) -> Bool {
   if @has_missed_a_version(store, key) { return false }
 
-  draft = Draft { key, owner: @id, value }
-  var is_added = false
-  tree.change_leaf(edit store, key, (edit leaf) => is_added = leaf.add_draft(draft))
+  is_added = tree.change_leaf(edit store, key, :write(@id, value))
   if is_added { _ = @written.add(key) }
   is_added
 }
@@ -38,23 +36,18 @@ fn Transaction.has_missed_a_version(self, store: Store, key: Str) -> Bool {
 // Gives all the drafts one stamp, and returns it. The commit is durable after the store's next
 // save.
 pub fn Transaction.commit(take self, edit store: Store, now: Moment, asked: Period?) -> Moment {
+  // A leaf isn't split by time while it has some of these versions and awaits others, which would
+  // belong in the sealed page too.
+  claim before Leaf.split_off_past(leaf) { leaf.drafts.is_empty() }
+
   stamp = stamps.next_stamp(store.head.last_commit, now, asked)
-
-  // A leaf mustn't be split by time while it has some of these versions and awaits others, since
-  // they'd belong in the sealed page. It won't be: stamping adds no weight, and the only leaves
-  // that are left full have a single record.
-  for key in @written {
-    tree.change_leaf(edit store, key, (edit leaf) => leaf.commit_draft(key, stamp))
-  }
-
+  for key in @written { _ = tree.change_leaf(edit store, key, :commit(stamp)) }
   store.set_last_commit(stamp)
   stamp
 }
 
 pub fn Transaction.roll_back(take self, edit store: Store) {
-  for key in @written {
-    tree.change_leaf(edit store, key, (edit leaf) => { _ = leaf.remove_draft(key) })
-  }
+  for key in @written { _ = tree.change_leaf(edit store, key, :roll_back) }
 }
 
 // Passes `found` each record among the region's keys as this transaction sees it, in order.

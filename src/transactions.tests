@@ -1,5 +1,6 @@
 import io
 import system { FakeDisk }
+import ./pages { Policy }
 import ./samples { second, small_store, write }
 
 with Fs, Disk, FileInfo, FileControl = FakeDisk.new()
@@ -59,4 +60,16 @@ test "a draft stays current, and off the disk, while its page is sealed again an
   expect not io.read("db/history").contains("draft") and not io.read("db/current").contains("draft")
   _ = slow.commit(edit db, second(50), none)
   expect committed(db) == "an=v49 ann=draft"
+}
+
+test "however full its leaf is, a commit is read whole at its own stamp" {
+  store.create("db", Policy { page_size: 256, superseded: 1 })
+  var db = store.open_to_write("db")
+  value = "x".repeat(each(1..=200))
+  for n in 0..3 {
+    var both = begin(db, TransactionId(n))
+    expect both.write(edit db, "a", "{value}{n}") and both.write(edit db, "b", "{n}")
+    _ = both.commit(edit db, second(n), none)
+    expect committed(db) == "a={value}{n} b={n}"
+  }
 }

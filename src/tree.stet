@@ -1,19 +1,26 @@
 // Changes to the tree. They go down through current pages alone, and splits come back up.
 import ./indexes { CurrentLink, Index, SealedLink }
-import ./leaves { Leaf }
+import ./leaves { Change, Leaf }
 import ./pages { Page }
 import ./regions { Region }
 import ./store { Store }
 
-// Calls `change` on the current leaf that covers `key`, and splits the pages that this fills.
-pub fn change_leaf(edit store: Store, key: Str, change: fn(edit Leaf)) {
+// Changes the current leaf that covers `key`, and splits the pages that this fills. Returns false
+// if a write conflicts with another transaction's draft.
+pub fn change_leaf(edit store: Store, key: Str, change: Change) -> Bool {
+  claim before Leaf.split_off_past(leaf) {
+    if change is :commit(_) { leaf.drafts.is_empty() }
+  }
+
   root = if store.head.root is some(place) { store.take_page(place) } else { Page.leaf(Leaf([])) }
-  var top = change_below(edit store, root, regions.everything(), key, change)
+  var is_applied = false
+  var top = change_below(edit store, root, regions.everything(), key, change, edit is_applied)
   while top.link_count() > 1 {
     top = add_parts(edit store, :index(top), regions.everything())
   }
 
   store.set_root(top.current[0].place)
+  is_applied
 }
 
 // Returns the links to what the page has become.
@@ -22,14 +29,21 @@ fn change_below(
   take page: Page,
   take region: Region,
   key: Str,
-  change: fn(edit Leaf),
+  change: Change,
+  edit is_applied: Bool,
 ) -> Index {
+  proved require page.is_settled(store.head.policy)
+  claim before Leaf.split_off_past(leaf) {
+    if change is :commit(_) { leaf.drafts.is_empty() }
+  }
+
   match edit page {
-    :leaf(leaf) => change(edit leaf)
+    :leaf(leaf) => is_applied = leaf.apply(key, change)
     :index(index) => {
       at = index.position_of(key)
       link = index.current[at]
-      parts = change_below(edit store, store.take_page(link.place), link.region, key, change)
+      child = store.take_page(link.place)
+      parts = change_below(edit store, child, link.region, key, change, edit is_applied)
       index.replace_link(at, parts)
     }
   }
@@ -39,6 +53,12 @@ fn change_below(
 
 // Adds a page to the store, split as often as it needs to be, and returns the links to its parts.
 fn add_parts(edit store: Store, take page: Page, take region: Region) -> Index {
+  claim before Leaf.split_off_past(part) {
+    page is :leaf(leaf)
+      and not page.has_room(old store.head.policy)
+      and part.drafts.size <= leaf.drafts.size
+  }
+
   match take page.split(store.head.policy) {
     :not_split => Index { current: [CurrentLink { region, place: store.add_page(page) }] }
     :by_time(boundary, past) => {
