@@ -82,10 +82,10 @@ fn Audit.sealed_page(edit self, store: Store, link: SealedLink) {
     }
     :index(links) => {
       @totals.sealed.indexes += 1
-      check_links(address, Index { sealed: links }, link.region)
+      check_links(address, Index.of_sealed(links), link.region)
       for child in links { @sealed_page(store, child) }
       ended = links.filter(child => child.region.through <= link.region.through)
-      (Index { sealed: ended }.weight(), Index { sealed: links }.weight())
+      (Index.of_sealed(ended).weight(), Index.of_sealed(links).weight())
     }
   }
 

@@ -12,7 +12,9 @@ fn check_split(past: List<Record>, present: List<Record>, present_after: Int = 3
   sealed = SealedLink { region: Region { through: second(3) }, extent: db.seal(:leaf(past)) }
   place = db.add_page(:leaf(Leaf(present)))
   current = CurrentLink { region: Region { after: second(present_after) }, place }
-  db.set_root(db.add_page(:index(Index { current: [current], sealed: [sealed] })))
+  var root = Index.of_current(current)
+  root.append(Index.of_sealed([sealed]))
+  db.set_root(db.add_page(:index(root)))
   db.set_last_commit(second(9))
   db.save()
   check(db)
@@ -66,7 +68,9 @@ test "a key outside its page's range is found" {
   }
 
   upper = CurrentLink { region: Region { low: "a" }, place: db.add_page(:leaf(Leaf([]))) }
-  db.set_root(db.add_page(:index(Index { current: [lower, upper] })))
+  var root = Index.of_current(lower)
+  root.append(Index.of_current(upper))
+  db.set_root(db.add_page(:index(root)))
   db.save()
   expect check(db) fails Damaged { problem: "current page 0 has a key out of place" }
 }

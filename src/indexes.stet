@@ -1,4 +1,5 @@
 // The contents of a current page above the leaves: links whose regions tile the page's own.
+import bytes { Bytes }
 import ./regions { Region, is_below }
 
 // The position of a block in the file of current pages.
@@ -18,8 +19,59 @@ pub data CurrentLink { region: Region, place: Place }
 // Several pages may have a copy of one sealed link, so its region can reach beyond theirs.
 pub data SealedLink { region: Region, extent: Extent }
 
-// The current links are in the order of their keys.
-pub data Index { current: List<CurrentLink> = [], sealed: List<SealedLink> = [] }
+pub type Index {
+  pub readonly current: List<CurrentLink> = [],
+  pub readonly sealed: List<SealedLink> = [],
+}
+  // The current links are in the order of their keys, and each begins where the last one ends.
+  claim every link in @current { is_below(link.region.low, link.region.high) }
+  claim every i in 1..@current.size { @current[i - 1].region.high == @current[i].region.low }
+
+pub Index is Bytes
+
+pub spec fn links_at(current: [CurrentLink], sealed: [SealedLink], key: Str, time: Moment) -> Int {
+  current.count(link => link.region.has(key, time))
+    + sealed.count(link => link.region.has(key, time))
+}
+
+pub spec fn Index.links_at(self, key: Str, time: Moment) -> Int {
+  links_at(@current, @sealed, key, time)
+}
+
+// Whether the current links cover just the keys from `low` up to `high`.
+pub spec fn Index.spans(self, low: Str, high: Text?) -> Bool {
+  @current.size > 0
+    and @current[0].region.low == low
+    and @current[@current.size - 1].region.high == high
+}
+
+proof fn links_ascend(current: [CurrentLink]) {
+  require every link in current { is_below(link.region.low, link.region.high) }
+  require every i in 1..current.size { current[i - 1].region.high == current[i].region.low }
+  claim every j in 0..current.size {
+    every i in 0..j { current[i].region.low < current[j].region.low }
+  }
+}
+
+pub fn Index.of_current(take link: CurrentLink) -> Index {
+  proved require is_below(link.region.low, link.region.high)
+
+  Index { current: [link] }
+}
+
+pub fn Index.of_sealed(take sealed: List<SealedLink>) -> Index { Index { sealed } }
+
+// Adds the links for the next keys, or for other times.
+pub fn Index.append(edit self, take more: Index) {
+  proved require if @current.last() is some(last) and more.current.first() is some(next) {
+    last.region.high == next.region.low
+  }
+
+  claim @current == old @current + more.current and @sealed == old @sealed + more.sealed
+
+  @current.append(more.current)
+  @sealed.append(more.sealed)
+}
 
 // What the file format adds to a link's two keys, rounded up.
 const current_link_overhead = 48
@@ -35,11 +87,25 @@ pub fn Index.link_count(self) -> Int { @current.size + @sealed.size }
 
 // The position of the current link that leads to this key.
 pub fn Index.position_of(self, key: Str) -> Int {
+  claim if @current.size > 0
+      and @current[0].region.low <= key
+      and is_below(key, @current[@current.size - 1].region.high) {
+    0 <= result < @current.size and @current[result].region.has_key(key)
+  }
+
   @current.partition_point(link => link.region.low <= key) - 1
 }
 
 // Replaces a current link with the links to whatever its page has become.
 pub fn Index.replace_link(edit self, at: Int, take parts: Index) {
+  proved require 0 <= at < @current.size
+  proved require parts.spans(@current[at].region.low, @current[at].region.high)
+  claim @current == (old @current)[..at] + parts.current + (old @current)[at + 1..]
+  claim every key: Text, time: Moment {
+    @links_at(key, time) + (old @current)[at].region.share(key, time)
+      == (old self).links_at(key, time) + parts.links_at(key, time)
+  }
+
   @current.remove(at)
   for offset, link in take parts.current { @current.insert(at + offset, link) }
   @sealed.append(parts.sealed)
@@ -84,6 +150,7 @@ pub fn Index.superseded_weight(self) -> Int {
 // Returns the links for the times through `boundary`, to be sealed. A link that spans the boundary
 // ends up on both sides.
 pub fn Index.split_off_past(edit self, boundary: Moment) -> List<SealedLink> {
+  proved require every link in @current { boundary <= link.region.after }
   claim @current == old @current
 
   // Whatever time a link covers, it's still found on that time's side of the boundary.
@@ -91,6 +158,12 @@ pub fn Index.split_off_past(edit self, boundary: Moment) -> List<SealedLink> {
     if link.region.has_time(time) {
       (old @sealed).has(link) == if time <= boundary { result.has(link) } else { @sealed.has(link) }
     }
+  }
+
+  // Each key and time has as many links on its side as it had before.
+  claim every key: Text, time: Moment {
+    (old self).links_at(key, time)
+      == if time <= boundary { links_at([], result, key, time) } else { @links_at(key, time) }
   }
 
   past = @sealed.filter(link => link.region.after < boundary)
@@ -116,6 +189,15 @@ pub fn Index.split_off_keys(edit self, boundary: Str) -> Index {
 
   claim @current + result.current == old @current
 
+  // Each key and time has as many links on its side as it had before.
+  claim if (old @current).any(link => link.region.low == boundary) {
+    every key: Text, time: Moment {
+      (old self).links_at(key, time)
+        == if key < boundary { @links_at(key, time) } else { result.links_at(key, time) }
+    }
+  }
+
+  proof links_ascend(@current)
   upper = Index {
     current: @current.split_off(@current.partition_point(link => link.region.low < boundary)),
     sealed: @sealed.filter(link => is_below(boundary, link.region.high)),

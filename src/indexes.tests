@@ -1,3 +1,4 @@
+import bytes
 import ./samples { second }
 
 fn current(low: Str, high: Str?, after: Int) -> CurrentLink {
@@ -50,4 +51,11 @@ test "a key split copies the link that spans it" {
   expect upper.sealed == [sealed("", none, 0, 2), sealed("m", none, 2, 8)]
   expect index.current == [current("", "m", 5)] and upper.current == [current("m", none, 8)]
   expect upper.key_boundary() is none
+}
+
+test "links that leave a gap between their keys can't be read from disk" {
+  stored = bytes.encode(Index { current: [current("", "middle", 5), current("middle", none, 8)] })
+  var changed = copy stored
+  changed[stored.find_bytes("middle") else panic("no key")] = each('a', 'z')
+  expect bytes.try_decode<Index>(stored) is not none and bytes.try_decode<Index>(changed) is none
 }

@@ -33,6 +33,11 @@ pub fn Region.has_time(self, time: Moment) -> Bool { @after < time <= @through }
 
 pub fn Region.has(self, key: Str, time: Moment) -> Bool { @has_key(key) and @has_time(time) }
 
+// How many pages should be responsible for this key and time, if together they cover the region.
+pub spec fn Region.share(self, key: Str, time: Moment) -> Int {
+  if @has(key, time) { 1 } else { 0 }
+}
+
 pub fn is_below(key: Str, high: Str?) -> Bool {
   limit = high else return true
   key < limit

@@ -2,8 +2,14 @@
 import ./indexes { CurrentLink, Index, SealedLink }
 import ./leaves { Change, Leaf }
 import ./pages { Page }
-import ./regions { Region }
+import ./regions { Region, is_below }
 import ./store { Store }
+
+// Whether each key and time in the region has exactly one of these links, and no other has any.
+spec fn replaces(parts: Index, region: Region) -> Bool {
+  parts.spans(region.low, region.high)
+    and every key: Text, time: Moment { parts.links_at(key, time) == region.share(key, time) }
+}
 
 // Changes the current leaf that covers `key`, and splits the pages that this fills. Returns false
 // if a write conflicts with another transaction's draft.
@@ -33,6 +39,8 @@ fn change_below(
   edit is_applied: Bool,
 ) -> Index {
   proved require page.is_settled(store.head.policy)
+  proved require is_below(region.low, region.high)
+  claim if succeeds { replaces(result, region) }
   claim before Leaf.split_off_past(leaf) {
     if change is :commit(_) { leaf.drafts.is_empty() }
   }
@@ -53,6 +61,8 @@ fn change_below(
 
 // Adds a page to the store, split as often as it needs to be, and returns the links to its parts.
 fn add_parts(edit store: Store, take page: Page, take region: Region) -> Index {
+  proved require is_below(region.low, region.high)
+  claim if succeeds { replaces(result, region) }
   claim before Leaf.split_off_past(part) {
     page is :leaf(leaf)
       and not page.has_room(old store.head.policy)
@@ -60,20 +70,22 @@ fn add_parts(edit store: Store, take page: Page, take region: Region) -> Index {
   }
 
   match take page.split(store.head.policy) {
-    :not_split => Index { current: [CurrentLink { region, place: store.add_page(page) }] }
+    :not_split => Index.of_current(CurrentLink { region, place: store.add_page(page) })
     :by_time(boundary, past) => {
       (earlier, later) = region.cut_at_time(boundary)
       link = SealedLink { region: earlier, extent: store.seal(past) }
       var parts = add_parts(edit store, page, later)
-      parts.sealed.push(link)
+      parts.append(Index.of_sealed([link]))
       parts
     }
     :by_key(boundary, upper_page) => {
+      if boundary <= region.low or not is_below(boundary, region.high) {
+        panic("a page's keys are in its region")
+      }
+
       (lower, upper) = region.cut_at_key(boundary)
       var parts = add_parts(edit store, page, lower)
-      upper_parts = add_parts(edit store, upper_page, upper)
-      parts.current.append(upper_parts.current)
-      parts.sealed.append(upper_parts.sealed)
+      parts.append(add_parts(edit store, upper_page, upper))
       parts
     }
   }
