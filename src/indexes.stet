@@ -34,6 +34,13 @@ pub spec fn links_at(current: [CurrentLink], sealed: [SealedLink], key: Str, tim
     + sealed.count(link => link.region.has(key, time))
 }
 
+// Whether each key and time in the region has exactly one link.
+pub spec fn tiles(current: [CurrentLink], sealed: [SealedLink], region: Region) -> Bool {
+  every key: Text, time: Moment {
+    if region.has(key, time) { links_at(current, sealed, key, time) == 1 }
+  }
+}
+
 pub spec fn Index.links_at(self, key: Str, time: Moment) -> Int {
   links_at(@current, @sealed, key, time)
 }

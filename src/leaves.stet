@@ -116,6 +116,10 @@ pub fn Leaf.apply(edit self, key: Str, change: Change) -> Bool {
   true
 }
 
+spec fn Leaf.has_key(self, key: Str) -> Bool {
+  @records.any(record => record.key == key) or @drafts.any(draft => draft.key == key)
+}
+
 pub spec fn Leaf.exact_weight(self) -> Int {
   @records.sum(record => record.exact_weight()) + @drafts.sum(draft => draft.weight())
 }
@@ -174,11 +178,21 @@ pub fn Leaf.split_off_past(edit self) -> List<Record> {
 pub fn Leaf.key_boundary(self) -> Text? {
   claim if @drafts.size > 1 { result is not none }
 
+  // Neither side is empty.
+  claim if result is some(boundary) {
+    (@records.any(record => record.key < boundary) or @drafts.any(draft => draft.key < boundary))
+      and @has_key(boundary)
+  }
+
   var items = List<(Str, Int)>()
   for record in @records { items.push((record.key, record.weight())) }
   for draft in @drafts { items.push((draft.key, draft.weight())) }
   prove every draft in @drafts { items.any(item => item.0 == draft.key) }
+  prove every item in items { @has_key(item.0) }
   items.sort()
+  prove every item in items { @has_key(item.0) }
+  prove every item in items { items[0].0 <= item.0 }
+  prove every i in 1..items.size { items[i - 1].0 <= items[i].0 }
   prove every draft in @drafts { items.any(item => item.0 == draft.key) }
   prove if @drafts.size > 1 { @drafts[0].key != @drafts[1].key }
   prove if @drafts.size > 1 { items.any(item => item.0 != items[0].0) }
@@ -186,7 +200,10 @@ pub fn Leaf.key_boundary(self) -> Text? {
   total = @weight()
   var candidates = List<(Int, Str)>(), below = 0
   for at, (key, weight) in items {
+    invariant candidates.size <= at
     invariant candidates.size > 0 or every i in 0..at { items[i].0 == items[0].0 }
+
+    invariant every candidate in candidates { items[0].0 < candidate.1 and @has_key(candidate.1) }
 
     if at > 0 and key != items[at - 1].0 { candidates.push(((total - 2 * below).abs(), key)) }
     below += weight

@@ -1,8 +1,9 @@
 // The two kinds of page, and the choice of how to split a full one.
 import bytes { Bytes }
-import ./indexes { Index, SealedLink }
+import ./indexes { Index, SealedLink, tiles }
 import ./leaves { Leaf }
 import ./records { Record }
+import ./regions { Region, is_below }
 
 // A page that covers the present.
 pub type Page = leaf(Leaf) | index(Index)
@@ -41,6 +42,23 @@ const page_overhead = 40
 // An index with fewer links isn't full however long its keys are. Otherwise each new root could
 // be as full as the last, and the tree would grow without end.
 const min_links_to_split = 8
+
+// Whether a link with this region may lead to the page.
+pub spec fn Page.fits(self, region: Region) -> Bool {
+  match self {
+    :leaf(leaf) => leaf.records.all(record => region.has_key(record.key))
+      and leaf.drafts.all(draft => region.has_key(draft.key))
+    :index(index) =>
+      index.spans(region.low, region.high) and tiles(index.current, index.sealed, region)
+  }
+}
+
+pub spec fn SealedPage.fits(self, region: Region) -> Bool {
+  match self {
+    :leaf(records) => records.all(record => region.has_key(record.key))
+    :index(links) => tiles([], links, region)
+  }
+}
 
 pub spec fn Page.exact_weight(self) -> Int {
   match self {
@@ -130,11 +148,36 @@ pub fn Page.split(edit self, policy: Policy) -> Split {
       and now.drafts == was.drafts
   }
 
+  claim every region: Region {
+    if (old self).fits(region) { result.fits(self, region) }
+  }
+
   if not @is_full(policy) { return :not_split }
   if policy.is_enough(@superseded_weight(), @weight()) { @split_by_time() } else { @split_by_key() }
 }
 
+// Whether the part that left a page, and the part that was kept, each fit their side of its region.
+spec fn Split.fits(self, kept: Page, region: Region) -> Bool {
+  match self {
+    :not_split => kept.fits(region)
+    :by_time(boundary, past) => {
+      (earlier, later) = region.cut_at_time(boundary)
+      past.fits(earlier) and kept.fits(later)
+    }
+    :by_key(boundary, upper) => {
+      region.low < boundary
+        and is_below(boundary, region.high)
+        and kept.fits(Region { ..region, high: boundary })
+        and upper.fits(Region { ..region, low: boundary })
+    }
+  }
+}
+
 fn Page.split_by_time(edit self) -> Split {
+  claim every region: Region {
+    if (old self).fits(region) { result.fits(self, region) }
+  }
+
   match edit self {
     :leaf(leaf) => {
       boundary = leaf.time_boundary() else panic("what's superseded was once committed")
@@ -148,6 +191,10 @@ fn Page.split_by_time(edit self) -> Split {
 }
 
 fn Page.split_by_key(edit self) -> Split {
+  claim every region: Region {
+    if (old self).fits(region) { result.fits(self, region) }
+  }
+
   match edit self {
     :leaf(leaf) => {
       boundary = leaf.key_boundary() else return :not_split

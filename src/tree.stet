@@ -1,7 +1,7 @@
 // Changes to the tree. They go down through current pages alone, and splits come back up.
 import ./indexes { CurrentLink, Index, SealedLink }
 import ./leaves { Change, Leaf }
-import ./pages { Page }
+import ./pages { Page, SealedPage }
 import ./regions { Region, is_below }
 import ./store { Store }
 
@@ -11,14 +11,32 @@ spec fn replaces(parts: Index, region: Region) -> Bool {
     and every key: Text, time: Moment { parts.links_at(key, time) == region.share(key, time) }
 }
 
+spec fn taken_pages_fit() -> Bool {
+  every take_linked(_, link) returned page { page.fits(link.region) }
+}
+
 // Changes the current leaf that covers `key`, and splits the pages that this fills. Returns false
 // if a write conflicts with another transaction's draft.
 pub fn change_leaf(edit store: Store, key: Str, change: Change) -> Bool {
+  // If the pages that it takes fit their links, so do all those that it puts back.
+  claim before link_current(_, added, its_region) {
+    if taken_pages_fit() { added.fits(its_region) }
+  }
+
+  claim before link_sealed(_, added, its_region) {
+    if taken_pages_fit() { added.fits(its_region) }
+  }
+
   claim before Leaf.split_off_past(leaf) {
     if change is :commit(_) { leaf.drafts.is_empty() }
   }
 
-  root = if store.head.root is some(place) { store.take_page(place) } else { Page.leaf(Leaf([])) }
+  root = if store.head.root is some(place) {
+    take_linked(edit store, CurrentLink { region: regions.everything(), place })
+  } else {
+    Page.leaf(Leaf([]))
+  }
+
   var is_applied = false
   var top = change_below(edit store, root, regions.everything(), key, change, edit is_applied)
   while top.link_count() > 1 {
@@ -45,12 +63,20 @@ fn change_below(
     if change is :commit(_) { leaf.drafts.is_empty() }
   }
 
+  claim before link_current(_, added, its_region) {
+    if page.fits(region) and region.has_key(key) and taken_pages_fit() { added.fits(its_region) }
+  }
+
+  claim before link_sealed(_, added, its_region) {
+    if page.fits(region) and region.has_key(key) and taken_pages_fit() { added.fits(its_region) }
+  }
+
   match edit page {
     :leaf(leaf) => is_applied = leaf.apply(key, change)
     :index(index) => {
       at = index.position_of(key)
       link = index.current[at]
-      child = store.take_page(link.place)
+      child = take_linked(edit store, link)
       parts = change_below(edit store, child, link.region, key, change, edit is_applied)
       index.replace_link(at, parts)
     }
@@ -69,13 +95,21 @@ fn add_parts(edit store: Store, take page: Page, take region: Region) -> Index {
       and part.drafts.size <= leaf.drafts.size
   }
 
+  claim before link_current(_, added, its_region) {
+    if page.fits(region) { added.fits(its_region) }
+  }
+
+  claim before link_sealed(_, added, its_region) {
+    if page.fits(region) { added.fits(its_region) }
+  }
+
   match take page.split(store.head.policy) {
-    :not_split => Index.of_current(CurrentLink { region, place: store.add_page(page) })
+    :not_split => link_current(edit store, page, region)
     :by_time(boundary, past) => {
       (earlier, later) = region.cut_at_time(boundary)
-      link = SealedLink { region: earlier, extent: store.seal(past) }
+      sealed = link_sealed(edit store, past, earlier)
       var parts = add_parts(edit store, page, later)
-      parts.append(Index.of_sealed([link]))
+      parts.append(sealed)
       parts
     }
     :by_key(boundary, upper_page) => {
@@ -89,4 +123,17 @@ fn add_parts(edit store: Store, take page: Page, take region: Region) -> Index {
       parts
     }
   }
+}
+
+fn take_linked(edit store: Store, link: CurrentLink) -> Page { store.take_page(link.place) }
+
+fn link_current(edit store: Store, take page: Page, take region: Region) -> Index {
+  proved require page.is_settled(store.head.policy)
+  proved require is_below(region.low, region.high)
+
+  Index.of_current(CurrentLink { region, place: store.add_page(page) })
+}
+
+fn link_sealed(edit store: Store, page: SealedPage, take region: Region) -> Index {
+  Index.of_sealed([SealedLink { region, extent: store.seal(page) }])
 }
