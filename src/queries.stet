@@ -3,9 +3,11 @@
 // On the way down, the region is narrowed to each link's. The regions that reach the leaves then
 // tile the one that was asked for, even where two index pages link to the same sealed page. So each
 // key and time is looked up in exactly one leaf, and copies of a version are never seen twice.
-import ./indexes { CurrentLink, Extent, Place, SealedLink }
+part histories
+
+import ./indexes { CurrentLink, Extent, Place, SealedLink, links_at, tiles }
 import ./leaves { Draft, TransactionId }
-import ./records { Record, Version, in_key_order }
+import ./records { Record, Version, has_version, in_key_order }
 import ./regions { Region, end_of_time }
 import ./store { Store }
 
@@ -58,29 +60,6 @@ pub fn drafts(
   found
 }
 
-// Passes `found` each version of a record that was committed later than `after`, oldest first.
-pub fn history<E>(
-  store: Store,
-  key: Str,
-  after: Moment,
-  edit visits: Visits,
-  found: fn(Version) fails E,
-) {
-  walk_from_root(
-    store,
-    Region { ..regions.of_key(key), after },
-    edit visits,
-    (records, _, part) => {
-      [record] = within(records, part) else return
-
-      // A copy was stamped before its page began, so only the original is listed.
-      for version in record.versions {
-        if part.has_time(version.stamp) { found(version) }
-      }
-    },
-  )
-}
-
 fn within(records: [Record], part: Region) -> [Record] {
   proved require in_key_order(records)
   claim in_key_order(result)
@@ -99,35 +78,83 @@ fn walk_from_root<E>(
   edit visits: Visits,
   found: fn([Record], [Draft], Region) fails E,
 ) {
-  root = store.head.root else return
-  walk(store, Step { address: :current(root), part: region }, edit visits, found)
+  var pending = first_steps(store, region)
+  while pending.pop() is some(step) {
+    pending.append(
+      visit(store, step, edit visits, (records, in_leaf) => found(records, in_leaf, step.part))
+    )
+  }
 }
 
-fn walk<E>(
+fn first_steps(store: Store, region: Region) -> List<Step> {
+  root = store.head.root else return []
+  [Step { address: :current(root), part: region }]
+}
+
+spec fn steps_at(steps: [Step], key: Str, time: Moment) -> Int {
+  steps.count(step => step.part.has(key, time))
+}
+
+// Whether each index that has been read tiles the part of the query that reached it.
+spec fn indexes_tile() -> Bool {
+  every steps_below(current, sealed, part) returned _ { tiles(current, sealed, part) }
+}
+
+// Reads one page. It passes a leaf's contents to `found`, or returns the steps below an index,
+// with the first one last.
+fn visit<E>(
   store: Store,
   step: Step,
   edit visits: Visits,
-  found: fn([Record], [Draft], Region) fails E,
-) {
+  found: fn([Record], [Draft]) fails E,
+) -> List<Step> {
+  claim if succeeds {
+    every next in result {
+      every key: Text {
+        if next.part.has_key(key) { step.part.has_key(key) }
+      }
+    }
+  }
+
+  claim if succeeds {
+    every key: Text, time: Moment {
+      not indexes_tile()
+        or steps_at(result, key, time)
+          == if steps_below called { step.part.share(key, time) } else { 0 }
+    }
+  }
+
   _ = visits.pages.add(step.address)
   var below = List<Step>()
   match step.address {
     :current(place) => store.with_page(place, page => match page {
-      :leaf(leaf) => found(leaf.records, leaf.drafts, step.part)
+      :leaf(leaf) => found(leaf.records, leaf.drafts)
       :index(index) => below = steps_below(index.current, index.sealed, step.part)
     })
     :sealed(extent) => match store.sealed_page(extent) {
-      :leaf(records) => found(records, [], step.part)
+      :leaf(records) => found(records, [])
       :index(links) => below = steps_below([], links, step.part)
     }
   }
 
-  for next in below { walk(store, next, edit visits, found) }
+  below.reverse()
+  below
 }
 
 // A query has one time or one key, so this order is by key for the first and by time for the
 // second.
 fn steps_below(current: [CurrentLink], sealed: [SealedLink], part: Region) -> List<Step> {
+  claim every key: Text, time: Moment {
+    steps_at(result, key, time)
+      == if part.has(key, time) { links_at(current, sealed, key, time) } else { 0 }
+  }
+
+  claim every step in result {
+    every key: Text {
+      if step.part.has_key(key) { part.has_key(key) }
+    }
+  }
+
   var steps = List<Step>()
   for link in current {
     if link.region.overlaps(part) {

@@ -20,7 +20,33 @@ pub fn of_keys(first: Str?, last: Str?) -> Region {
   Region { low: first else "", high: last.map(key => "{key}\u{0}") }
 }
 
-pub fn of_key(key: Str) -> Region { of_keys(key, key) }
+pub fn of_key(key: Str) -> Region {
+  claim every other: Text { result.has_key(other) == (other == key) }
+
+  prove every other: Text {
+    if key < other { not other.bytes.less(key.bytes + [0]) }
+  } by {
+    nothing_between(key, other)
+  }
+
+  of_keys(key, key)
+}
+
+proof fn nothing_between(key: [u8], other: [u8]) {
+  claim key.less(key + [0])
+  claim if key.less(other) { not other.less(key + [0]) }
+
+  less_past(key, key + [0], key.size)
+  less_past(key, other, 0)
+  less_past(other, key + [0], 0)
+  if other.size > 0 and other[0] == (key + [0])[0] {
+    less_past(other, key + [0], 1)
+    if key.size > 0 {
+      less_past(key, other, 1)
+      nothing_between(key[1..], other[1..])
+    }
+  }
+}
 
 // The same keys at one instant. Time is counted in microseconds.
 pub fn Region.at(self, time: Moment) -> Region {
@@ -32,6 +58,12 @@ pub fn Region.has_key(self, key: Str) -> Bool { @low <= key and is_below(key, @h
 pub fn Region.has_time(self, time: Moment) -> Bool { @after < time <= @through }
 
 pub fn Region.has(self, key: Str, time: Moment) -> Bool { @has_key(key) and @has_time(time) }
+
+pub spec fn Region.has_only(self, key: Str) -> Bool {
+  every other: Text {
+    if @has_key(other) { other == key }
+  }
+}
 
 // How many pages should be responsible for this key and time, if together they cover the region.
 pub spec fn Region.share(self, key: Str, time: Moment) -> Int {
