@@ -15,6 +15,8 @@ fn checksum(identity: [Int], body: [u8]) -> u32 {
 }
 
 pub fn wrap(identity: [Int], body: [u8]) -> List<u8> {
+  claim unwrap(identity, result) == body
+
   concat([checksum(identity, body).le_bytes(), body])
 }
 

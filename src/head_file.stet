@@ -21,15 +21,41 @@ Head is Bytes { is_saved = true }
 pub fn exists(folder: Path) -> Bool { io.exists("{folder}/head") }
 
 pub fn read(folder: Path) -> Head {
+  claim if succeeds {
+    any io.read(_, _) returned stored { decode(stored) returns head and head == result }
+  }
+
   stored = io.read("{folder}/head")
 
   // Whoever saved it may not have made it durable yet, or may have been killed first. Until it is,
   // a power cut could undo what a reader has shown, or bring back blocks that a writer has reused.
   io.sync(folder)
+  decode(stored)
+}
+
+pub fn save(folder: Path, head: Head) {
+  claim before io.save(_, stored, _) { stored == encode(head) }
+  claim if succeeds { io.save returned _ }
+
+  io.save("{folder}/head", encode(head))
+}
+
+fn encode(head: Head) -> List<u8> {
+  // The next run reads the head just as it was saved.
+  claim decode(result) == head
+
+  checksums.wrap([], bytes.encode(head))
+}
+
+fn decode(stored: [u8]) -> Head {
   body = checksums.unwrap([], stored) else fail Damaged { problem: "its head can't be read" }
   bytes.try_decode<Head>(body) else fail Damaged { problem: "its head has an unknown format" }
 }
 
-pub fn save(folder: Path, head: Head) {
-  io.save("{folder}/head", checksums.wrap([], bytes.encode(head)))
+// Whether the sealed pages of every head that has been read or saved so far end by this position.
+// A save that failed may have replaced the head all the same, so it's false after one of those.
+pub spec fn sealed_pages_end_by(position: Int) -> Bool {
+  (every read(_) returned head { head.history_size <= position })
+    and (every save(_, head) returned _ { head.history_size <= position })
+    and not save failed _
 }

@@ -5,6 +5,9 @@ import system
 import ./answers
 import ./audit
 import ./checksums { Damaged }
+import ./current_file { CurrentFile }
+import ./head_file { sealed_pages_end_by }
+import ./history_file { HistoryFile }
 import ./pages { Policy }
 import ./regions
 import ./script { Mistake }
@@ -54,6 +57,26 @@ Range is cli.Cli { from as "--from KEY", to as "--to KEY", at as "--at TIME" }
 claim before store.Store.seal(_, page) {
   any pages.Page.split(_, _) returned split { split is :by_time(_, past) and past == page }
 }
+
+// Sealed pages never change, from one run to the next. A run only writes beyond those that the head
+// covers, and never saves a head that covers fewer.
+claim before HistoryFile.save(history) { sealed_pages_end_by(history.saved_size) }
+claim before head_file.save(_, head) { sealed_pages_end_by(head.history_size) }
+
+// Only the first four of these can change what a file holds.
+claim never uses files except [
+  HistoryFile.save,
+  head_file.save,
+  CurrentFile.write,
+  CurrentFile.cut_to,
+  files.read,
+  io.make_folders,
+  io.open_to_write,
+  io.lock,
+  io.sync,
+  io.File.sync,
+  Disk.lock,
+]
 
 const exit_lost_work: u8 = 1
 const exit_mistake: u8 = 2
@@ -106,6 +129,8 @@ fn run_script(folder: Path, file: Path?, traces: Bool, limits: BatchLimits) -> u
   var input = io.reader_or_stdin(file)
   var running = Session(store.open_to_write(folder), traces, limits), line_number = 0
   while input.read_line() is some(line) {
+    invariant sealed_pages_end_by(running.sealed_end())
+
     line_number += 1
     {
       if script.parse(line) is some(statement) { running.execute(statement, Clock.now()) }

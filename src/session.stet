@@ -34,6 +34,8 @@ pub fn Session.new(
   Session { store, traces, limits, saved_through }
 }
 
+pub spec fn Session.sealed_end(self) -> Int { @store.sealed_end() }
+
 // After a Mistake, the commits so far can still be saved. After any other failure they can't.
 pub fn Session.execute(edit self, statement: Statement, now: Moment) {
   match statement {

@@ -23,6 +23,8 @@ pub type Store {
   kept: Map<Slot, SavedPage> = Map(),
   turn: io.Lock?,  // This keeps other writers out.
 }
+  // The head says just where the sealed pages end.
+  claim @head.history_size == @history.size()
   claim every _, page in @changed { page.is_settled(@head.policy) }
   claim every _, saved in @kept { saved.page.is_settled(@head.policy) }
 
@@ -34,6 +36,9 @@ pub table FolderProblem | message: Str {
 }
 
 pub fn create(folder: Path, policy: Policy) {
+  // A new head has no sealed pages, so it mustn't replace one that has.
+  claim before head_file.save(_, _) { head_file.exists returned false }
+
   io.make_folders(folder)
   _turn = io.lock("{folder}/")
   if head_file.exists(folder) { fail FolderProblem.taken }
@@ -89,6 +94,8 @@ fn Store.reclaim(edit self) {
   @current.cut_to(@head.space.block_count)
   @head.space.reclaim(generation => readers.any_through(@current.file, generation))
 }
+
+pub spec fn Store.sealed_end(self) -> Int { @history.saved_size }
 
 fn Store.next_generation(self) -> Generation { @head.generation + 1 }
 
@@ -158,6 +165,17 @@ pub fn Store.unsaved_size(self) -> Int {
 pub fn Store.save(edit self) {
   // The head is only replaced once the pages that it leads to are durable.
   claim before head_file.save(_, _) { CurrentFile.sync returned _ and HistoryFile.save returned _ }
+  claim before head_file.save(_, _) {
+    after io.File.write_at(file, _, _) returned _ {
+      any io.File.sync(synced) returned _ { synced.name == file.name }
+    }
+  }
+
+  // One head is saved, which covers every page that has been sealed.
+  claim before head_file.save(_, head) {
+    head.history_size == (old @history).size() and not head_file.save called
+  }
+
   claim if succeeds { head_file.save returned _ }
 
   for slot in @changed.keys().sorted() { @write_page(slot) }
