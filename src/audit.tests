@@ -93,6 +93,23 @@ test "a page that was sealed too soon is found" {
   }
 }
 
+test "a current page with two links is found" {
+  var db = small_store()
+  place = db.add_page(:leaf(Leaf([])))
+  var root = Index.of_current(CurrentLink { region: Region { high: "m" }, place })
+  root.append(Index.of_current(CurrentLink { region: Region { low: "m" }, place }))
+  db.set_root(db.add_page(:index(root)))
+  db.save()
+  expect check(db) fails Damaged { problem: "current page 0 has two links" }
+}
+
+test "a sealed page that a later commit could fall in is found" {
+  _ = check_split([record("ann", [(1, "cook"), (2, "")])], [])
+  var db = store.open_to_write("db")
+  db.set_last_commit(second(2))
+  expect check(db) fails Damaged { problem: "sealed page 0 reaches the future" }
+}
+
 test "a page that nothing links to is found" {
   var db = small_store()
   write(edit db, "ann", "cook", 0)

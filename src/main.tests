@@ -1,4 +1,5 @@
 // These tests run the real main on a simulated machine.
+import bytes
 import server/scenarios {
   CommandResult, becomes_true, power_loss, read_file_bytes, run_command, start_command,
 }
@@ -124,6 +125,10 @@ fn appointed(name: Str) -> Text {
 
 fn file_bytes(name: Str) -> List<u8> { read_file_bytes(name) else panic("no such file") }
 
+fn saves_so_far() -> Int {
+  (bytes.try_decode<head_file.Head>(file_bytes("db/head")[4..]) else panic("no head")).generation
+}
+
 test "whatever fails, a transaction that fills batches is saved whole or not at all"
     with scenarios {
   past = appoint("old") + "commit old at 1980-01-01\n" + appoint("mid") + "commit mid\n"
@@ -134,11 +139,14 @@ test "whatever fails, a transaction that fills batches is saved whole or not at 
     expect run_command("init db --page-size 192 --superseded 10").exit_code == 0
     expect run_command("run db", input: past).exit_code == 0
     sealed = file_bytes("db/history")
+    saves = saves_so_far()
 
     outcome = simulate(() => run_command("run db large"))
 
-    // With nothing committed, only a full batch can have saved these pages.
-    if outcome.exit_code == 1 { expect file_bytes("db/history").size > sealed.size }
+    // With nothing committed, only full batches can have made these saves.
+    if outcome.exit_code == 1 {
+      expect saves_so_far() >= saves + 2 and file_bytes("db/history").size > sealed.size
+    }
 
     expect run_command("run db", input: "begin t\nput t a clerk\ncommit t\n").exit_code == 0
     power_loss()

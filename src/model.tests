@@ -15,8 +15,15 @@ with Fs, Disk, FileInfo, FileControl = FakeDisk.new()
 // A transaction sees the first `snapshot` commits. A write of "" deletes.
 data Open { snapshot: Int, writes: Map<Text, Text> = Map(), is_rolled_back: Bool = false }
 
-// Commit n is made at second n.
-data Model { commits: List<Map<Text, Text>> = [], open: Map<Text, Open> = Map() }
+// The commits are one `tick` apart.
+data Model { tick: Duration, commits: List<Map<Text, Text>> = [], open: Map<Text, Open> = Map() }
+
+// A microsecond apart is how one day's dated commits come, and leaves no slack at any boundary.
+fn draw_model(edit rng: random.Rng) -> Model {
+  Model { tick: if rng.below(2) == 0 { 1s } else { 1us } }
+}
+
+fn Model.stamp(self, commit: Int) -> Moment { second(0) + @tick * commit }
 
 fn Model.state(self, commit_count: Int) -> Map<Text, Text> {
   var state = Map<Text, Text>()
@@ -60,7 +67,7 @@ fn Model.commit(edit self, name: Str) -> List<Text> {
   before = @state(@commits.size)
   mine.writes.retain((key, value) => value != "" or (before.get(key) else "") != "")
   @commits.push(mine.writes)
-  ["{name} committed at {second(@commits.size - 1)}"]
+  ["{name} committed at {@stamp(@commits.size - 1)}"]
 }
 
 fn Model.scan_inside(self, name: Str, first: Str, last: Str) -> List<Text> {
@@ -74,7 +81,7 @@ fn Model.history(self, key: Str) -> List<Text> {
   var lines = List<Text>()
   for n, commit in @commits {
     value = commit.get(key) else continue
-    lines.push(if value == "" { "{second(n)}\tdelete" } else { "{second(n)}\tput\t{value}" })
+    lines.push(if value == "" { "{@stamp(n)}\tdelete" } else { "{@stamp(n)}\tput\t{value}" })
   }
 
   with_count(lines, "version")
@@ -97,7 +104,7 @@ fn Model.step(edit self, edit rng: random.Rng, keys: [Text]) -> (Text, List<Text
       ("put {name} {key} {value}", @write(name, key, value))
     }
     8..=9 => ("delete {name} {key}", @write(name, key, ""))
-    10..=14 => ("commit {name} at {second(@commits.size)}", @commit(name))
+    10..=14 => ("commit {name} at {@stamp(@commits.size)}", @commit(name))
     15 => {
       _ = @open.swap_remove(name)
       ("abort {name}", ["{name} aborted"])
@@ -107,7 +114,7 @@ fn Model.step(edit self, edit rng: random.Rng, keys: [Text]) -> (Text, List<Text
     18 => ("scan to {last}", scan(@state(@commits.size), "", last))
     else => {
       seen = rng.below(@commits.size + 1)
-      ("scan from {key} at {second(seen - 1)}", scan(@state(seen), key, "z"))
+      ("scan from {key} at {@stamp(seen - 1)}", scan(@state(seen), key, "z"))
     }
   }
 }
@@ -144,7 +151,8 @@ fn draw_keys(edit rng: random.Rng) -> List<Text> {
 }
 
 test "interleaved transactions do what the model says, over several runs" (seed: u16) {
-  var rng = random.new(seed), model = Model {}, sealed = List<u8>()
+  var rng = random.new(seed)
+  var model = draw_model(edit rng), sealed = List<u8>()
   policy = draw_policy(edit rng)
   keys = draw_keys(edit rng)
   store.create("db", policy)
@@ -204,7 +212,8 @@ fn traced_offsets(output: Str, page_size: Int) -> Set<Int> {
 }
 
 test "a query reports the pages that a new reader takes from the disk" (seed: u16) {
-  var rng = random.new(seed), model = Model {}, queries = List<Text>()
+  var rng = random.new(seed)
+  var model = draw_model(edit rng), queries = List<Text>()
   policy = draw_policy(edit rng)
   keys = draw_keys(edit rng)
   store.create("db", policy)
@@ -219,7 +228,7 @@ test "a query reports the pages that a new reader takes from the disk" (seed: u1
   }
 
   _ = writer.end_batch()
-  for query in queries.last_items(20) + ["get k0", "get k1 at {second(5)}"] {
+  for query in queries.last_items(20) + ["get k0", "get k1 at {model.stamp(5)}"] {
     var reader = Session(store.open_to_read("db"), true)
     earlier = Disk.read_at.calls.size
     output = ask(edit reader, query)
