@@ -187,6 +187,8 @@ pub fn Leaf.key_boundary(self) -> Text? {
   var items = List<(Str, Int)>()
   for record in @records { items.push((record.key, record.weight())) }
   for draft in @drafts { items.push((draft.key, draft.weight())) }
+
+  // The items have the leaf's keys, so two drafts mean a second key, and the first is the lowest.
   prove every draft in @drafts { items.any(item => item.0 == draft.key) }
   prove every item in items { @has_key(item.0) }
   items.sort()

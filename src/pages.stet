@@ -148,6 +148,7 @@ pub fn Page.split(edit self, policy: Policy) -> Split {
       and now.drafts == was.drafts
   }
 
+  // Each part fits its side of the boundary, so an index's links still tile.
   claim every region: Region {
     if (old self).fits(region) { result.fits(self, region) }
   }

@@ -36,15 +36,8 @@ proof fn nothing_between(key: [u8], other: [u8]) {
   claim key.less(key + [0])
   claim if key.less(other) { not other.less(key + [0]) }
 
-  less_past(key, key + [0], key.size)
-  less_past(key, other, 0)
-  less_past(other, key + [0], 0)
   if other.size > 0 and other[0] == (key + [0])[0] {
-    less_past(other, key + [0], 1)
-    if key.size > 0 {
-      less_past(key, other, 1)
-      nothing_between(key[1..], other[1..])
-    }
+    if key.size > 0 { nothing_between(key[1..], other[1..]) }
   }
 }
 

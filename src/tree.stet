@@ -125,6 +125,8 @@ fn add_parts(edit store: Store, take page: Page, take region: Region) -> Index {
   }
 }
 
+// Every page leaves or enters the store by one of these three, where a claim can see its region
+// too.
 fn take_linked(edit store: Store, link: CurrentLink) -> Page { store.take_page(link.place) }
 
 fn link_current(edit store: Store, take page: Page, take region: Region) -> Index {
