@@ -33,6 +33,8 @@
 - A mistake ends a script. The commits before it are kept, and open transactions are dropped.
 - Commits are saved in batches, and a script's output waits for its batch. A script in a pipe is
   saved and answered whenever no further line has been read yet.
+- A batch is full at about 64 MiB of changed pages, or 1 MiB of output. That can save pages in the
+  middle of an open transaction, but never its writes.
 - After a kill or exit code 3, commits that weren't reported may have been saved too, but always
   whole and in order.
 - The pages that an open transaction has written stay in memory until it ends.

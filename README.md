@@ -78,24 +78,55 @@ src/queries.stet and src/store.stet.
 
 ## What's proved, and what's tested
 
-Proved, for each call that returns:
+A page's *region* is the keys and times that its link gives it. An index *tiles* its region if each
+key and time there has exactly one of its links.
+
+Proved about splits and commits, for each call that returns:
 - A full page is split by time exactly when the chosen share of it is superseded, and no page is
   sealed in any other way. Shares are measured by an estimate of each item's size on disk.
 - A sealed leaf gets the page's committed versions and nothing else. The uncommitted ones stay in
   the current page, along with just the latest version of each record that still exists.
-- Splitting a leaf by key loses no version, and splitting an index either way loses no link.
-- Saving sealed pages never writes or cuts the file below the end of those already saved. Carrying that
-  position from one run to the next is only tested.
-- Among a page's versions of a record, a read picks the one that held at the time asked for.
+- Stamping an uncommitted version changes no other version in its leaf, and never makes the leaf
+  heavier. A commit never splits a leaf by time while any version in it still awaits its stamp.
 - The stamp that's chosen for a commit is later than the last commit's.
+- Splitting a leaf by key loses no version, and splitting an index either way loses no link.
+- A current leaf has its keys in order, each once. An index's links to current pages are in order,
+  with no gap or overlap.
+- If the indexes that a write takes from the store tile their regions, and the leaf has no key
+  outside its own, the same is true of every page that it puts back or seals.
+
+Proved about reads:
+- If the indexes that it reads tile, a history lists no version twice, and one that finishes lists
+  every version that's in the leaf for its key and stamp. It lists nothing else. This stops where
+  a version is handed over to be printed.
+- A search of a leaf finds just the records in the range asked for. Among a page's versions of a
+  record, a read picks the one that held at the time asked for.
+
+Proved about saves:
+- Saving sealed pages never writes or cuts their file below the end that's given by any head that
+  the run has read or saved, and the run never saves a head with an earlier end. A head covers all
+  the pages sealed so far, and its bytes decode to the same head.
+- The only other code that writes is that for the head and the current pages, and `init` only saves
+  a head where it found none.
+- Each page that a save writes is synced before the head is replaced.
 
 Only tested:
-- The parts of a split page are linked into the tree correctly.
-- Queries find the right pages, a history lists each version once, transactions are isolated, and
-  reading today's records visits no sealed page. Generated scripts are compared with a plain list of
-  commits, and test/decades.py takes the built program through forty years of careers.
+- A link leads back to the page that was stored for it, in memory or on disk, and the head leads to
+  the root. That's what joins the proofs about writes to those about reads.
+- Each version is in the leaf for its stamp, a history is oldest first, scans give the right
+  records, transactions are isolated, and reading today's records visits no sealed page. Generated
+  scripts are compared with a plain list of commits, and test/decades.py takes the built program
+  through forty years of careers.
+- A query's last line is right. For generated queries, its pages are compared with the reads that
+  reached the disk.
 - Reported commits and sealed pages survive, and no transaction is half saved. That's tried with
-  simulated kills, power cuts and disk failures, and with real kills.
-- Readers and writers can work at the same time.
+  simulated kills, power cuts and disk failures, and with real kills. It includes saves that a full
+  batch forces in an open transaction, which test/batches.py tries at the real size.
+- Readers and writers can work at the same time, and writers take turns. The proofs about saves rely
+  on those turns, and on each of the three files being opened by its own name.
 
-Each page's checksum is checked whenever it's read from disk.
+Checked as it runs:
+- Whenever a page is read from disk: its checksum, and the order of its keys, versions and current
+  links. A page that fails is reported as damaged.
+- At each split by key: that the boundary is inside the page's region.
+- By `check`: that every index tiles, and every leaf begins as the pages before it end.
