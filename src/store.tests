@@ -120,3 +120,14 @@ test "a missing or damaged head is reported" {
   io.open_to_write("db/head").write_at(9, "?")
   expect open_to_write("db") fails Damaged { problem: "its head can't be read" }
 }
+
+test "a writer whose folder is moved away leaves the database that replaces it alone" {
+  var writer = small_store()
+  writer.rewrite_root("first")
+  io.rename("db", "moved")
+  var newcomer = small_store()
+  newcomer.rewrite_root("fresh")
+
+  expect writer.rewrite_root("second") fails io.Error { reason: :changed, .. }
+  expect open_to_read("db").has_root("fresh") and open_to_read("moved").has_root("first")
+}
