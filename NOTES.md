@@ -37,6 +37,9 @@
   middle of an open transaction, but never its writes.
 - After a kill or exit code 3, commits that weren't reported may have been saved too, but always
   whole and in order.
+- If the folder or its files are moved, replaced or cut short while a script runs, its next save
+  writes nothing and ends it with exit code 3.
+- The folder may be reached through a symbolic link, but its three files can't be such links.
 - The pages that an open transaction has written stay in memory until it ends.
 - The file `current` also has the blocks that pages have moved out of, which later saves use again.
   It grows for as long as a stalled reader needs an old tree.

@@ -58,12 +58,14 @@ pub fn damaged(place: Place) -> Damaged {
 
 pub fn CurrentFile.sync(self) { @file.sync() }
 
-pub fn CurrentFile.cut_to(self, block_count: Slot) {
-  size = Int(block_count) * @block_size
-  found = @file.size()
-  if found < size {
+pub fn CurrentFile.check_size(self, block_count: Slot) {
+  if @file.size() < Int(block_count) * @block_size {
     fail Damaged { problem: "the current file has been cut short" }
   }
+}
 
-  if found > size { @file.resize(size) }
+pub fn CurrentFile.cut_to(self, block_count: Slot) {
+  @check_size(block_count)
+  size = Int(block_count) * @block_size
+  if @file.size() > size { @file.resize(size) }
 }

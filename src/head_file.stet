@@ -18,26 +18,28 @@ pub data Head {
 
 Head is Bytes { is_saved = true }
 
-pub fn exists(folder: Path) -> Bool { io.exists("{folder}/head") }
+pub fn exists(folder: io.Folder) -> Bool { folder.exists("head") }
 
-pub fn read(folder: Path) -> Head {
+pub fn read(folder: io.Folder) -> Head {
   claim if succeeds {
-    any io.read(_, _) returned stored { decode(stored) returns head and head == result }
+    any io.Folder.read(_, _, _) returned stored { decode(stored) returns head and head == result }
   }
 
-  stored = io.read("{folder}/head")
+  stored = folder.read("head")
 
   // Whoever saved it may not have made it durable yet, or may have been killed first. Until it is,
   // a power cut could undo what a reader has shown, or bring back blocks that a writer has reused.
-  io.sync(folder)
+  folder.sync()
   decode(stored)
 }
 
-pub fn save(folder: Path, head: Head) {
-  claim before io.save(_, stored, _) { stored == encode(head) }
-  claim if succeeds { io.save returned _ }
+pub fn is_still(folder: io.Folder, head: Head) -> Bool { decode(folder.read("head")) == head }
 
-  io.save("{folder}/head", encode(head))
+pub fn save(folder: io.Folder, head: Head) {
+  claim before io.Folder.save(_, _, stored, _, _) { stored == encode(head) }
+  claim if succeeds { io.Folder.save returned _ }
+
+  folder.save("head", encode(head))
 }
 
 fn encode(head: Head) -> List<u8> {

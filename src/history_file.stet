@@ -16,12 +16,18 @@ pub type HistoryFile {
   }
 
 pub fn HistoryFile.new(take file: io.File, saved_size: Size) -> HistoryFile {
-  if file.size() < saved_size {
+  history = HistoryFile { file, saved_size }
+  history.check_size()
+  history
+}
+
+pub fn HistoryFile.check_size(self) {
+  if @file.size() < @saved_size {
     fail Damaged { problem: "the history file has been cut short" }
   }
-
-  HistoryFile { file, saved_size }
 }
+
+pub fn HistoryFile.stat(self) -> io.Stat { @file.stat() }
 
 pub fn HistoryFile.size(self) -> Int { @saved_size + @unsaved.size }
 

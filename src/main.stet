@@ -71,9 +71,10 @@ claim never uses files except [
   CurrentFile.cut_to,
   files.read,
   io.make_folders,
-  io.open_to_write,
-  io.lock,
-  io.sync,
+  io.Folder.open_to_edit,
+  io.Folder.open_to_write,
+  io.Folder.lock,
+  io.Folder.sync,
   io.File.sync,
   Disk.lock,
 ]

@@ -8,7 +8,7 @@ import ./head_file { Head }
 import ./indexes { Generation }
 
 // Reads the head, and protects its tree until `current` is closed.
-pub fn join(folder: Path, current: io.File) -> Head {
+pub fn join(folder: io.Folder, current: io.File) -> Head {
   // No tree is as old as generation 0, so this protects them all until ours is known.
   set_lock(current, 0, :shared)
   head = head_file.read(folder)

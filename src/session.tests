@@ -13,12 +13,14 @@ fn Session.run(edit self, statements: Str) {
   }
 }
 
+fn saved_head() -> head_file.Head { head_file.read(io.Folder.open_to_read("db")) }
+
 test "a commit is saved before it's reported" {
   var session = Session(small_store(), false)
   session.run("begin t; put t ann clerk; commit t")
-  expect head_file.read("db").root is none
+  expect saved_head().root is none
   expect session.end_batch() == "t committed at 1970-01-01T00:00:01.000Z\n"
-  expect head_file.read("db").last_commit == second(1)
+  expect saved_head().last_commit == second(1)
   expect not session.has_lost_work
 }
 
@@ -28,7 +30,7 @@ test "a script that commits nothing saves nothing" {
   expect not session.has_lost_work
   session.end()
   expect session.end_batch() == "t aborted\nu rolled back: the script ended\n"
-  expect session.has_lost_work and head_file.read("db").generation == 1
+  expect session.has_lost_work and saved_head().generation == 1
 }
 
 test "a conflict rolls back all of a transaction, and the script goes on" {
@@ -65,7 +67,7 @@ test "an open transaction that fills a batch has its pages saved without its dra
 
     expect session.end_batch() == "" and not session.is_batch_full()
     saves += 1
-    expect head_file.read("db").generation == 1 + saves
+    expect saved_head().generation == 1 + saves
     expect audit.check(store.open_to_read("db")).versions == 0
     expect not io.read("db/current").contains("unconfirmed")
   }
@@ -85,5 +87,5 @@ test "output that fills a batch is let out, with no need for a save" {
   session.run("begin b; abort b")
   expect session.is_batch_full()
   expect session.end_batch() == "a aborted\nb aborted\n" and not session.is_batch_full()
-  expect head_file.read("db").generation == 1
+  expect saved_head().generation == 1
 }

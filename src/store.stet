@@ -14,8 +14,10 @@ import ./readers
 import ./records { are_ordered, in_key_order }
 
 pub type Store {
-  folder: Path,
+  path: Path,
+  folder: io.Folder,        // Every file is reached through this, so they're all of one database.
   pub readonly head: Head,  // Its generation is the last one saved. The rest is up to date.
+  saved_head: Head,
   current: CurrentFile,
   history: HistoryFile,
   changed: Map<Slot, Page> = Map(),
@@ -35,52 +37,65 @@ pub table FolderProblem | message: Str {
   taken                 | "there's already a database in that folder"
 }
 
-pub fn create(folder: Path, policy: Policy) {
+pub fn create(path: Path, policy: Policy) {
   // A new head has no sealed pages, so it mustn't replace one that has.
   claim before head_file.save(_, _) { head_file.exists returned false }
 
-  io.make_folders(folder)
-  _turn = io.lock("{folder}/")
+  io.make_folders(path)
+  folder = io.Folder.open_to_edit(path)
+  _turn = folder.lock()
   if head_file.exists(folder) { fail FolderProblem.taken }
 
   // Pages that have lost their head are still someone's data.
-  current = io.open_to_write("{folder}/current")
-  history = io.open_to_write("{folder}/history")
+  current = folder.open_to_write("current")
+  history = folder.open_to_write("history")
   if current.size() > 0 or history.size() > 0 { fail FolderProblem.taken }
   head_file.save(folder, Head { policy })
 }
 
 // Waits for any other writer to finish.
-pub fn open_to_write(folder: Path) -> Store {
-  if not head_file.exists(folder) { fail FolderProblem.no_database }
-  turn = io.lock("{folder}/")
+pub fn open_to_write(path: Path) -> Store {
+  folder = database_folder(() => io.Folder.open_to_edit(path))
+  turn = folder.lock()
 
   head = head_file.read(folder)
-  current = io.open_to_write("{folder}/current", create: false)
-  history = io.open_to_write("{folder}/history", create: false)
-  var store = Store.of(folder, head, current, history, turn)
+  current = folder.open_to_write("current", create: false)
+  history = folder.open_to_write("history", create: false)
+  var store = Store.of(path, folder, head, current, history, turn)
   store.reclaim()
   store
 }
 
 // Opens the tree as it was last saved. A writer can carry on meanwhile.
-pub fn open_to_read(folder: Path) -> Store {
-  if not head_file.exists(folder) { fail FolderProblem.no_database }
-  current = io.open("{folder}/current")
+pub fn open_to_read(path: Path) -> Store {
+  folder = database_folder(() => io.Folder.open_to_read(path))
+  current = folder.open("current")
   head = readers.join(folder, current)
-  Store.of(folder, head, current, io.open("{folder}/history"), none)
+  Store.of(path, folder, head, current, folder.open("history"), none)
+}
+
+fn database_folder(open: fn() -> io.Folder fails io.Error) -> io.Folder {
+  folder = open() catch io.Error { reason: :missing | :not_folder, .. } {
+    fail FolderProblem.no_database
+  }
+
+  if not head_file.exists(folder) { fail FolderProblem.no_database }
+  folder
 }
 
 fn Store.of(
-  folder: Path,
+  path: Path,
+  take folder: io.Folder,
   head: Head,
   take current: io.File,
   take history: io.File,
   take turn: io.Lock?,
 ) -> Store {
   Store {
+    path,
     folder,
     head,
+    saved_head: head,
     current: CurrentFile { file: current, block_size: head.policy.page_size },
     history: HistoryFile(history, head.history_size),
     turn,
@@ -178,12 +193,33 @@ pub fn Store.save(edit self) {
 
   claim if succeeds { head_file.save returned _ }
 
+  @check_files()
   for slot in @changed.keys().sorted() { @write_page(slot) }
   @current.sync()
   @history.save()
+
+  // Writing the pages may have taken a while.
+  @check_files()
   @head.generation = @next_generation()
   head_file.save(@folder, @head)
+  @saved_head = @head
   @reclaim()
+}
+
+// Fails unless the files are as this writer left them. Its turn doesn't keep out other programs,
+// such as one that restores a backup.
+fn Store.check_files(self) {
+  is_unchanged = is_same_file(io.stat(@path), @folder.stat())
+    and is_same_file(@folder.stat("current"), @current.file.stat())
+    and is_same_file(@folder.stat("history"), @history.stat())
+    and head_file.is_still(@folder, @saved_head)
+  if not is_unchanged { fail io.error(@path, :changed) }
+  @current.check_size(@saved_head.space.block_count)
+  @history.check_size()
+}
+
+fn is_same_file(named: io.Stat?, opened: io.Stat?) -> Bool {
+  (named, opened) is (some(one), some(other)) and one.is_same_file(other)
 }
 
 fn Store.write_page(edit self, slot: Slot) {
