@@ -131,3 +131,17 @@ test "a writer whose folder is moved away leaves the database that replaces it a
   expect writer.rewrite_root("second") fails io.Error { reason: :changed, .. }
   expect open_to_read("db").has_root("fresh") and open_to_read("moved").has_root("first")
 }
+
+test "opening a database with an old head cuts off no newer pages" {
+  var store = small_store()
+  store.rewrite_root("first")
+  old_head = io.read("db/head")
+  store.rewrite_root("second")
+  _ = take store
+
+  new_head = io.read("db/head")
+  io.save("db/head", old_head)
+  _ = open_to_write("db")
+  io.save("db/head", new_head)
+  expect open_to_read("db").has_root("second")
+}
