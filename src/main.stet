@@ -63,6 +63,10 @@ claim before store.Store.seal(_, page) {
 claim before HistoryFile.save(history) { sealed_pages_end_by(history.saved_size) }
 claim before head_file.save(_, head) { sealed_pages_end_by(head.history_size) }
 
+// A command that saves nothing leaves both files of pages as it found them.
+claim never uses io.File.write_at except [store.Store.save]
+claim never uses io.File.resize except [store.Store.save]
+
 // Only the first four of these can change what a file holds.
 claim never uses files except [
   HistoryFile.save,

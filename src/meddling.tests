@@ -118,3 +118,13 @@ test "whenever a folder is swapped for a backup, both databases stay whole" with
     if swap is none { expect is_reported }
   })
 }
+
+test "a script writes nothing if the head doesn't lead to a root" with scenarios {
+  with_backup(:swap_file("head", :backup), () => {
+    meddle()
+    files = all_files()
+    input: Text = each("", "get k0", "begin t\ncommit t", appoint("next"))
+    expect run_command("run db", input: input).exit_code == 3
+    expect all_files() == files
+  })
+}
