@@ -39,6 +39,7 @@
   whole and in order.
 - If the folder or its files are moved, replaced or cut short while a script runs, its next save
   writes nothing and ends it with exit code 3.
+- A script that saves nothing changes no file. None starts unless the root page can be read.
 - The folder may be reached through a symbolic link, but its three files can't be such links.
 - The pages that an open transaction has written stay in memory until it ends.
 - The file `current` also has the blocks that pages have moved out of, which later saves use again.

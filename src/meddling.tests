@@ -60,7 +60,7 @@ fn meddle() { expect run_command("").exit_code == 0 }
 
 fn all_files() -> Map<Text, List<u8>> { main_host().edit_disk(disk => disk.files) }
 
-// The backup is two commits behind.
+// The backup is two saves behind, so the database has written over the tree that it had then.
 fn with_backup(meddling: Meddling, scene: fn()) {
   script = appoint("last")
   scenarios.run(() => main_or(meddling), autostart: false, files: [("script", script)], () => {
@@ -69,7 +69,10 @@ fn with_backup(meddling: Meddling, scene: fn()) {
       expect run_command("run {folder}", input: appoint("old").repeat(3)).exit_code == 0
     }
 
-    expect run_command("run db", input: appoint("mid").repeat(2)).exit_code == 0
+    for _ in 0..2 {
+      expect run_command("run db", input: appoint("mid")).exit_code == 0
+    }
+
     scene()
   })
 }
@@ -103,11 +106,11 @@ test "once its files have been changed, a script reports nothing and writes noth
 
 test "whenever a folder is swapped for a backup, both databases stay whole" with scenarios {
   with_backup(:swap_folder(:backup), () => {
-    operation = each(1..=70)
+    operation = each(1..=80)
     (outcome, swap) =
       sim.pause_at_file_operation(operation, 1m, () => run_command("run db script"), _ => meddle())
 
-    if operation == 70 { expect swap is none }  // So no operation was left out.
+    if operation == 80 { expect swap is none }  // So no operation was left out.
     folders: List<Text> = if swap is none { ["db"] } else { ["db", "moved"] }
     for folder in folders { expect run_command("check {folder}").exit_code == 0 }
 

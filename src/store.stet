@@ -62,6 +62,10 @@ pub fn open_to_write(path: Path) -> Store {
   current = folder.open_to_write("current", create: false)
   history = folder.open_to_write("history", create: false)
   var store = Store.of(path, folder, head, current, history, turn)
+  store.current.check_size(head.space.block_count)
+
+  // A head that has lost its root may be older than the pages, which a save would then write over.
+  if head.root is some(root) { _ = store.read_page(root) }
   store.reclaim()
   store
 }
@@ -102,11 +106,12 @@ fn Store.of(
   }
 }
 
+// A block that was first written before a failed sync can stay lost, even if it's written again.
+// Cutting it off is the only cure. So a save begins and ends with just the saved head's blocks.
+fn Store.trim(self) { @current.cut_to(@saved_head.space.block_count) }
+
 // Call this only while the head is the one that's saved.
 fn Store.reclaim(edit self) {
-  // A block that was first written before a failed sync can stay lost, even if it's written again.
-  // Cutting it off is the only cure. So the file always ends just where a saved head says it does.
-  @current.cut_to(@head.space.block_count)
   @head.space.reclaim(generation => readers.any_through(@current.file, generation))
 }
 
@@ -194,6 +199,7 @@ pub fn Store.save(edit self) {
   claim if succeeds { head_file.save returned _ }
 
   @check_files()
+  @trim()
   for slot in @changed.keys().sorted() { @write_page(slot) }
   @current.sync()
   @history.save()
@@ -203,6 +209,7 @@ pub fn Store.save(edit self) {
   @head.generation = @next_generation()
   head_file.save(@folder, @head)
   @saved_head = @head
+  @trim()
   @reclaim()
 }
 
