@@ -89,3 +89,14 @@ test "output that fills a batch is let out, with no need for a save" {
   expect session.end_batch() == "a aborted\nb aborted\n" and not session.is_batch_full()
   expect saved_head().generation == 1
 }
+
+test "a write reads no more pages for having been open a long time" {
+  var session = Session(small_store(), false)
+  session.run("begin slow")
+  for n in 0..300 { session.run("begin t; put t ann v{n}; commit t") }
+  _ = session.end_batch()
+
+  earlier = Disk.read_at.calls.size
+  session.run("put slow bo cook")
+  expect Disk.read_at.calls.size - earlier == 1
+}
