@@ -38,6 +38,9 @@ pub spec fn Session.sealed_end(self) -> Int { @store.sealed_end() }
 
 // After a Mistake, the commits so far can still be saved. After any other failure they can't.
 pub fn Session.execute(edit self, statement: Statement, now: Moment) {
+  // However long the past grows, only a query reads it.
+  claim never uses Store.sealed_page except [answers.records, answers.records_in, answers.history]
+
   match statement {
     :begin(name) => @begin(name)
     :write(name, key, value) => @write(name, key, value)
