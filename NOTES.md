@@ -16,8 +16,8 @@
 4. A sealed page never changes.
 5. A page is split by time only when enough of it is superseded.
 6. A record's history lists each version exactly once, however many pages hold copies.
-7. The past doesn't slow today's work: reading today's records visits no sealed page, and a writer
-   never waits for a reader.
+7. The past doesn't slow today's work: writing, and reading today's records, visit no sealed page,
+   and a writer never waits for a reader.
 
 ## Other rules
 - A version is superseded once a later one is committed, and so is all of a deleted record. In an
@@ -41,7 +41,8 @@
   writes nothing and ends it with exit code 3.
 - A script that saves nothing changes no file. None starts unless the root page can be read.
 - The folder may be reached through a symbolic link, but its three files can't be such links.
-- The pages that an open transaction has written stay in memory until it ends.
+- The pages that an open transaction has written stay in memory until it ends, and so do the keys
+  that others commit meanwhile.
 - The file `current` also has the blocks that pages have moved out of, which later saves use again.
   It grows for as long as a stalled reader needs an old tree.
 - A query counts each page once, whether it came from memory or from disk.

@@ -80,8 +80,9 @@ pub fn Leaf.remove_draft(edit self, key: Str) -> Draft {
   @drafts.remove(@find_draft(key) else panic("a draft stays until its transaction ends"))
 }
 
-// Turns a draft into a version. Deleting a record that doesn't exist leaves none.
-pub fn Leaf.commit_draft(edit self, key: Str, stamp: Moment) {
+// Turns a draft into a version, or returns false if it deletes a record that doesn't exist.
+pub fn Leaf.commit_draft(edit self, key: Str, stamp: Moment) -> Bool {
+  claim result == (@records != old @records)
   claim @exact_weight() <= (old self).exact_weight()
   claim @drafts.size == old @drafts.size - 1
 
@@ -99,17 +100,21 @@ pub fn Leaf.commit_draft(edit self, key: Str, stamp: Moment) {
   version = Version { stamp, value: @remove_draft(key).value }
   at = @records.partition_point(record => record.key < key)
   if edit @records.get(at) is some(record) and record.key == key {
-    if version.value is not none or not record.is_deleted() { record.add(version) }
-  } else if version.value is not none {
+    if version.value is none and record.is_deleted() { return false }
+    record.add(version)
+  } else {
+    if version.value is none { return false }
     @records.insert(at, Record(key, version))
   }
+
+  true
 }
 
-// Returns false if a write conflicts with another transaction's draft.
+// Returns false if a write conflicts with another transaction's draft, or a commit adds no version.
 pub fn Leaf.apply(edit self, key: Str, change: Change) -> Bool {
   match change {
     :write(owner, value) => return @add_draft(Draft { key, owner, value })
-    :commit(stamp) => @commit_draft(key, stamp)
+    :commit(stamp) => return @commit_draft(key, stamp)
     :roll_back => _ = @remove_draft(key)
   }
 

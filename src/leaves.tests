@@ -7,8 +7,8 @@ fn draft(key: Str, owner: Int, value: Str?) -> Draft {
 test "a draft gets its stamp when it's committed" {
   var leaf = Leaf { records: [record("bo", [(1, "clerk")])] }
   expect leaf.add_draft(draft("bo", 1, "manager")) and leaf.add_draft(draft("ann", 1, "typist"))
-  leaf.commit_draft("bo", second(2))
-  leaf.commit_draft("ann", second(2))
+  expect leaf.commit_draft("bo", second(2))
+  expect leaf.commit_draft("ann", second(2))
   expect leaf == Leaf {
     records: [record("ann", [(2, "typist")]), record("bo", [(1, "clerk"), (2, "manager")])],
   }
@@ -27,7 +27,7 @@ test "deleting what doesn't exist adds no version" {
   name = each("ann", "bo")
   var leaf = copy before
   expect leaf.add_draft(draft(name, 1, none))
-  leaf.commit_draft(name, second(3))
+  expect not leaf.commit_draft(name, second(3))
   expect leaf == before
 }
 

@@ -1,7 +1,9 @@
 // Short ways to write the values that tests need.
 import ./leaves { Draft, Leaf, TransactionId }
 import ./pages { Page, Policy }
+import ./queries
 import ./records { Record, Version }
+import ./regions
 import ./store { Store }
 import ./tree
 
@@ -33,7 +35,9 @@ pub fn small_store() -> Store {
 // Commits one version at that second, where "" is a deletion.
 pub fn write(edit pages: Store, key: Str, value: Str, n: Int) {
   drafted: Text? = if value.is_empty() { none } else { value }
+  var existed = false, visits = queries.Visits()
+  queries.scan(pages, regions.of_key(key), second(n), edit visits, (_, _) => existed = true)
   expect tree.change_leaf(edit pages, key, :write(TransactionId(0), drafted))
-  expect tree.change_leaf(edit pages, key, :commit(second(n)))
+  expect tree.change_leaf(edit pages, key, :commit(second(n))) == (existed or drafted is not none)
   pages.set_last_commit(second(n))
 }

@@ -1,6 +1,7 @@
 // One run of a script. Its output is held back until the commits that it reports are durable, so
 // many commits can share one save.
 import ./answers
+import ./conflicts { Conflicts }
 import ./leaves { TransactionId }
 import ./script { Mistake, Statement }
 import ./stamps { Period, StampProblem }
@@ -16,6 +17,7 @@ pub type Session {
   limits: BatchLimits,
   saved_through: Moment,
   named: Map<Text, State> = Map(),
+  conflicts: Conflicts = Conflicts(),
   begun: Int = 0,
   output: Text = "",
   pub readonly has_lost_work: Bool = false,  // A transaction was rolled back without an `abort`.
@@ -46,7 +48,10 @@ pub fn Session.execute(edit self, statement: Statement, now: Moment) {
     :write(name, key, value) => @write(name, key, value)
     :commit(name, asked) => @commit(name, asked, now)
     :abort(name) => {
-      if take @remove(name) is :open(transaction) { transaction.roll_back(edit @store) }
+      if take @remove(name) is :open(transaction) {
+        transaction.roll_back(edit @store, edit @conflicts)
+      }
+
       @output.add("{name} aborted\n")
     }
     :scan(keys, :committed(period)) => {
@@ -69,15 +74,18 @@ fn Session.remove(edit self, name: Str) -> State {
 fn Session.begin(edit self, name: Str) {
   if @named.has(name) { fail Mistake { message: "{name} has already begun" } }
   @begun += 1
-  @named[name] = :open(transactions.begin(@store, TransactionId(@begun)))
+  @named[name] = :open(transactions.begin(@store, edit @conflicts, TransactionId(@begun)))
 }
 
 fn Session.write(edit self, name: Str, key: Str, value: Str?) {
   edit state = @named.get(name) else fail not_begun(name)
   :open(transaction) = edit state else return
-  if transaction.write(edit @store, key, value) { return }
+  if transaction.write(edit @store, @conflicts, key, value) { return }
 
-  if take replace(edit state, :rolled_back) is :open(refused) { refused.roll_back(edit @store) }
+  if take replace(edit state, :rolled_back) is :open(refused) {
+    refused.roll_back(edit @store, edit @conflicts)
+  }
+
   @has_lost_work = true
   @output.add("{name} rolled back: another transaction wrote {key}\n")
 }
@@ -86,7 +94,7 @@ fn Session.commit(edit self, name: Str, asked: Period?, now: Moment) {
   :open(transaction) =
     take @remove(name) else return @output.add("{name} not committed: it was rolled back\n")
 
-  stamp = transaction.commit(edit @store, now, asked) catch StampProblem(problem) {
+  stamp = transaction.commit(edit @store, edit @conflicts, now, asked) catch StampProblem(problem) {
     fail Mistake {
       message: match problem {
         :too_early(last_commit) => "{name} has to be later than the last commit, at {last_commit}"

@@ -16,7 +16,7 @@ spec fn taken_pages_fit() -> Bool {
 }
 
 // Changes the current leaf that covers `key`, and splits the pages that this fills. Returns false
-// if a write conflicts with another transaction's draft.
+// if a write conflicts with another transaction's draft, or a commit adds no version.
 pub fn change_leaf(edit store: Store, key: Str, change: Change) -> Bool {
   // If the pages that it takes fit their links, so do all those that it puts back.
   claim before link_current(_, added, its_region) {
