@@ -1,6 +1,6 @@
 // The text that a query prints: a line with a tab for each row, and then the pages that it visited.
 import ./queries { Visits }
-import ./regions { Region, before_time, end_of_time }
+import ./regions { Region, end_of_time }
 import ./stamps { Period }
 import ./store { Store }
 import ./transactions { Transaction }
@@ -34,7 +34,7 @@ pub fn records_in(store: Store, keys: Region, reader: Transaction, traces: Bool,
 
 pub fn history<E>(store: Store, key: Str, traces: Bool, print: fn(Str) fails E) {
   var visits = Visits(), count = 0
-  queries.history(store, key, before_time, edit visits, version => {
+  queries.history(store, key, edit visits, version => {
     count += 1
     print(match version.value {
       some(value) => "{version.stamp}\tput\t{value}\n"

@@ -1,20 +1,14 @@
 // Listing a record's versions, each exactly once.
 part of queries
 
-// Passes `found` each version of a record that was committed later than `after`, oldest first.
-pub fn history<E>(
-  store: Store,
-  key: Str,
-  after: Moment,
-  edit visits: Visits,
-  found: fn(Version) fails E,
-) {
+// Passes `found` each version of a record, oldest first.
+pub fn history<E>(store: Store, key: Str, edit visits: Visits, found: fn(Version) fails E) {
   // No version is listed twice, however many pages hold copies.
   claim every version: Version { not indexes_tile() or times_listed(version) <= 1 }
 
   // None is left out.
   claim every version: Version {
-    if succeeds and store.head.root is not none and after < version.stamp <= end_of_time {
+    if succeeds and store.head.root is not none and before_time < version.stamp <= end_of_time {
       not indexes_tile() or not is_in_its_leaf(key, version) or times_listed(version) == 1
     }
   }
@@ -26,7 +20,7 @@ pub fn history<E>(
     }
   }
 
-  region = Region { ..regions.of_key(key), after }
+  region = regions.of_key(key)
   var pending = first_steps(store, region)
   while pending.pop() is some(step) {
     invariant pending.all(next => next.part.has_only(key))

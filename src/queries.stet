@@ -8,7 +8,7 @@ part histories
 import ./indexes { CurrentLink, Extent, Place, SealedLink, links_at, tiles }
 import ./leaves { Draft, TransactionId }
 import ./records { Record, Version, has_version, in_key_order }
-import ./regions { Region, end_of_time }
+import ./regions { Region, before_time, end_of_time }
 import ./store { Store }
 
 pub type Address = current(Place) | sealed(Extent)

@@ -2,7 +2,6 @@ import random
 import system { FakeDisk }
 import ./audit
 import ./pages { Policy }
-import ./regions { before_time }
 import ./samples { second, small_store, write }
 
 with Fs, Disk, FileInfo, FileControl = FakeDisk.new()
@@ -15,9 +14,7 @@ fn scanned(tree: Store, keys: Region, time: Moment, edit visits: Visits) -> List
 
 fn listed(tree: Store, key: Str, edit visits: Visits) -> List<(Moment, Text)> {
   var rows = List<(Moment, Text)>()
-  history(tree, key, before_time, edit visits, version => {
-    rows.push((version.stamp, version.value else ""))
-  })
+  history(tree, key, edit visits, version => { rows.push((version.stamp, version.value else "")) })
 
   rows
 }
