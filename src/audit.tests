@@ -117,3 +117,17 @@ test "a page that nothing links to is found" {
   db.save()
   expect check(db) fails Damaged { .. }
 }
+
+test "a current file that has lost just a free block is found" {
+  var db = small_store()
+  for n in 0..3 {
+    write(edit db, "ann", "v{n}", n)
+    db.save()
+  }
+
+  expect io.read("db/current").size == 2 * 128 and db.head.root?.slot == 0
+  io.open_to_write("db/current").resize(128)
+  expect check(store.open_to_read("db")) fails Damaged {
+    problem: "the current file has been cut short",
+  }
+}
