@@ -131,3 +131,36 @@ test "a current file that has lost just a free block is found" {
     problem: "the current file has been cut short",
   }
 }
+
+// Each value is saved in turn, so the current file grows and shrinks.
+fn save_values(sizes: [u8]) {
+  var db = store.open_to_write("db")
+  for size in sizes {
+    write(edit db, "ann", "post".repeat(size), db.head.generation)
+    db.save()
+  }
+}
+
+fn open_and_check() -> Totals { check(store.open_to_read("db")) }
+
+test "a file that's cut short anywhere is found, as a writer finds it" (sizes: [u8; 5], cut: u16) {
+  _ = small_store()
+  save_values(sizes)
+  file = io.open_to_write("db/{each("head", "current", "history")}")
+  if file.size() == 0 { return }
+
+  file.resize(each(file.size() - 1, cut % file.size()))
+  expect store.open_to_write("db") fails Damaged { .. }
+  expect open_and_check() fails Damaged { .. }
+}
+
+test "what a writer cuts off during a check isn't damage" (earlier: [u8; 5], later: [u8; 3]) {
+  _ = small_store()
+  save_values(earlier)
+  reader = store.open_to_read("db")
+  totals = check(reader)
+  for size in later {
+    save_values([size])
+    expect check(reader) == totals
+  }
+}
