@@ -26,6 +26,7 @@ pub fn check(store: Store) -> Totals {
   var audit = Audit {}
   if store.head.root is some(root) { audit.current_page(store, root, regions.everything(), 1) }
 
+  store.check_current_size()
   space = store.head.space
   slots = audit.slots + space.free + space.retired.flat_map(retired => retired.slots)
   if slots.sorted() != List.filled_by(space.block_count, at => Slot(at)) {

@@ -5,6 +5,7 @@
 // recovery to run. After any failure, a Store has to be dropped without saving.
 import bytes
 import io
+import ./checksums { Damaged }
 import ./current_file { CurrentFile }
 import ./head_file { Head }
 import ./history_file { HistoryFile }
@@ -223,6 +224,14 @@ fn Store.check_files(self) {
   if not is_unchanged { fail io.error(@path, :changed) }
   @current.check_size(@saved_head.space.block_count)
   @history.check_size()
+}
+
+// Fails if the current file lacks a block, even a free one. A later save may cut off those that are
+// free here, but only after it has replaced the head, and checked the file itself.
+pub fn Store.check_current_size(self) {
+  @current.check_size(@saved_head.space.block_count) catch Damaged(damage) {
+    if head_file.is_still(@folder, @saved_head) { fail damage }
+  }
 }
 
 fn is_same_file(named: io.Stat?, opened: io.Stat?) -> Bool {
