@@ -122,6 +122,7 @@ pub fn Index.replace_link(edit self, at: Int, take parts: Index) {
 // which will move, so this is where the oldest current child begins.
 pub fn Index.time_boundary(self) -> Moment {
   claim every link in @current { result <= link.region.after }
+  claim @current.any(link => link.region.after == result)
 
   @current.map(link => link.region.after).min() else panic("an index has a current link")
 }

@@ -150,7 +150,8 @@ pub fn Leaf.superseded_weight(self) -> Int {
 // stamp, so nothing can arrive that would belong in the sealed page.
 pub fn Leaf.time_boundary(self) -> Moment? {
   claim if result is some(boundary) {
-    every record in @records { record.newest().stamp <= boundary }
+    @records.any(record => record.newest().stamp == boundary)
+      and every record in @records { record.newest().stamp <= boundary }
   }
 
   @records.map(record => record.newest().stamp).max()

@@ -148,6 +148,11 @@ pub fn Page.split(edit self, policy: Policy) -> Split {
       and now.drafts == was.drafts
   }
 
+  // It ends at a commit that has happened, so no later commit falls in its time.
+  claim if result is :by_time(boundary, :leaf(sealed)) {
+    sealed.any(record => record.newest().stamp == boundary)
+  }
+
   // Each part fits its side of the boundary, so an index's links still tile.
   claim every region: Region {
     if (old self).fits(region) { result.fits(self, region) }
