@@ -8,11 +8,23 @@
   is final for any time up to the last commit, but a dated commit can still fill in the time since.
 - **Should pages be merged?** The spec only splits full ones, so they aren't. A page whose records
   have all been deleted stays current until new writes fill it, and a scan of today still visits it.
+  This matters if keys aren't used again. With staff numbered in order, 100,000 hired and all but
+  100 deleted, a scan of today visits 2,294 pages. An aborted load leaves its empty pages too: 3,753
+  for 200,000 records. Merging would mean sealing pages that aren't full.
+- **May an uncommitted key be kept as a boundary?** A page that uncommitted writes fill can be split
+  at one of their keys. That key, but never its value, is then saved in an index and may be sealed,
+  even if the transaction aborts. No query shows it. The alternative is to split only at commit.
+- **Should a last line with no newline be run?** It is. So a script that's cut off in the middle of
+  `commit t at 1994-03-01` can commit at today's time, and then no earlier date can be loaded.
+  Refusing such a line would also refuse some scripts that were written by hand.
+- **Should the files have more protection from a partial restore?** An old `head` whose root is
+  still intact looks just like what a kill leaves, so a commit on it writes over the newer pages.
+  That can also happen by committing to a backup made of hard links, which could be refused.
 
 ## Rules that must always hold
 1. A commit that was reported is never lost, and a kill never leaves half of a transaction.
 2. A read of a past date shows the records exactly as they stood then.
-3. Uncommitted work never enters a sealed page, and nobody else sees it.
+3. An uncommitted version never enters a sealed page, and nobody else sees it.
 4. A sealed page never changes.
 5. A page is split by time only when enough of it is superseded.
 6. A record's history lists each version exactly once, however many pages hold copies.
@@ -34,7 +46,7 @@
 - Commits are saved in batches, and a script's output waits for its batch. A script in a pipe is
   saved and answered whenever no further line has been read yet.
 - A batch is full at about 64 MiB of changed pages, or 1 MiB of output. That can save pages in the
-  middle of an open transaction, but never its writes.
+  middle of an open transaction, but never its versions.
 - After a kill or exit code 3, commits that weren't reported may have been saved too, but always
   whole and in order.
 - If the folder or its files are moved, replaced or cut short while a script runs, its next save

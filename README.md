@@ -3,7 +3,8 @@
 A storage engine that keeps every version of its records, and reads them as they stood on any date.
 It's a time-split B-tree. When a page fills and enough of it is superseded, its past moves to a
 sealed page, and the versions that span the boundary are copied. Otherwise it's split by key. So
-today's records stay in a few current pages, however long the history grows.
+old versions don't pile up in the pages of today's records. Pages are never merged, though, so those
+whose records have all been deleted stay current too.
 
 ## Try it
 
@@ -64,7 +65,8 @@ began, with its own writes on top. It's rolled back if it writes a record that a
 since then, or has yet to commit.
 
 One script runs on a database at a time, and the next waits its turn. The other commands read beside
-it, and neither waits for the other.
+it, and neither waits for the other. So to feed a script from the same database, use those: one
+`run` piped into another can wait forever.
 
 ## How it's stored
 
@@ -73,7 +75,9 @@ it, and neither waits for the other.
   Uncommitted versions sit in their current pages in memory, and are left out when those are saved.
 - `head` says where the root is. Replacing it completes a save, so a kill needs no recovery.
 
-To read the code, begin with src/pages.stet, which chooses a split, and then src/tree.stet,
+To back up or restore a database, copy all three files while no script runs. Hard links aren't
+copies, since two of the files change in place.
+ begin with src/pages.stet, which chooses a split, and then src/tree.stet,
 src/queries.stet and src/store.stet.
 
 ## What's proved, and what's tested
@@ -86,6 +90,8 @@ Proved about splits and commits, for each call that returns:
   sealed in any other way. Shares are measured by an estimate of each item's size on disk.
 - A sealed leaf gets the page's committed versions and nothing else. The uncommitted ones stay in
   the current page, along with just the latest version of each record that still exists.
+  The sealed leaf's time ends at the last of those commits.
+- Writing, committing and aborting never read a sealed page.
 - Stamping an uncommitted version changes no other version in its leaf, and never makes the leaf
   heavier. A commit never splits a leaf by time while any version in it still awaits its stamp.
 - The stamp that's chosen for a commit is later than the last commit's.
@@ -107,16 +113,16 @@ Proved about saves:
   the run has read or saved, and the run never saves a head with an earlier end. A head covers all
   the pages sealed so far, and its bytes decode to the same head.
 - The only other code that writes is that for the head and the current pages, and `init` only saves
-  a head where it found none.
+  a head where it found none. Only a save writes or cuts the files of pages.
 - Each page that a save writes is synced before the head is replaced.
 
 Only tested:
 - A link leads back to the page that was stored for it, in memory or on disk, and the head leads to
   the root. That's what joins the proofs about writes to those about reads.
 - Each version is in the leaf for its stamp, a history is oldest first, scans give the right
-  records, transactions are isolated, and reading today's records visits no sealed page. Generated
-  scripts are compared with a plain list of commits, and test/decades.py takes the built program
-  through forty years of careers.
+  records, transactions are isolated, conflicts are found, and reading today's records visits no
+  sealed page. Generated scripts are compared with a plain list of commits, and test/decades.py
+  takes the built program through forty years of careers.
 - A query's last line is right. For generated queries, its pages are compared with the reads that
   reached the disk.
 - Reported commits and sealed pages survive, and no transaction is half saved. That's tried with
@@ -124,9 +130,13 @@ Only tested:
   batch forces in an open transaction, which test/batches.py tries at the real size.
 - Readers and writers can work at the same time, and writers take turns. The proofs about saves rely
   on those turns, and on each of the three files being opened by its own name.
+- If the folder is swapped for another while a script runs, both databases stay whole.
 
 Checked as it runs:
 - Whenever a page is read from disk: its checksum, and the order of its keys, versions and current
   links. A page that fails is reported as damaged.
 - At each split by key: that the boundary is inside the page's region.
-- By `check`: that every index tiles, and every leaf begins as the pages before it end.
+- At each save: that the folder and its files are those that the run opened, with the head that it
+  left, and that none has been cut short.
+- By `check`: that no file is cut short, every index tiles, and every leaf begins as the pages
+  before it end.
