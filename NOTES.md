@@ -1,37 +1,32 @@
 # Notes
 
 ## Open questions about the spec
-- **How much is "enough of it is superseded"?** The spec gives no figure. It's 33% of the page's
-  bytes, unless another share was chosen when the database was made.
-- **Where do time stamps come from?** From the clock. But decades of made-up records can't wait for
-  it, so a script may date a commit itself, as long as time only moves forward. So what a read shows
-  is final for any time up to the last commit, but a dated commit can still fill in the time since.
-- **Should pages be merged?** The spec only splits full ones, so they aren't. A page whose records
-  have all been deleted stays current until new writes fill it, and a scan of today still visits it.
-  This matters if keys aren't used again. With staff numbered in order, 100,000 hired and all but
-  100 deleted, a scan of today visits 2,294 pages. An aborted load leaves its empty pages too: 3,753
-  for 200,000 records. Merging would mean sealing pages that aren't full.
-- **May an uncommitted key be kept as a boundary?** A page that uncommitted writes fill can be split
-  at one of their keys. That key, but never its value, is then saved in an index and may be sealed,
-  even if the transaction aborts. No query shows it. The alternative is to split only at commit.
-- **Should a last line with no newline be run?** It is. So a script that's cut off in the middle of
-  `commit t at 1994-03-01` can commit at today's time, and then no earlier date can be loaded.
-  Refusing such a line would also refuse some scripts that were written by hand.
-- **Should the files have more protection from a partial restore?** An old `head` whose root is
-  still intact looks just like what a kill leaves, so a commit on it writes over the newer pages.
-  That can also happen by committing to a backup made of hard links, which could be refused.
+None.
 
 ## Rules that must always hold
 1. A commit that was reported is never lost, and a kill never leaves half of a transaction.
 2. A read of a past date shows the records exactly as they stood then.
 3. An uncommitted version never enters a sealed page, and nobody else sees it.
 4. A sealed page never changes.
-5. A page is split by time only when enough of it is superseded.
+5. No page is sealed unless enough of it is superseded, whether it's being split or merged.
 6. A record's history lists each version exactly once, however many pages hold copies.
 7. The past doesn't slow today's work: writing, and reading today's records, visit no sealed page,
    and a writer never waits for a reader.
+8. Merging loses, repeats and changes no version, so rules 2 and 6 hold across it, also after a kill.
+9. A `commit` whose line didn't end is never carried out.
 
 ## Other rules
+- "Enough" is 33% of a page's bytes, unless `init` was given another share. An empty page counts as
+  wholly superseded.
+- Ordinary writing merges pages that have few of today's records left, and may seal them before
+  they're full. A database that has never outgrown one page stays one page.
+- Stamps come from the clock, unless a script dates its commit. Dated commits only move forward, and
+  are never in the future. So what a read shows is final for any time up to the last commit, but a
+  dated commit can still fill in the time since.
+- An uncommitted key may be kept as a boundary between pages, and be sealed in an index, even if its
+  transaction aborts. Its value never is, and no query shows the key.
+- A partial restore gets no more protection than this list gives. An old `head` whose root is intact
+  looks just like what a kill leaves, so a commit on it writes over the newer pages.
 - A version is superseded once a later one is committed, and so is all of a deleted record. In an
   index, a link is superseded if its page ended before any of the index's current children began.
 - Keys are ordered by their UTF-8 bytes. A value can't be empty, and loses the spaces around it.

@@ -76,8 +76,11 @@ it, and neither waits for the other. So to feed a script from the same database,
 - `head` says where the root is. Replacing it completes a save, so a kill needs no recovery.
 
 To back up or restore a database, copy all three files while no script runs. Hard links aren't
-copies, since two of the files change in place.
- begin with src/pages.stet, which chooses a split, and then src/tree.stet,
+copies, since two of the files change in place. A partial restore isn't always noticed: if you put
+back an old `head` alone and its root page is still intact, the next commit writes over the newer
+pages.
+
+To read the code, begin with src/pages.stet, which chooses a split, and then src/tree.stet,
 src/queries.stet and src/store.stet.
 
 ## What's proved, and what's tested
