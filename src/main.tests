@@ -164,3 +164,29 @@ test "whatever fails, a transaction that fills batches is saved whole or not at 
     expect file_bytes("db/history").starts_with(sealed)
   })
 }
+
+fn cut_off_at(line_number: Int) -> CommandResult {
+  refused(2, "line {line_number}: this commit has no newline after it, so it may have been cut off")
+}
+
+test "a commit that was cut off is refused, and the past can still be loaded" with scenarios {
+  rest = "begin t\nput t emp/1 director\ncommit t at 1995-01-01"
+  scenarios.run(main, autostart: false, files: [("rest.txt", rest)], () => {
+    expect run_command("init db") == CommandResult {}
+    hire = "begin t\nput t emp/1 clerk\ncommit t at 1990-01-01\n"
+    promote = "begin t\nput t emp/1 manager\ncommit t"
+    expect run_command("run db", input: hire + promote)
+      == CommandResult { ..cut_off_at(6), stdout: "t committed at 1990-01-01T00:00:00.000Z\n" }
+    expect run_command("run db rest.txt") == cut_off_at(3)
+
+    // No other statement needs a newline.
+    expect run_command("run db", input: "{promote} at 1991-01-01\nhistory emp/1") == printed([
+      "t committed at 1991-01-01T00:00:00.000Z",
+      "1990-01-01T00:00:00.000Z\tput\tclerk",
+      "1991-01-01T00:00:00.000Z\tput\tmanager",
+      "# 2 versions; {one_page}",
+    ])
+    expect run_command("run db", input: "begin t\nput t emp/2 nur")
+      == CommandResult { exit_code: 1, stdout: "t rolled back: the script ended\n" }
+  })
+}
