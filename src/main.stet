@@ -14,6 +14,7 @@ import ./script { Mistake }
 import ./session { BatchLimits, Session }
 import ./stamps { Period }
 import ./store { FolderProblem }
+import ./transactions { Transaction }
 
 // Keeps every version of some records, and reads them as they stood on any date.
 data Decades {
@@ -52,6 +53,11 @@ Init is cli.Cli {
 
 When is cli.Cli { at as "--at TIME" }
 Range is cli.Cli { from as "--from KEY", to as "--to KEY", at as "--at TIME" }
+
+// A commit whose line didn't end is never carried out.
+claim before Transaction.commit(_, _, _, _, _) {
+  last script.read_line returned line and line?.has_newline == true
+}
 
 // The only pages that are ever sealed are those that `Page.split` chose to split off by time.
 claim before store.Store.seal(_, page) {
@@ -133,12 +139,12 @@ fn print_records(folder: Path, keys: regions.Region, at: Period?, traces: Bool) 
 fn run_script(folder: Path, file: Path?, traces: Bool, limits: BatchLimits) -> u8 {
   var input = io.reader_or_stdin(file)
   var running = Session(store.open_to_write(folder), traces, limits), line_number = 0
-  while input.read_line() is some(line) {
+  while script.read_line(edit input) is some(line) {
     invariant sealed_pages_end_by(running.sealed_end())
 
     line_number += 1
     {
-      if script.parse(line) is some(statement) { running.execute(statement, Clock.now()) }
+      if line.statement() is some(statement) { running.execute(statement, Clock.now()) }
     } catch Mistake(mistake) {
       io.write_stdout(running.end_batch())
       fail Mistake { message: "line {line_number}: {mistake.message}" }

@@ -190,3 +190,23 @@ test "a commit that was cut off is refused, and the past can still be loaded" wi
       == CommandResult { exit_code: 1, stdout: "t rolled back: the script ended\n" }
   })
 }
+
+test "wherever a script is cut off, just the commits whose lines ended are made" with scenarios {
+  (start, newline) = each(("", "\n"), ("\u{feff}", "\r\n"))
+  lines = ["begin é", "put é a 1", "commit é at 1990-01-01", "begin t", " commit\tt at 1991-01-01"]
+  whole = start + lines.join(newline) + newline
+  sent = whole.bytes[..each(start.size..=whole.size)]
+  ended = sent.count(byte => byte == '\n')
+  scenarios.run(main, autostart: false, files: [("sent", sent)], () => {
+    expect run_command("init db") == CommandResult {}
+    outcome = run_command(each("run db", "run db sent"), input: sent)
+    expect outcome.stdout.count("committed")
+      == lines[..ended].count(line => line.contains("commit"))
+    expect run_command("get db a").stdout.starts_with("a\t1") == (ended >= 3)
+    if sent.cut_last('\n').1 is some(last_line) and last_line.contains("commit") {
+      expect outcome == CommandResult { ..cut_off_at(ended + 1), stdout: outcome.stdout }
+    }
+
+    expect run_command("run db", input: "begin u\ncommit u at 1992-01-01\n").exit_code == 0
+  })
+}

@@ -1,4 +1,5 @@
 // The language of scripts, which has one statement on each line.
+import io
 import ./regions { Region }
 import ./stamps { Period }
 
@@ -25,6 +26,25 @@ table Verb | usage: Str {
 
 // A line that can't be carried out. It ends the script.
 pub data Mistake { message: Text }
+
+// Only a script's last line can lack its newline, and then some of it may be missing too.
+pub type Line { bytes: List<u8>, pub readonly has_newline: Bool }
+
+const byte_order_mark = "\u{feff}"
+
+// The Reader's own `read_line` doesn't say how a line ended. A CR is left in, as white space.
+pub fn read_line(edit input: io.Reader) -> Line? {
+  start = input.position()
+  var bytes = try input.read_until('\n')
+  has_newline = input.position() - start > bytes.size
+  if start == 0 and bytes.starts_with(byte_order_mark) {
+    bytes.remove_range(0, byte_order_mark.size)
+  }
+
+  Line { bytes, has_newline }
+}
+
+pub fn Line.statement(self) -> Statement? { parse(@bytes) }
 
 // Returns none for a blank line or a comment.
 pub fn parse(line: [u8]) -> Statement? {
