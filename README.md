@@ -60,6 +60,10 @@ KEY is one word, and a VALUE is the rest of the line.
 A commit stamps all of its versions with the time now, or with the TIME given, which has to be after
 the last commit and not in the future. Once `NAME committed at …` is printed, the commit is on disk.
 
+A `commit` needs its newline, whether it's dated or not, and in a file as in a pipe. On a last line
+that has none it may have been cut off, so it's a mistake: it isn't carried out, and the exit code
+is 2. Earlier commits are kept and reported. Any other statement runs without a newline.
+
 Several transactions can be open at once. A read `in` one sees the records as they stood when it
 began, with its own writes on top. It's rolled back if it writes a record that another has written
 since then, or has yet to commit.
@@ -97,6 +101,8 @@ Proved about splits and commits, for each call that returns:
 - Writing, committing and aborting never read a sealed page.
 - Stamping an uncommitted version changes no other version in its leaf, and never makes the leaf
   heavier. A commit never splits a leaf by time while any version in it still awaits its stamp.
+- No commit is made from a line that was read as having no newline. Reading the lines is only
+  tested, with a script that's cut off at each of its bytes.
 - The stamp that's chosen for a commit is later than the last commit's.
 - Splitting a leaf by key loses no version, and splitting an index either way loses no link.
 - A current leaf has its keys in order, each once. An index's links to current pages are in order,

@@ -15,6 +15,7 @@ const careers = """
   delete promote bo
   put promote cy driver
   commit promote at 1994-03-01
+
   """
 
 // Runs a test's commands on a machine that has a database of those careers.
@@ -86,7 +87,7 @@ test "each failure has its exit code" with scenarios {
   with_careers(() => {
     expect run_command("run db", input: "begin a\n")
       == CommandResult { exit_code: 1, stdout: "a rolled back: the script ended\n" }
-    expect run_command("run db", input: "begin a\ncommit a at 2999-01-01")
+    expect run_command("run db", input: "begin a\ncommit a at 2999-01-01\n")
       == refused(2, "line 2: a can't be committed in the future")
     expect run_command("init db") == refused(2, "there's already a database in that folder")
     expect run_command("scan other") == refused(2, "there's no database in that folder")

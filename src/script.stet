@@ -44,7 +44,17 @@ pub fn read_line(edit input: io.Reader) -> Line? {
   Line { bytes, has_newline }
 }
 
-pub fn Line.statement(self) -> Statement? { parse(@bytes) }
+// A commit that has lost its date is still a commit, and can't be undone. So one with no newline is
+// refused, however much of it is there.
+pub fn Line.statement(self) -> Statement? {
+  claim if succeeds and result is some(:commit(_, _)) { @has_newline }
+
+  if not @has_newline and @bytes.words().first() == "commit".bytes {
+    fail Mistake { message: "this commit has no newline after it, so it may have been cut off" }
+  }
+
+  parse(@bytes)
+}
 
 // Returns none for a blank line or a comment.
 pub fn parse(line: [u8]) -> Statement? {
