@@ -70,6 +70,11 @@ fn Model.commit(edit self, name: Str) -> List<Text> {
   ["{name} committed at {@stamp(@commits.size - 1)}"]
 }
 
+fn Model.abort(edit self, name: Str) -> List<Text> {
+  _ = @open.swap_remove(name)
+  ["{name} aborted"]
+}
+
 fn Model.scan_inside(self, name: Str, first: Str, last: Str) -> List<Text> {
   if @open[name].is_rolled_back { return ["{name} can't read: it was rolled back"] }
   var state = @state(@open[name].snapshot)
@@ -105,10 +110,7 @@ fn Model.step(edit self, edit rng: random.Rng, keys: [Text]) -> (Text, List<Text
     }
     8..=9 => ("delete {name} {key}", @write(name, key, ""))
     10..=14 => ("commit {name} at {@stamp(@commits.size)}", @commit(name))
-    15 => {
-      _ = @open.swap_remove(name)
-      ("abort {name}", ["{name} aborted"])
-    }
+    15 => ("abort {name}", @abort(name))
     16 => ("scan from {key} to {last} in {name}", @scan_inside(name, key, last))
     17 => ("history {key}", @history(key))
     18 => ("scan to {last}", scan(@state(@commits.size), "", last))
@@ -179,6 +181,69 @@ test "interleaved transactions do what the model says, over several runs" (seed:
     totals = audit.check(store.open_to_read("db"))
     expect totals.versions == model.commits.sum(commit => commit.size)
     expect totals.records == rows(model.state(model.commits.size), "", "z").size
+  }
+}
+
+// Takes a statement on the engine, which has to print what the model did.
+fn expect_output(edit session: Session, line: Str, output: [Text]) {
+  session.execute(script.parse(line) else panic("a blank line"), second(1_000_000))
+  expect without_pages(session.end_batch()) == output.join("\n")
+}
+
+// Writes one value to all the keys in a transaction, and then commits or aborts it.
+fn Model.write_all(edit self, edit session: Session, keys: [Text], value: Str, commits: Bool) {
+  @open["all"] = Open { snapshot: @commits.size }
+  expect_output(edit session, "begin all", [])
+  for key in keys {
+    line = if value == "" { "delete all {key}" } else { "put all {key} {value}" }
+    expect_output(edit session, line, @write("all", key, value))
+  }
+
+  if commits {
+    line = "commit all at {@stamp(@commits.size)}"
+    expect_output(edit session, line, @commit("all"))
+  } else {
+    expect_output(edit session, "abort all", @abort("all"))
+  }
+}
+
+test "however staff come and go, their past is kept and their pages aren't" (seed: u16) {
+  var rng = random.new(seed)
+  var model = draw_model(edit rng)
+  store.create("db", draw_policy(edit rng))
+  limits = BatchLimits { unsaved_bytes: rng.below(20_000) }
+  var session = Session(store.open_to_write("db"), true, limits)
+  var keys = List.filled_by(1 + rng.below(150), n => "k{n.zero_pad(3)}")
+
+  // Whole ranges are hired or let go, among other transactions that read and write.
+  for n in 0..20 {
+    range = keys[rng.below(keys.size)..].first_items(1 + rng.below(60))
+    model.write_all(edit session, range, if n % 2 == 0 { "v{n}" } else { "" }, rng.below(4) > 0)
+    for _ in 0..rng.below(15) {
+      (line, output) = model.step(edit rng, keys)
+      expect_output(edit session, line, output)
+    }
+  }
+
+  for name in model.open.keys() {
+    expect_output(edit session, "abort {name}", model.abort(name))
+  }
+
+  // Once everyone has left, in any order and any number at a time, one leaf is all that's current.
+  if rng.below(2) == 0 { rng.shuffle(edit keys) }
+  for leavers in keys.chunks(1 + rng.below(keys.size)) {
+    model.write_all(edit session, leavers, "", true)
+  }
+
+  totals = audit.check(store.open_to_read("db"))
+  expect totals.current.leaves == 1
+  expect totals.versions == model.commits.sum(commit => commit.size)
+  for key in keys {
+    expect_output(edit session, "history {key}", model.history(key))
+  }
+
+  for seen in 0..=model.commits.size {
+    expect_output(edit session, "scan at {model.stamp(seen - 1)}", scan(model.state(seen), "", "z"))
   }
 }
 
