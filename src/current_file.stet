@@ -30,6 +30,9 @@ pub fn CurrentFile.write(self, page: [u8], slots: [Slot], generation: Generation
   }
 }
 
+// Writes a block that no link can lead to, since no tree is as old as generation 0.
+pub fn CurrentFile.write_blank(self, slot: Slot) { @write([0], [slot], 0) }
+
 // Returns a page's bytes, and the slots that they take.
 pub fn CurrentFile.read(self, place: Place) -> (List<u8>, List<Slot>) {
   var page = List<u8>(), slots = List<Slot>(), slot = place.slot

@@ -202,6 +202,7 @@ pub fn Store.save(edit self) {
   @check_files()
   @trim()
   for slot in @changed.keys().sorted() { @write_page(slot) }
+  @write_unused_blocks()
   @current.sync()
   @history.save()
 
@@ -236,6 +237,14 @@ pub fn Store.check_current_size(self) {
 
 fn is_same_file(named: io.Stat?, opened: io.Stat?) -> Bool {
   (named, opened) is (some(one), some(other)) and one.is_same_file(other)
+}
+
+// A page may take a new block and be gone again before the save. The head counts that block, so the
+// file needs it too, and not as a hole, which `trim` couldn't cure after a failed sync.
+fn Store.write_unused_blocks(self) {
+  for slot in @head.space.free {
+    if slot >= @saved_head.space.block_count { @current.write_blank(slot) }
+  }
 }
 
 fn Store.write_page(edit self, slot: Slot) {

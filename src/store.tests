@@ -45,6 +45,18 @@ test "a page that keeps changing doesn't make the file grow" {
   expect io.read("db/current").size <= 2 * 128
 }
 
+test "pages that come and go between saves don't leave the file short" {
+  var store = small_store()
+  store.set_root(store.add_page(page_of("first")))
+  passing = List.filled_by(3, _ => store.add_page(page_of("unconfirmed")))
+  for place in passing { _ = store.take_page(place) }
+  store.save()
+  _ = take store
+
+  expect open_to_write("db").has_root("first")
+  expect not io.read("db/current").contains("unconfirmed")
+}
+
 test "a large record counts in full toward the next save" {
   var store = small_store()
   _ = store.add_page(page_of("clerk"))
