@@ -118,6 +118,22 @@ pub fn Index.replace_link(edit self, at: Int, take parts: Index) {
   @sealed.append(parts.sealed)
 }
 
+// Replaces a current link and the next with the links to whatever their pages have become.
+pub fn Index.replace_pair(edit self, at: Int, take parts: Index) {
+  proved require 0 <= at < @current.size - 1
+  proved require parts.spans(@current[at].region.low, @current[at + 1].region.high)
+  claim @current == (old @current)[..at] + parts.current + (old @current)[at + 2..]
+  claim every key: Text, time: Moment {
+    @links_at(key, time)
+        + (old @current)[at].region.share(key, time)
+        + (old @current)[at + 1].region.share(key, time)
+      == (old self).links_at(key, time) + parts.links_at(key, time)
+  }
+
+  @current = @current[..at] + parts.current + @current[at + 2..]
+  @sealed.append(parts.sealed)
+}
+
 // The latest time at which the past can be split off. A sealed page can't link to a current one,
 // which will move, so this is where the oldest current child begins.
 pub fn Index.time_boundary(self) -> Moment {

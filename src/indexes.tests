@@ -35,6 +35,13 @@ test "a child's parts take its place" {
   expect index.sealed == sample().sealed + [sealed("", "m", 5, 9)]
 }
 
+test "a merged child takes the place of two" {
+  var index = sample()
+  past = sealed("", "m", 5, 8)
+  index.replace_pair(0, Index { current: [current("", none, 8)], sealed: [past] })
+  expect index == Index { current: [current("", none, 8)], sealed: sample().sealed + [past] }
+}
+
 test "a time split stops at the oldest current child, and copies the link that spans it" {
   var index = sample()
   expect index.time_boundary() == second(5)

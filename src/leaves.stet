@@ -241,3 +241,19 @@ pub fn Leaf.split_off_keys(edit self, boundary: Str) -> Leaf {
   @drafts.retain(draft => draft.key < boundary)
   upper
 }
+
+// Adds the records and drafts of a leaf whose keys are all higher.
+pub fn Leaf.append(edit self, take upper: Leaf) {
+  require if @records.last() is some(last) and upper.records.first() is some(next) {
+    last.key < next.key
+  }
+
+  require if @drafts.last() is some(last) and upper.drafts.first() is some(next) {
+    last.key < next.key
+  }
+
+  claim @records == old @records + upper.records and @drafts == old @drafts + upper.drafts
+
+  @records.append(upper.records)
+  @drafts.append(upper.drafts)
+}

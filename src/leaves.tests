@@ -57,3 +57,15 @@ test "a key split balances the weight, and keeps a draft with its record" {
   expect upper.records.size == 1 and upper.drafts.size == 1
   expect upper.key_boundary() is none
 }
+
+test "appending a leaf undoes a key split" {
+  whole = Leaf {
+    records: [record("a", [(1, "x"), (2, "")]), record("c", [(1, "x")])],
+    drafts: [draft("b", 1, "y"), draft("c", 2, none)],
+  }
+
+  var leaf = copy whole
+  upper = leaf.split_off_keys(each("a", "b", "c", "d"))
+  leaf.append(upper)
+  expect leaf == whole
+}

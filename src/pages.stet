@@ -212,3 +212,40 @@ fn Page.split_by_key(edit self) -> Split {
     }
   }
 }
+
+// Whether all that's committed in the page belongs to the times through `boundary`.
+fn Page.ends_by(self, boundary: Moment) -> Bool {
+  match self {
+    :leaf(leaf) => leaf.records.all(record => record.newest().stamp <= boundary)
+    :index(index) =>
+      index.current.is_empty() and index.sealed.all(link => link.region.through <= boundary)
+  }
+}
+
+// Splits off the past of a page that's being merged, which needn't be full. Returns none if too
+// little of it is superseded. An index has to have lost its current children to the merge first.
+pub fn Page.split_early(edit self, policy: Policy, boundary: Moment) -> SealedPage? {
+  // The share is the same as for a full page, and an empty page always meets it.
+  claim (result is not none)
+    == ((old self).ends_by(boundary)
+      and 100 * (old self).exact_superseded_weight()
+        >= policy.superseded * (old self).exact_weight())
+
+  // A sealed leaf has the committed versions and nothing else, and the drafts all stay.
+  claim if old self is :leaf(was) and result is some(past) {
+    past is :leaf(sealed)
+      and sealed == was.records
+      and sealed.all(record => record.newest().stamp <= boundary)
+      and self is :leaf(now)
+      and now.drafts == was.drafts
+  }
+
+  if not @ends_by(boundary) { return none }
+  match edit self {
+    :leaf(leaf) => {
+      if not policy.is_enough(leaf.superseded_weight(), leaf.weight()) { return none }
+      :leaf(leaf.split_off_past())
+    }
+    :index(index) => :index(index.split_off_past(boundary))
+  }
+}

@@ -39,3 +39,18 @@ test "one large record stays whole" {
   var page = leaf_page([record("a", [(1, "x"), (2, "y".repeat(500))])])
   expect page.split(small) is :not_split
 }
+
+test "a page that isn't full needs the same share to be split early" {
+  roomy = Policy { ..small, page_size: 4096 }
+  var enough = leaf_with(40), too_little = leaf_with(39), empty = leaf_page([])
+  expect enough.split_early(roomy, second(3)) is some(:leaf(past))
+    and leaf_page(past) == leaf_with(40)
+  expect enough == leaf_page([record("a", [(2, "y")]), record("b", [(3, "y")])])
+  expect too_little.split_early(roomy, second(3)) is none and too_little == leaf_with(39)
+  expect empty.split_early(Policy { superseded: 99 }, second(3)) == :leaf([])
+}
+
+test "a page isn't split early at a time before its last commit" {
+  var page = leaf_with(40)
+  expect page.split_early(small, second(2)) is none
+}

@@ -117,3 +117,14 @@ pub fn Region.cut_at_time(self, boundary: Moment) -> (Region, Region) {
     Region { ..self, after: max(@after, boundary) },
   )
 }
+
+// Undoes `cut_at_key`.
+pub fn Region.join(self, upper: Region) -> Region {
+  require @low < upper.low and @high == upper.low and is_below(upper.low, upper.high)
+  require @after == upper.after and @through == upper.through
+  claim every key: Text, time: Moment {
+    result.share(key, time) == @share(key, time) + upper.share(key, time)
+  }
+
+  Region { ..self, high: upper.high }
+}
