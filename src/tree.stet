@@ -1,5 +1,7 @@
 // Changes to the tree. They go down through current pages alone, and splits come back up.
-import ./indexes { CurrentLink, Index, SealedLink }
+part merges
+
+import ./indexes { CurrentLink, Index, SealedLink, links_at }
 import ./leaves { Change, Leaf }
 import ./pages { Page, SealedPage }
 import ./regions { Region, is_below }
@@ -38,13 +40,18 @@ pub fn change_leaf(edit store: Store, key: Str, change: Change) -> Bool {
   }
 
   var is_applied = false
-  var top = change_below(edit store, root, regions.everything(), key, change, edit is_applied)
+  top = change_below(edit store, root, regions.everything(), key, change, edit is_applied)
+  set_top(edit store, top)
+  is_applied
+}
+
+// Makes a root of whatever the old one has become, with new levels above it if it was split.
+fn set_top(edit store: Store, take top: Index) {
   while top.link_count() > 1 {
     top = add_parts(edit store, :index(top), regions.everything())
   }
 
   store.set_root(top.current[0].place)
-  is_applied
 }
 
 // Returns the links to what the page has become.

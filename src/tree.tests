@@ -1,4 +1,7 @@
 import system { FakeDisk }
+import ./audit
+import ./leaves { TransactionId }
+import ./queries
 import ./samples { record, second, small_store, write }
 
 with Fs, Disk, FileInfo, FileControl = FakeDisk.new()
@@ -39,4 +42,41 @@ test "keys that are longer than a page still make a tree" {
   var tree = small_store()
   for n in 0..100 { write(edit tree, "{"k".repeat(300)}{n}", "clerk", n) }
   expect take_root(edit tree) is :index(root) and root.link_count() < 8
+}
+
+fn scanned(tree: Store, n: Int) -> List<Text> {
+  var keys = List<Text>(), visits = queries.Visits()
+  queries.scan(tree, regions.everything(), second(n), edit visits, (key, _) => keys.push(key))
+  keys
+}
+
+test "leaves that began together are merged with nothing sealed" {
+  var tree = small_store()
+  for n in 0..2 { write(edit tree, "k{n}", "clerk", n) }
+  expect change_leaf(edit tree, "k2", :write(TransactionId(1), "clerk"))
+  expect change_leaf(edit tree, "k2", :roll_back)
+  merge_pages(edit tree, Merge { path: [0], height: 0, boundary: regions.before_time })
+
+  :index(root) = take_root(edit tree) else panic("the root wasn't split")
+  expect root.link_count() == 1 and tree.head.history_size == 0
+  expect tree.take_page(root.current[0].place)
+    == :leaf(Leaf([record("k0", [(0, "clerk")]), record("k1", [(1, "clerk")])]))
+}
+
+test "merging indexes seals all that's below them, and keeps the records and drafts" {
+  var tree = small_store()
+  keys = List.filled_by(10, n => "k{n}")
+  for n, key in keys { write(edit tree, key, "clerk", n) }
+  for n, key in keys[..9] { write(edit tree, key, "", 10 + n) }
+  for n in 19..22 { write(edit tree, "k9", "v", n) }
+  expect change_leaf(edit tree, "a", :write(TransactionId(1), "new"))
+  before = List.filled_by(22, n => scanned(tree, n))
+
+  merge_pages(edit tree, Merge { path: [0], height: 1, boundary: second(21) })
+  tree.save()
+  totals = audit.check(tree)
+  expect (totals.height, totals.current.leaves, totals.sealed.indexes) == (3, 1, 2)
+  expect List.filled_by(22, n => scanned(tree, n)) == before
+  expect change_leaf(edit tree, "a", :commit(second(22)))
+  expect scanned(tree, 22) == ["a", "k9"]
 }

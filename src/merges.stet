@@ -1,0 +1,153 @@
+// Carrying out a merge of two neighbors.
+//
+// A page's region is a rectangle, so pages can only be joined if they begin at the same time. Each
+// one that began earlier is first split by time at that boundary. No sealed page is read or
+// changed.
+part of tree
+
+// Two neighbors, and all the current pages below them, are to become one leaf.
+pub data Merge {
+  path: List<Int>,   // The position of each link on the way from the root to the lower neighbor.
+  height: Int,       // The levels of indexes in each neighbor, which the new leaf gets too.
+  boundary: Moment,  // The new leaf begins after this.
+}
+
+pub fn merge_pages(edit store: Store, merge: Merge) {
+  // So no later commit falls in the time that's sealed.
+  require merge.boundary <= store.head.last_commit
+
+  // If the pages that it takes fit their links, so do all those that it puts back.
+  claim before link_current(_, added, its_region) {
+    if taken_pages_fit() { added.fits(its_region) }
+  }
+
+  claim before link_sealed(_, added, its_region) {
+    if taken_pages_fit() { added.fits(its_region) }
+  }
+
+  place = store.head.root else panic("there are pages to merge")
+  root = CurrentLink { region: regions.everything(), place }
+  set_top(edit store, merge_below(edit store, root, merge, 0))
+}
+
+// Returns the links to what the page has become.
+fn merge_below(edit store: Store, link: CurrentLink, merge: Merge, depth: Int) -> Index {
+  proved require is_below(link.region.low, link.region.high)
+  claim if succeeds { replaces(result, link.region) }
+  claim before link_current(_, added, its_region) {
+    if taken_pages_fit() { added.fits(its_region) }
+  }
+
+  claim before link_sealed(_, added, its_region) {
+    if taken_pages_fit() { added.fits(its_region) }
+  }
+
+  var page = take_linked(edit store, link)
+  :index(index) = edit page else panic("a merge's path leads through indexes")
+  at = merge.path[depth]
+  if depth == merge.path.size - 1 {
+    parts = merge_pair(edit store, index.current[at], index.current[at + 1], merge)
+    index.replace_pair(at, parts)
+  } else {
+    parts = merge_below(edit store, index.current[at], merge, depth + 1)
+    index.replace_link(at, parts)
+  }
+
+  add_parts(edit store, page, link.region)
+}
+
+// Returns the links to what the two pages have become.
+fn merge_pair(edit store: Store, lower: CurrentLink, upper: CurrentLink, merge: Merge) -> Index {
+  claim if succeeds {
+    result.spans(lower.region.low, upper.region.high) and every key: Text, time: Moment {
+      result.links_at(key, time) == lower.region.share(key, time) + upper.region.share(key, time)
+    }
+  }
+
+  claim before link_current(_, added, its_region) {
+    if taken_pages_fit() { added.fits(its_region) }
+  }
+
+  claim before link_sealed(_, added, its_region) {
+    if taken_pages_fit() { added.fits(its_region) }
+  }
+
+  (_, lower_later) = lower.region.cut_at_time(merge.boundary)
+  (_, upper_later) = upper.region.cut_at_time(merge.boundary)
+  region = lower_later.join(upper_later)
+  var both = take_apart(edit store, lower, merge.boundary)
+  both.append(take_apart(edit store, upper, merge.boundary))
+
+  var parts = add_parts(edit store, :leaf(take both.present), region)
+  for _ in 0..merge.height {
+    invariant replaces(parts, region)
+
+    parts = add_parts(edit store, :index(parts), region)
+  }
+
+  parts.append(Index.of_sealed(take both.past))
+  parts
+}
+
+// What's left of some pages that have been split by time: links to their past, and all the rest.
+data Remains { past: List<SealedLink> = [], present: Leaf = Leaf([]) }
+
+fn Remains.append(edit self, take upper: Remains) {
+  @past.append(upper.past)
+  @present.append(upper.present)
+}
+
+// Takes a page and all the current pages below it from the store, and seals their times through
+// `boundary`.
+fn take_apart(edit store: Store, link: CurrentLink, boundary: Moment) -> Remains {
+  require link.region.after <= boundary
+  claim link_current never called
+  claim if succeeds and taken_pages_fit() { Page.leaf(result.present).fits(link.region) }
+  claim if succeeds {
+    every key: Text, time: Moment {
+      links_at([], result.past, key, time)
+        == if time <= boundary { link.region.share(key, time) } else { 0 }
+    }
+  }
+
+  claim before link_sealed(_, added, its_region) {
+    if taken_pages_fit() { added.fits(its_region) }
+  }
+
+  var page = take_linked(edit store, link)
+  if page is :index(index) {
+    var below = Remains { past: index.sealed }
+    for at, child in index.current {
+      invariant if taken_pages_fit() { page.fits(link.region) }
+      invariant if taken_pages_fit() { Page.leaf(below.present).fits(link.region) }
+      invariant every key: Text, time: Moment {
+        if time <= boundary {
+          links_at(index.current[at..], below.past, key, time) == index.links_at(key, time)
+        }
+      }
+
+      below.append(take_apart(edit store, child, boundary))
+    }
+
+    var emptied = Page.index(Index.of_sealed(take below.past))
+    past = seal_through(edit store, edit emptied, link.region, boundary)
+    return Remains { past, present: take below.present }
+  }
+
+  past = seal_through(edit store, edit page, link.region, boundary)
+  :leaf(present) = take page else panic("a leaf stays a leaf")
+  Remains { past, present }
+}
+
+// Returns a link to the page's past, unless it begins at the boundary and so has none.
+fn seal_through(
+  edit store: Store,
+  edit page: Page,
+  region: Region,
+  boundary: Moment,
+) -> List<SealedLink> {
+  if region.after == boundary { return [] }
+
+  past = page.split_early(store.head.policy, boundary) else panic("a merge seals only what it may")
+  link_sealed(edit store, past, region.cut_at_time(boundary).0).sealed
+}
