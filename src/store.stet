@@ -127,9 +127,18 @@ pub fn Store.set_last_commit(edit self, stamp: Moment) { @head.last_commit = sta
 // Lends a current page to `use`. Reading keeps nothing in memory, so that a long query can't crowd
 // out the pages of today's work.
 pub fn Store.with_page<E>(self, place: Place, use: fn(Page) fails E) {
-  if @changed.get(place.slot) is some(page) { return use(page) }
-  if @kept.get(place.slot) is some(saved) { return use(saved.page) }
+  if @in_memory(place) is some(page) { return use(page) }
   use(@read_page(place).page)
+}
+
+// Brings a current page into memory, where it stays until it changes.
+pub fn Store.load(edit self, place: Place) {
+  if @in_memory(place) is none { @kept[place.slot] = @read_page(place) }
+}
+
+pub fn Store.in_memory(self, place: Place) -> read Page? {
+  if @changed.get(place.slot) is some(page) { return page }
+  (try @kept.get(place.slot)).page
 }
 
 // Reads a page from the file, so it has to have been saved.

@@ -6,6 +6,7 @@ import ./queries { Visits }
 import ./regions { Region }
 import ./stamps { Period }
 import ./store { Store }
+import ./surveys
 import ./tree
 
 pub unique type Transaction { id: TransactionId, snapshot: Moment, written: Set<Text> = Set() }
@@ -42,8 +43,10 @@ pub fn Transaction.commit(
   asked: Period?,
 ) -> Moment {
   // A leaf isn't split by time while it has some of these versions and awaits others, which would
-  // belong in the sealed page too.
-  claim before Leaf.split_off_past(leaf) { leaf.drafts.is_empty() }
+  // belong in the sealed page too. Merging only starts once they're all stamped.
+  claim before Leaf.split_off_past(leaf) { leaf.drafts.is_empty() or surveys.compact called }
+  claim before surveys.compact(_, _) { tree.change_leaf.calls.size == @written.size }
+  claim before tree.change_leaf(_, _, _) { not surveys.compact called }
 
   conflicts.close(@id)
   stamp = stamps.next_stamp(store.head.last_commit, now, asked)
@@ -53,12 +56,14 @@ pub fn Transaction.commit(
   }
 
   store.set_last_commit(stamp)
+  for key in @written { surveys.compact(edit store, key) }
   stamp
 }
 
 pub fn Transaction.roll_back(take self, edit store: Store, edit conflicts: Conflicts) {
   conflicts.close(@id)
   for key in @written { _ = tree.change_leaf(edit store, key, :roll_back) }
+  for key in @written { surveys.compact(edit store, key) }
 }
 
 // Passes `found` each record among the region's keys as this transaction sees it, in order.
