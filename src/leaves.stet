@@ -146,6 +146,23 @@ pub fn Leaf.superseded_weight(self) -> Int {
   @records.sum(record => record.superseded_weight())
 }
 
+// Whether what isn't superseded weighs more than `limit`. Every commit asks, so this stops as soon
+// as it knows.
+pub fn Leaf.keeps_more_than(self, limit: Int) -> Bool {
+  var kept = 0
+  for record in @records {
+    kept += record.lasting_weight()
+    if kept > limit { return true }
+  }
+
+  for draft in @drafts {
+    kept += draft.weight()
+    if kept > limit { return true }
+  }
+
+  false
+}
+
 // The time at which to split off the past: the page's last commit. Any later commit has a later
 // stamp, so nothing can arrive that would belong in the sealed page.
 pub fn Leaf.time_boundary(self) -> Moment? {

@@ -69,3 +69,13 @@ test "appending a leaf undoes a key split" {
   leaf.append(upper)
   expect leaf == whole
 }
+
+test "what a leaf keeps is all that isn't superseded" {
+  leaf = Leaf {
+    records: [record("a", [(1, "x"), (2, "")]), record("c", [(1, "x"), (2, "y")])],
+    drafts: [draft("b", 1, "y")],
+  }
+
+  limit = each(0..100)
+  expect leaf.keeps_more_than(limit) == (leaf.weight() - leaf.superseded_weight() > limit)
+}

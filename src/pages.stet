@@ -126,6 +126,12 @@ pub fn Policy.is_enough(self, superseded_weight: Int, weight: Int) -> Bool {
   100 * superseded_weight >= @superseded * weight
 }
 
+// A merge is looked for when no more than this is left of a leaf without its past.
+pub fn Policy.sparse_weight(self) -> Int { @page_size / 8 }
+
+// The most that a merged leaf may weigh. The room that's left keeps it from being split again soon.
+pub fn Policy.merged_weight(self) -> Int { @page_size / 2 }
+
 // Splits the page once if it's full, and returns the part that leaves it. A page that's full of a
 // single record stays as it is until enough of that is superseded, and takes more blocks meanwhile.
 pub fn Page.split(edit self, policy: Policy) -> Split {

@@ -100,6 +100,10 @@ pub fn Record.weight(self) -> Int {
 pub fn Record.superseded_weight(self) -> Int {
   claim result == @exact_superseded_weight()
 
-  if @is_deleted() { return @weight() }
-  @weight() - key_weight(@key) - value_weight(@newest().value)
+  @weight() - @lasting_weight()
+}
+
+// The weight of what isn't superseded.
+pub fn Record.lasting_weight(self) -> Int {
+  if @is_deleted() { 0 } else { key_weight(@key) + value_weight(@newest().value) }
 }

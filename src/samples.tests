@@ -37,7 +37,8 @@ pub fn write(edit pages: Store, key: Str, value: Str, n: Int) {
   drafted: Text? = if value.is_empty() { none } else { value }
   var existed = false, visits = queries.Visits()
   queries.scan(pages, regions.of_key(key), second(n), edit visits, (_, _) => existed = true)
-  expect tree.change_leaf(edit pages, key, :write(TransactionId(0), drafted))
-  expect tree.change_leaf(edit pages, key, :commit(second(n))) == (existed or drafted is not none)
+  expect tree.change_leaf(edit pages, key, :write(TransactionId(0), drafted)).is_applied
+  expect tree.change_leaf(edit pages, key, :commit(second(n))).is_applied
+    == (existed or drafted is not none)
   pages.set_last_commit(second(n))
 }

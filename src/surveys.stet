@@ -4,11 +4,6 @@ import ./indexes { Place }
 import ./store { Store }
 import ./tree { Merge }
 
-// A merge is looked for when today's records take at most an eighth of a page, and may fill half of
-// one. The gap keeps pages from being split and merged by turns.
-const sparse_divisor = 8
-const merged_divisor = 2
-
 // Every commit may look, so it gives up on an index that has more leaves below it than this. Those
 // merge with each other as they're written to.
 const max_leaves = 24
@@ -41,30 +36,33 @@ fn Survey.plus(self, other: Survey) -> Survey {
 
 // When one leaf in place of these would begin, or none if they can't be merged.
 fn Survey.boundary(self, head: Head) -> Moment? {
-  room = head.policy.page_size / merged_divisor
+  room = head.policy.merged_weight()
   if @common_start is not none and @weight <= room { return @common_start }
   if @can_start_now and @lasting_weight <= room { head.last_commit } else { none }
 }
 
+// An index on the way to a key, and the position of the link that leads on.
+data Step { parent: Place, at: Int, has_neighbor: Bool }
+
 // Tries the key's leaf with each of its neighbors, and then each index above it with theirs.
 fn find_merge(edit store: Store, key: Str) -> Merge? {
   // The write has just changed all these pages, so they're in memory.
-  var route = List<(Place, Int)>(), place = try store.head.root
+  var route = List<Step>(), place = try store.head.root
   while store.in_memory(place) is some(:index(index)) {
     at = index.position_of(key)
-    route.push((place, at))
+    route.push(Step { parent: place, at, has_neighbor: index.current.size > 1 })
     place = index.current[at].place
   }
 
-  for depth, (parent, at) in reverse route {
+  for depth, Step { parent, at, has_neighbor } in reverse route {
+    if not has_neighbor { continue }
+
     height = route.size - 1 - depth
     own = try survey_child(edit store, parent, at, height)
-    if own.lasting_weight > store.head.policy.page_size / sparse_divisor { return none }
-
     for neighbor in [at - 1, at + 1] {
       other = survey_child(edit store, parent, neighbor, height) else continue
       boundary = own.plus(other).boundary(store.head) else continue
-      path = route[..depth].map(step => step.1) + [min(at, neighbor)]
+      path = route[..depth].map(step => step.at) + [min(at, neighbor)]
       return Merge { path, height, boundary }
     }
   }

@@ -28,7 +28,7 @@ pub fn Transaction.write(
 ) -> Bool {
   if conflicts.has_version_after(key, @snapshot) { return false }
 
-  is_added = tree.change_leaf(edit store, key, :write(@id, value))
+  is_added = tree.change_leaf(edit store, key, :write(@id, value)).is_applied
   if is_added { _ = @written.add(key) }
   is_added
 }
@@ -50,20 +50,26 @@ pub fn Transaction.commit(
 
   conflicts.close(@id)
   stamp = stamps.next_stamp(store.head.last_commit, now, asked)
+  var sparse = List<Str>()
   for key in @written {
-    is_added = tree.change_leaf(edit store, key, :commit(stamp))
-    if is_added { conflicts.add_version(key, stamp) }
+    outcome = tree.change_leaf(edit store, key, :commit(stamp))
+    if outcome.is_applied { conflicts.add_version(key, stamp) }
+    if outcome.is_sparse { sparse.push(key) }
   }
 
   store.set_last_commit(stamp)
-  for key in @written { surveys.compact(edit store, key) }
+  for key in sparse { surveys.compact(edit store, key) }
   stamp
 }
 
 pub fn Transaction.roll_back(take self, edit store: Store, edit conflicts: Conflicts) {
   conflicts.close(@id)
-  for key in @written { _ = tree.change_leaf(edit store, key, :roll_back) }
-  for key in @written { surveys.compact(edit store, key) }
+  var sparse = List<Str>()
+  for key in @written {
+    if tree.change_leaf(edit store, key, :roll_back).is_sparse { sparse.push(key) }
+  }
+
+  for key in sparse { surveys.compact(edit store, key) }
 }
 
 // Passes `found` each record among the region's keys as this transaction sees it, in order.

@@ -17,9 +17,17 @@ spec fn taken_pages_fit() -> Bool {
   every take_linked(_, link) returned page { page.fits(link.region) }
 }
 
-// Changes the current leaf that covers `key`, and splits the pages that this fills. Returns false
-// if a write conflicts with another transaction's draft, or a commit adds no version.
-pub fn change_leaf(edit store: Store, key: Str, change: Change) -> Bool {
+pub data Outcome {
+  // This is false if a write conflicts with another transaction's draft, or a commit adds no
+  // version.
+  is_applied: Bool = false,
+
+  // A draft has ended, and so little is left in its leaf that it may be worth merging.
+  is_sparse: Bool = false,
+}
+
+// Changes the current leaf that covers `key`, and splits the pages that this fills.
+pub fn change_leaf(edit store: Store, key: Str, change: Change) -> Outcome {
   // If the pages that it takes fit their links, so do all those that it puts back.
   claim before link_current(_, added, its_region) {
     if taken_pages_fit() { added.fits(its_region) }
@@ -39,10 +47,10 @@ pub fn change_leaf(edit store: Store, key: Str, change: Change) -> Bool {
     Page.leaf(Leaf([]))
   }
 
-  var is_applied = false
-  top = change_below(edit store, root, regions.everything(), key, change, edit is_applied)
+  var outcome = Outcome {}
+  top = change_below(edit store, root, regions.everything(), key, change, edit outcome)
   set_top(edit store, top)
-  is_applied
+  outcome
 }
 
 // Makes a root of whatever the old one has become, with new levels above it if it was split.
@@ -61,7 +69,7 @@ fn change_below(
   take region: Region,
   key: Str,
   change: Change,
-  edit is_applied: Bool,
+  edit outcome: Outcome,
 ) -> Index {
   proved require page.is_settled(store.head.policy)
   proved require is_below(region.low, region.high)
@@ -79,12 +87,16 @@ fn change_below(
   }
 
   match edit page {
-    :leaf(leaf) => is_applied = leaf.apply(key, change)
+    :leaf(leaf) => {
+      outcome.is_applied = leaf.apply(key, change)
+      outcome.is_sparse =
+        change is not :write(_, _) and not leaf.keeps_more_than(store.head.policy.sparse_weight())
+    }
     :index(index) => {
       at = index.position_of(key)
       link = index.current[at]
       child = take_linked(edit store, link)
-      parts = change_below(edit store, child, link.region, key, change, edit is_applied)
+      parts = change_below(edit store, child, link.region, key, change, edit outcome)
       index.replace_link(at, parts)
     }
   }
