@@ -55,6 +55,13 @@ pub fn CurrentFile.read(self, place: Place) -> (List<u8>, List<Slot>) {
   }
 }
 
+// This reads only the start of the block, so damage is left for `read` to find.
+pub fn CurrentFile.is_one_block(self, place: Place) -> Bool {
+  start = Int(place.slot) * @block_size + checksum_size
+  header = @file.read_exact(start, header_size) else fail damaged(place)
+  header.load_le64(4) <= u64(@capacity())
+}
+
 pub fn damaged(place: Place) -> Damaged {
   Damaged { problem: "current page {place.slot} can't be read" }
 }

@@ -92,6 +92,12 @@ fn Page.superseded_weight(self) -> Int {
   }
 }
 
+pub data Weights { total: Int, superseded: Int }
+
+pub fn Page.weights(self) -> Weights {
+  Weights { total: @weight(), superseded: @superseded_weight() }
+}
+
 fn Page.is_full(self, policy: Policy) -> Bool {
   claim result
     == (@exact_weight() + page_overhead > policy.page_size

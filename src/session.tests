@@ -2,6 +2,7 @@ import io
 import system { FakeDisk }
 import ./audit
 import ./head_file
+import ./pages
 import ./samples { second, small_store }
 
 with Fs, Disk, FileInfo, FileControl = FakeDisk.new()
@@ -99,4 +100,18 @@ test "a write reads no more pages for having been open a long time" {
   earlier = Disk.read_at.calls.size
   session.run("put slow bo cook")
   expect Disk.read_at.calls.size - earlier == 1
+}
+
+test "commits to a sparse leaf read a neighbor once, and never a large one" {
+  store.create("db", pages.Policy {})
+  var session = Session(store.open_to_write("db"), false)
+  session.run("begin t; put t a {"x".repeat(4020)}; put t b clerk")
+  session.run("put t c {"x".repeat(100_000)}; commit t")
+  _ = session.end_batch()
+
+  earlier = Disk.read_at.calls.size
+  for n in 0..20 { session.run("begin t; put t b v{n}; commit t") }
+
+  // These are b's leaf, the size of each neighbor, and a's leaf.
+  expect Disk.read_at.calls.size - earlier == 4
 }

@@ -10,7 +10,7 @@ import ./current_file { CurrentFile }
 import ./head_file { Head }
 import ./history_file { HistoryFile }
 import ./indexes { Extent, Generation, Place, Slot }
-import ./pages { Page, Policy, SealedPage }
+import ./pages { Page, Policy, SealedPage, Weights }
 import ./readers
 import ./records { are_ordered, in_key_order }
 
@@ -24,7 +24,8 @@ pub type Store {
   changed: Map<Slot, Page> = Map(),
   overflow: Int = 0,  // What the changed pages take beyond a block each.
   kept: Map<Slot, SavedPage> = Map(),
-  turn: io.Lock?,  // This keeps other writers out.
+  weighed: Map<Place, Weights?> = Map(),  // These leaves aren't in memory.
+  turn: io.Lock?,                         // This keeps other writers out.
 }
   // The head says just where the sealed pages end.
   claim @head.history_size == @history.size()
@@ -141,6 +142,21 @@ pub fn Store.in_memory(self, place: Place) -> read Page? {
   (try @kept.get(place.slot)).page
 }
 
+// Reads a leaf at most once, however many commits beside it ask. Returns none in place of reading
+// one that takes several blocks, since that could be any size.
+pub fn Store.weigh_leaf(edit self, place: Place) -> Weights? {
+  if @in_memory(place) is some(page) { return page.weights() }
+  if not @weighed.has(place) {
+    @weighed[place] = if @current.is_one_block(place) {
+      @read_page(place).page.weights()
+    } else {
+      none
+    }
+  }
+
+  @weighed[place]
+}
+
 // Reads a page from the file, so it has to have been saved.
 pub fn Store.read_page(self, place: Place) -> SavedPage {
   (stored, slots) = @current.read(place)
@@ -159,6 +175,7 @@ pub fn Store.take_page(edit self, place: Place) -> Page {
     return page
   }
 
+  _ = @weighed.swap_remove(place)
   saved = @kept.swap_remove(place.slot) else @read_page(place)
   @head.space.retire(saved.slots, @head.generation)
   saved.page

@@ -1,6 +1,7 @@
 // Finding the pages that are worth merging, after a transaction has written to them.
 import ./head_file { Head }
 import ./indexes { Place }
+import ./pages { Weights }
 import ./store { Store }
 import ./tree { Merge }
 
@@ -99,9 +100,7 @@ fn survey_index(edit store: Store, place: Place, height: Int) -> Survey? {
 }
 
 fn survey_leaf(edit store: Store, place: Place, start: Moment) -> Survey? {
-  store.load(place)
-  some(:leaf(leaf)) = store.in_memory(place) else return none
-  (weight, superseded) = (leaf.weight(), leaf.superseded_weight())
+  Weights { total: weight, superseded } = try store.weigh_leaf(place)
   survey = Survey {
     leaves: 1,
     weight,
