@@ -16,6 +16,8 @@ pub type Session {
   traces: Bool,
   limits: BatchLimits,
   saved_through: Moment,
+  has_saved: Bool = false,
+  has_ended: Bool = false,
   named: Map<Text, State> = Map(),
   conflicts: Conflicts = Conflicts(),
   begun: Int = 0,
@@ -106,11 +108,17 @@ fn Session.commit(edit self, name: Str, asked: Period?, now: Moment) {
   @output.add("{name} committed at {stamp}\n")
 }
 
-// Gives up the transactions that are still open. Their drafts were never saved.
+// Gives up the transactions that are still open. Their drafts are never saved, but the pages that
+// those split may be, and then have to be merged again.
 pub fn Session.end(edit self) {
+  claim never uses Store.sealed_page
+
+  @has_ended = true
   for name in @named.keys().sorted() {
-    if @named[name] is :open(_) { @output.add("{name} rolled back: the script ended\n") }
     @has_lost_work = true
+    some(:open(transaction)) = take @named.swap_remove(name) else continue
+    @output.add("{name} rolled back: the script ended\n")
+    if @has_saved or @needs_save() { transaction.roll_back(edit @store, edit @conflicts) }
   }
 }
 
@@ -118,12 +126,19 @@ pub fn Session.is_batch_full(self) -> Bool {
   @store.unsaved_size() >= @limits.unsaved_bytes or @output.size >= @limits.held_output
 }
 
+fn Session.needs_save(self) -> Bool {
+  // An earlier save may have the empty pages of a transaction that has since been rolled back.
+  if @has_ended and @has_saved and @store.unsaved_size() > 0 { return true }
+  @store.head.last_commit != @saved_through or @store.unsaved_size() >= @limits.unsaved_bytes
+}
+
 // Saves the commits so far, and returns the output that was waiting for that.
 pub fn Session.end_batch(edit self) -> Text {
   claim if succeeds and old @store.head.last_commit != old @saved_through { Store.save returned _ }
 
-  if @store.head.last_commit != @saved_through or @store.unsaved_size() >= @limits.unsaved_bytes {
+  if @needs_save() {
     @store.save()
+    @has_saved = true
     @saved_through = @store.head.last_commit
   }
 

@@ -81,6 +81,21 @@ test "an open transaction that fills a batch has its pages saved without its dra
   expect not session.has_lost_work
 }
 
+test "a load that's rolled back leaves no pages, even if they were saved and no commit follows" {
+  var session = Session(small_store(), false)
+  session.run("begin big")
+  for n in 0..40 { session.run("put big k{n} unconfirmed") }
+  session.run("begin t; put t ann clerk; commit t")
+  if each(true, false) { _ = session.end_batch() }
+
+  // It's aborted, has a conflict, or is left open.
+  session.run(each("abort big", "put big ann cook", "put big bo cook"))
+  session.end()
+  _ = session.end_batch()
+  totals = audit.check(store.open_to_read("db"))
+  expect totals.records == 1 and totals.current.leaves == 1
+}
+
 test "output that fills a batch is let out, with no need for a save" {
   var session = Session(small_store(), false, BatchLimits { held_output: 20 })
   session.run("begin a; abort a")
