@@ -60,6 +60,17 @@ proof fn links_ascend(current: [CurrentLink]) {
   }
 }
 
+pub proof fn child_is_within(index: Index, at: Int) {
+  require 0 <= at < index.current.size
+  claim every region: Region, key: Text {
+    if index.spans(region.low, region.high) and index.current[at].region.has_key(key) {
+      region.has_key(key)
+    }
+  }
+
+  links_ascend(index.current)
+}
+
 pub fn Index.of_current(take link: CurrentLink) -> Index {
   proved require is_below(link.region.low, link.region.high)
 

@@ -90,7 +90,7 @@ fn merge_pair(edit store: Store, lower: CurrentLink, upper: CurrentLink, merge: 
 }
 
 // What's left of some pages that have been split by time: links to their past, and all the rest.
-data Remains { past: List<SealedLink> = [], present: Leaf = Leaf([]) }
+data Remains { past: List<SealedLink> = [], present: Leaf = Leaf.empty() }
 
 fn Remains.append(edit self, take upper: Remains) {
   @past.append(upper.past)
@@ -116,27 +116,56 @@ fn take_apart(edit store: Store, link: CurrentLink, boundary: Moment) -> Remains
 
   var page = take_linked(edit store, link)
   if page is :index(index) {
-    var below = Remains { past: index.sealed }
-    for at, child in index.current {
-      invariant if taken_pages_fit() { page.fits(link.region) }
-      invariant if taken_pages_fit() { Page.leaf(below.present).fits(link.region) }
-      invariant every key: Text, time: Moment {
-        if time <= boundary {
-          links_at(index.current[at..], below.past, key, time) == index.links_at(key, time)
-        }
-      }
-
-      below.append(take_apart(edit store, child, boundary))
+    Remains { past: links, present } = take_children_apart(edit store, index, boundary)
+    var childless = Page.index(Index.of_sealed(index.sealed + links))
+    return Remains {
+      past: seal_through(edit store, edit childless, link.region, boundary),
+      present,
     }
-
-    var emptied = Page.index(Index.of_sealed(take below.past))
-    past = seal_through(edit store, edit emptied, link.region, boundary)
-    return Remains { past, present: take below.present }
   }
 
   past = seal_through(edit store, edit page, link.region, boundary)
   :leaf(present) = take page else panic("a leaf stays a leaf")
   Remains { past, present }
+}
+
+fn take_children_apart(edit store: Store, index: Index, boundary: Moment) -> Remains {
+  claim link_current never called
+  claim every region: Region {
+    if succeeds and taken_pages_fit() and index.spans(region.low, region.high) {
+      Page.leaf(result.present).fits(region)
+    }
+  }
+
+  claim if succeeds {
+    every key: Text, time: Moment {
+      links_at([], result.past, key, time)
+        == if time <= boundary { links_at(index.current, [], key, time) } else { 0 }
+    }
+  }
+
+  claim before link_sealed(_, added, its_region) {
+    if taken_pages_fit() { added.fits(its_region) }
+  }
+
+  var all = Remains {}
+  for at, child in index.current {
+    invariant every region: Region {
+      if taken_pages_fit() and index.spans(region.low, region.high) {
+        Page.leaf(all.present).fits(region)
+      }
+    }
+
+    invariant every key: Text, time: Moment {
+      links_at([], all.past, key, time)
+        == if time <= boundary { links_at(index.current[..at], [], key, time) } else { 0 }
+    }
+
+    proof indexes.child_is_within(index, at)
+    all.append(take_apart(edit store, child, boundary))
+  }
+
+  all
 }
 
 // Returns a link to the page's past, unless it begins at the boundary and so has none.

@@ -42,14 +42,29 @@ pub fn Transaction.commit(
   now: Moment,
   asked: Period?,
 ) -> Moment {
-  // A leaf isn't split by time while it has some of these versions and awaits others, which would
-  // belong in the sealed page too. Merging only starts once they're all stamped.
-  claim before Leaf.split_off_past(leaf) { leaf.drafts.is_empty() or surveys.compact called }
-  claim before surveys.compact(_, _) { tree.change_leaf.calls.size == @written.size }
-  claim before tree.change_leaf(_, _, _) { not surveys.compact called }
+  // A merge may seal a leaf that has drafts, so it waits until these all have their stamp.
+  claim before surveys.compact(_, _) { Transaction.stamp_drafts returned _ }
+  claim never uses Leaf.split_off_past except [Transaction.stamp_drafts, surveys.compact]
 
   conflicts.close(@id)
   stamp = stamps.next_stamp(store.head.last_commit, now, asked)
+  sparse = @stamp_drafts(edit store, edit conflicts, stamp)
+  store.set_last_commit(stamp)
+  for key in sparse { surveys.compact(edit store, key) }
+  stamp
+}
+
+// Returns the keys whose leaves this left sparse.
+fn Transaction.stamp_drafts(
+  self,
+  edit store: Store,
+  edit conflicts: Conflicts,
+  stamp: Moment,
+) -> List<Str> {
+  // A leaf isn't split by time while it has some of these versions and awaits others, which would
+  // belong in the sealed page too.
+  claim before Leaf.split_off_past(leaf) { leaf.drafts.is_empty() }
+
   var sparse = List<Str>()
   for key in @written {
     outcome = tree.change_leaf(edit store, key, :commit(stamp))
@@ -57,9 +72,7 @@ pub fn Transaction.commit(
     if outcome.is_sparse { sparse.push(key) }
   }
 
-  store.set_last_commit(stamp)
-  for key in sparse { surveys.compact(edit store, key) }
-  stamp
+  sparse
 }
 
 pub fn Transaction.roll_back(take self, edit store: Store, edit conflicts: Conflicts) {
