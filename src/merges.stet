@@ -12,6 +12,47 @@ pub data Merge {
   boundary: Moment,  // The new leaf begins after this.
 }
 
+// Whether `kept` is what's left of a record in the link's leaf, once its times through `boundary`
+// are sealed.
+spec fn is_left_of(kept: Record, record: Record, link: CurrentLink, boundary: Moment) -> Bool {
+  if link.region.after == boundary { return kept == record }
+  not record.is_deleted() and kept.key == record.key and kept.versions == [record.newest()]
+}
+
+// Whether the leaf has each draft of the leaves that have been taken, and what's left of each
+// record.
+spec fn loses_nothing(merged: Leaf, boundary: Moment) -> Bool {
+  every take_linked(_, link) returned page {
+    if page is :leaf(was) {
+      was.drafts.all(draft => merged.drafts.has(draft)) and every record in was.records {
+        (record.is_deleted() and link.region.after < boundary)
+          or merged.records.any(kept => is_left_of(kept, record, link, boundary))
+      }
+    }
+  }
+}
+
+// Whether each leaf that has been taken, and began before the boundary, has been sealed whole.
+spec fn past_is_sealed(boundary: Moment) -> Bool {
+  every was: Leaf, region: Region {
+    region.after == boundary
+      or not (any take_linked(_, link) returned page {
+        link.region == region and page == :leaf(was)
+      })
+      or any link_sealed(_, past, earlier) returned _ {
+        past == :leaf(was.records) and earlier == region.cut_at_time(boundary).0
+      }
+  }
+}
+
+spec fn invents_nothing(merged: Leaf, boundary: Moment) -> Bool {
+  every kept in merged.records {
+    any take_linked(_, link) returned page {
+      page is :leaf(was) and was.records.any(record => is_left_of(kept, record, link, boundary))
+    }
+  }
+}
+
 pub fn merge_pages(edit store: Store, merge: Merge) {
   // So no later commit falls in the time that's sealed.
   require merge.boundary <= store.head.last_commit
@@ -72,20 +113,36 @@ fn merge_pair(edit store: Store, lower: CurrentLink, upper: CurrentLink, merge: 
     if taken_pages_fit() { added.fits(its_region) }
   }
 
+  claim if succeeds { past_is_sealed(merge.boundary) }
+
+  // No record or draft is lost or changed, and nothing that was deleted or superseded comes back.
+  claim before add_merged(_, merged, _, _) {
+    loses_nothing(merged, merge.boundary) and invents_nothing(merged, merge.boundary)
+  }
+
   (_, lower_later) = lower.region.cut_at_time(merge.boundary)
   (_, upper_later) = upper.region.cut_at_time(merge.boundary)
   region = lower_later.join(upper_later)
   var both = take_apart(edit store, lower, merge.boundary)
   both.append(take_apart(edit store, upper, merge.boundary))
 
-  var parts = add_parts(edit store, :leaf(take both.present), region)
-  for _ in 0..merge.height {
+  var parts = add_merged(edit store, take both.present, region, merge.height)
+  parts.append(Index.of_sealed(take both.past))
+  parts
+}
+
+// Adds a leaf to the store below `height` indexes, so that all the leaves stay at one depth.
+fn add_merged(edit store: Store, take leaf: Leaf, region: Region, height: Int) -> Index {
+  proved require is_below(region.low, region.high)
+  claim if succeeds { replaces(result, region) }
+
+  var parts = add_parts(edit store, :leaf(leaf), region)
+  for _ in 0..height {
     invariant replaces(parts, region)
 
     parts = add_parts(edit store, :index(parts), region)
   }
 
-  parts.append(Index.of_sealed(take both.past))
   parts
 }
 
@@ -102,6 +159,9 @@ fn Remains.append(edit self, take upper: Remains) {
 fn take_apart(edit store: Store, link: CurrentLink, boundary: Moment) -> Remains {
   require link.region.after <= boundary
   claim link_current never called
+  claim if succeeds { past_is_sealed(boundary) }
+  claim if succeeds { loses_nothing(result.present, boundary) }
+  claim if succeeds { invents_nothing(result.present, boundary) }
   claim if succeeds and taken_pages_fit() { Page.leaf(result.present).fits(link.region) }
   claim if succeeds {
     every key: Text, time: Moment {
@@ -131,6 +191,9 @@ fn take_apart(edit store: Store, link: CurrentLink, boundary: Moment) -> Remains
 
 fn take_children_apart(edit store: Store, index: Index, boundary: Moment) -> Remains {
   claim link_current never called
+  claim if succeeds { past_is_sealed(boundary) }
+  claim if succeeds { loses_nothing(result.present, boundary) }
+  claim if succeeds { invents_nothing(result.present, boundary) }
   claim every region: Region {
     if succeeds and taken_pages_fit() and index.spans(region.low, region.high) {
       Page.leaf(result.present).fits(region)
@@ -150,6 +213,9 @@ fn take_children_apart(edit store: Store, index: Index, boundary: Moment) -> Rem
 
   var all = Remains {}
   for at, child in index.current {
+    invariant past_is_sealed(boundary)
+    invariant loses_nothing(all.present, boundary)
+    invariant invents_nothing(all.present, boundary)
     invariant every region: Region {
       if taken_pages_fit() and index.spans(region.low, region.high) {
         Page.leaf(all.present).fits(region)

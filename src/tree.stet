@@ -4,6 +4,7 @@ part merges
 import ./indexes { CurrentLink, Index, SealedLink, links_at }
 import ./leaves { Change, Leaf }
 import ./pages { Page, SealedPage }
+import ./records { Record }
 import ./regions { Region, is_below }
 import ./store { Store }
 
