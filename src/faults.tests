@@ -99,6 +99,53 @@ test "whatever fails, reported commits and sealed pages last, and work goes on" 
   })
 }
 
+const clerks = List.filled_by(24, n => "emp/{n.zero_pad(2)}")
+
+fn dismiss_all_but_one() -> Text {
+  deletes = clerks[1..].map(name => "delete t {name}\n").join("")
+  "begin t\n{deletes}commit t at 1990-01-01\n"
+}
+
+// Starts with three levels of pages, and a script that has them all merged.
+fn with_leavers(scene: fn()) {
+  scenarios.run(main.main, autostart: false, files: [("leave", dismiss_all_but_one())], () => {
+    puts = clerks.map(name => "put t {name} clerk\n").join("")
+    expect run_command("init db --page-size 256").exit_code == 0
+    expect run_command("run db", input: "begin t\n{puts}commit t at 1980-01-01\n").exit_code == 0
+    scene()
+  })
+}
+
+const reads_of_leavers: List<Text> = [
+  "scan db",
+  "scan db --at 1985-01-01",
+  "history db emp/00",
+  "history db emp/20",
+  "check db",
+]
+
+test "the leavers' script merges leaves and indexes" with scenarios {
+  with_leavers(() => {
+    expect run_command("run db leave").exit_code == 0
+    totals = run_command("check db").stdout
+    expect totals.contains("levels: 3\ncurrent pages: 1 leaf and 2 indexes")
+    expect rows("scan db --at 1985-01-01") == clerks.map(name => "{name}\tclerk")
+    expect rows("history db emp/00") == ["1980-01-01T00:00:00.000Z\tput\tclerk"]
+  })
+}
+
+test "whatever fails, a merge is saved whole or not at all" with scenarios {
+  with_leavers(() => check_all_or_nothing("run db leave", reads: reads_of_leavers))
+}
+
+test "a reader beside a merge sees the pages from before it or after it" with scenarios {
+  with_leavers(() => {
+    check_concurrent(each("scan db --at 1985-01-01", "history db emp/20"), "run db leave", reads: [
+      "check db",
+    ])
+  })
+}
+
 table Command | arguments: Str {
   write       | "run db four"
   other_write | "run db also-four"

@@ -192,6 +192,26 @@ test "a commit that was cut off is refused, and the past can still be loaded" wi
   })
 }
 
+test "a database of one page stays one page when its last record is deleted" with scenarios {
+  past = "begin t\nput t emp/1 clerk\ncommit t at 1990-01-01\n"
+    + "begin t\nput t emp/1 manager\ncommit t at 1991-01-01\n"
+  leave = "begin r\nbegin t\ndelete t emp/1\ncommit t at 1992-01-01\n"
+    + "scan\nscan at 1990-06-30\nget emp/1 in r\nabort r"
+  scenarios.run(main, autostart: false, () => {
+    expect run_command("init db") == CommandResult {}
+    expect run_command("run db", input: past).exit_code == 0
+    expect run_command("run db", input: leave) == printed([
+      "t committed at 1992-01-01T00:00:00.000Z",
+      "# 0 records; {one_page}",
+      "emp/1\tclerk",
+      "# 1 record; {one_page}",
+      "emp/1\tmanager",
+      "# 1 record; {one_page}",
+      "r aborted",
+    ])
+  })
+}
+
 test "wherever a script is cut off, just the commits whose lines ended are made" with scenarios {
   (start, newline) = each(("", "\n"), ("\u{feff}", "\r\n"))
   lines = ["begin é", "put é a 1", "commit é at 1990-01-01", "begin t", " commit\tt at 1991-01-01"]

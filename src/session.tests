@@ -130,3 +130,17 @@ test "commits to a sparse leaf read a neighbor once, and never a large one" {
   // These are b's leaf, the size of each neighbor, and a's leaf.
   expect Disk.read_at.calls.size - earlier == 4
 }
+
+test "pages that an earlier program never merged are merged where they're written to" {
+  store.create("db", pages.Policy { page_size: 300 })
+  var db = store.open_to_write("db")
+  for n in 0..40 { samples.write(edit db, "k{n}", "clerk", n - 80) }
+  for n in 0..40 { samples.write(edit db, "k{n}", "", n - 40) }
+  db.save()
+  expect audit.check(db).current.leaves > 8
+
+  var session = Session(take db, false)
+  session.run("begin t; {each("put t k7 clerk", "delete t k7")}; commit t")
+  _ = session.end_batch()
+  expect audit.check(store.open_to_read("db")).current.leaves == 1
+}
