@@ -40,8 +40,6 @@ pub fn Leaf.new(take records: List<Record>) -> Leaf {
   Leaf { records }
 }
 
-pub fn Leaf.empty() -> Leaf { Leaf {} }
-
 // A draft weighs as much as it can once it's committed, so a commit never fills a page.
 fn Draft.weight(self) -> Int { key_weight(@key) + value_weight(@value) }
 

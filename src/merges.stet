@@ -12,47 +12,6 @@ pub data Merge {
   boundary: Moment,  // The new leaf begins after this.
 }
 
-// Whether `kept` is what's left of a record in the link's leaf, once its times through `boundary`
-// are sealed.
-spec fn is_left_of(kept: Record, record: Record, link: CurrentLink, boundary: Moment) -> Bool {
-  if link.region.after == boundary { return kept == record }
-  not record.is_deleted() and kept.key == record.key and kept.versions == [record.newest()]
-}
-
-// Whether the leaf has each draft of the leaves that have been taken, and what's left of each
-// record.
-spec fn loses_nothing(merged: Leaf, boundary: Moment) -> Bool {
-  every take_linked(_, link) returned page {
-    if page is :leaf(was) {
-      was.drafts.all(draft => merged.drafts.has(draft)) and every record in was.records {
-        (record.is_deleted() and link.region.after < boundary)
-          or merged.records.any(kept => is_left_of(kept, record, link, boundary))
-      }
-    }
-  }
-}
-
-// Whether each leaf that has been taken, and began before the boundary, has been sealed whole.
-spec fn past_is_sealed(boundary: Moment) -> Bool {
-  every was: Leaf, region: Region {
-    region.after == boundary
-      or not (any take_linked(_, link) returned page {
-        link.region == region and page == :leaf(was)
-      })
-      or any link_sealed(_, past, earlier) returned _ {
-        past == :leaf(was.records) and earlier == region.cut_at_time(boundary).0
-      }
-  }
-}
-
-spec fn invents_nothing(merged: Leaf, boundary: Moment) -> Bool {
-  every kept in merged.records {
-    any take_linked(_, link) returned page {
-      page is :leaf(was) and was.records.any(record => is_left_of(kept, record, link, boundary))
-    }
-  }
-}
-
 pub fn merge_pages(edit store: Store, merge: Merge) {
   // So no later commit falls in the time that's sealed.
   require merge.boundary <= store.head.last_commit
@@ -147,10 +106,12 @@ fn add_merged(edit store: Store, take leaf: Leaf, region: Region, height: Int) -
 }
 
 // What's left of some pages that have been split by time: links to their past, and all the rest.
-data Remains { past: List<SealedLink> = [], present: Leaf = Leaf.empty() }
+data Remains { past: List<SealedLink> = [], present: Leaf = Leaf([]) }
 
 fn Remains.append(edit self, take upper: Remains) {
   @past.append(upper.past)
+
+  // allow(slow-guard): it only compares the keys on either side of the join.
   @present.append(upper.present)
 }
 
@@ -245,4 +206,45 @@ fn seal_through(
 
   past = page.split_early(store.head.policy, boundary) else panic("a merge seals only what it may")
   link_sealed(edit store, past, region.cut_at_time(boundary).0).sealed
+}
+
+// Whether each leaf that has been taken, and began before the boundary, has been sealed whole.
+spec fn past_is_sealed(boundary: Moment) -> Bool {
+  every was: Leaf, region: Region {
+    region.after == boundary
+      or not (any take_linked(_, link) returned page {
+        link.region == region and page == :leaf(was)
+      })
+      or any link_sealed(_, past, earlier) returned _ {
+        past == :leaf(was.records) and earlier == region.cut_at_time(boundary).0
+      }
+  }
+}
+
+// Whether `kept` is what's left of a record in the link's leaf, once its times through `boundary`
+// are sealed.
+spec fn is_left_of(kept: Record, record: Record, link: CurrentLink, boundary: Moment) -> Bool {
+  if link.region.after == boundary { return kept == record }
+  not record.is_deleted() and kept.key == record.key and kept.versions == [record.newest()]
+}
+
+// Whether the leaf has each draft of the leaves that have been taken, and what's left of each
+// record.
+spec fn loses_nothing(merged: Leaf, boundary: Moment) -> Bool {
+  every take_linked(_, link) returned page {
+    if page is :leaf(was) {
+      was.drafts.all(draft => merged.drafts.has(draft)) and every record in was.records {
+        (record.is_deleted() and link.region.after < boundary)
+          or merged.records.any(kept => is_left_of(kept, record, link, boundary))
+      }
+    }
+  }
+}
+
+spec fn invents_nothing(merged: Leaf, boundary: Moment) -> Bool {
+  every kept in merged.records {
+    any take_linked(_, link) returned page {
+      page is :leaf(was) and was.records.any(record => is_left_of(kept, record, link, boundary))
+    }
+  }
 }

@@ -1,4 +1,4 @@
-// The two kinds of page, and the choice of how to split a full one.
+// The two kinds of page, and the choice of how to split one.
 import bytes { Bytes }
 import ./indexes { Index, SealedLink, tiles }
 import ./leaves { Leaf }
