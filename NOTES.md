@@ -1,7 +1,10 @@
 # Notes
 
 ## Open questions about the spec
-None.
+- **May a nearly empty page be sealed, though too little of it is superseded?** Rule 5 says no, so it
+  isn't. A page that has just been merged has nothing superseded, and can't join one that began at
+  another time until more of its own records change. So when all but every thousandth of 100,000
+  staff leave, a scan visits 9 pages if they left together, but about 220 if they left 25 at a time.
 
 ## Rules that must always hold
 1. A commit that was reported is never lost, and a kill never leaves half of a transaction.
@@ -18,8 +21,16 @@ None.
 ## Other rules
 - "Enough" is 33% of a page's bytes, unless `init` was given another share. An empty page counts as
   wholly superseded.
-- Ordinary writing merges pages that have few of today's records left, and may seal them before
-  they're full. A database that has never outgrown one page stays one page.
+- A database that has never outgrown one page stays one page.
+- Only pages under the same index are merged, and two indexes only when all that's below them makes
+  one leaf. Such an index has then lost its current children, so it's wholly superseded. The tree
+  never loses a level.
+- Merging spreads from the leaf that was written, but not into an index with more than 24 leaves
+  below it. So pages left by an earlier program are merged where they're written to. The same goes
+  for the empty pages of a load that a kill or a mistake cut short.
+- A script that has saved anything also saves the merges of its rollbacks, at the latest as it ends.
+- A merge reads the leaf's neighbors, so damage there ends the script with exit code 3.
+- Each merge that seals a key's page adds a sealed page to those that its history visits.
 - Stamps come from the clock, unless a script dates its commit. Dated commits only move forward, and
   are never in the future. So what a read shows is final for any time up to the last commit, but a
   dated commit can still fill in the time since.
@@ -51,6 +62,7 @@ None.
 - The pages that an open transaction has written stay in memory until it ends, and so do the keys
   that others commit meanwhile.
 - The file `current` also has the blocks that pages have moved out of, which later saves use again.
+  Merging frees blocks too, but the file only shrinks when those at its end are free.
   It grows for as long as a stalled reader needs an old tree.
 - A query counts each page once, whether it came from memory or from disk.
 - Reading something that doesn't exist prints no rows, and isn't an error.

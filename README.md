@@ -3,8 +3,8 @@
 A storage engine that keeps every version of its records, and reads them as they stood on any date.
 It's a time-split B-tree. When a page fills and enough of it is superseded, its past moves to a
 sealed page, and the versions that span the boundary are copied. Otherwise it's split by key. So
-old versions don't pile up in the pages of today's records. Pages are never merged, though, so those
-whose records have all been deleted stay current too.
+old versions don't pile up in the pages of today's records. Nor do people who have left: pages with
+few records are merged in the course of ordinary writing.
 
 ## Try it
 
@@ -79,13 +79,27 @@ it, and neither waits for the other. So to feed a script from the same database,
   Uncommitted versions sit in their current pages in memory, and are left out when those are saved.
 - `head` says where the root is. Replacing it completes a save, so a kill needs no recovery.
 
+When a transaction ends and leaves a leaf no more than an eighth full of today's records, that leaf
+is merged with its neighbors, for as long as the result fits in half a page. The indexes above them
+go the same way. Pages that began at the same time are simply joined. Otherwise their past is sealed
+first, though they aren't full, and that needs the same superseded share as a time split.
+
+| From 100,000 staff, numbered in order | Records | Pages in today's `scan` |
+|-|-|-|
+| All but the last 100 are deleted | 100 | 11 |
+| All but every thousandth are deleted at once | 100 | 9 |
+| The same, in smaller transactions | 100 | up to about 240 |
+| Their hiring is aborted, and one put follows | 1 | 4 |
+| They're hired over forty years, and nine in ten leave after three | 16,750 | 769 |
+
 To back up or restore a database, copy all three files while no script runs. Hard links aren't
 copies, since two of the files change in place. A partial restore isn't always noticed: if you put
 back an old `head` alone and its root page is still intact, the next commit writes over the newer
 pages.
 
 To read the code, begin with src/pages.stet, which chooses a split, and then src/tree.stet,
-src/queries.stet and src/store.stet.
+src/queries.stet and src/store.stet. src/surveys.stet chooses a merge, and src/merges.stet carries
+it out.
 
 ## What's proved, and what's tested
 
@@ -93,14 +107,16 @@ A page's *region* is the keys and times that its link gives it. An index *tiles*
 key and time there has exactly one of its links.
 
 Proved about splits and commits, for each call that returns:
-- A full page is split by time exactly when the chosen share of it is superseded, and no page is
-  sealed in any other way. Shares are measured by an estimate of each item's size on disk.
+- A full page is split by time exactly when the chosen share of it is superseded. The only other
+  way to seal a page is a merge's early split, which refuses one that has less than that share.
+  Shares are measured by an estimate of each item's size on disk.
 - A sealed leaf gets the page's committed versions and nothing else. The uncommitted ones stay in
   the current page, along with just the latest version of each record that still exists.
-  The sealed leaf's time ends at the last of those commits.
+  When a full leaf is split, the sealed leaf's time ends at the last of those commits.
 - Writing, committing and aborting never read a sealed page.
 - Stamping an uncommitted version changes no other version in its leaf, and never makes the leaf
-  heavier. A commit never splits a leaf by time while any version in it still awaits its stamp.
+  heavier. While a commit is stamping, it splits no leaf by time that has a version awaiting its
+  stamp, and it only merges pages once it has finished.
 - No commit is made from a line that was read as having no newline. Reading the lines is only
   tested, with a script that's cut off at each of its bytes.
 - The stamp that's chosen for a commit is later than the last commit's.
@@ -109,6 +125,12 @@ Proved about splits and commits, for each call that returns:
   with no gap or overlap.
 - If the indexes that a write takes from the store tile their regions, and the leaf has no key
   outside its own, the same is true of every page that it puts back or seals.
+
+Proved about each merge that finishes:
+- Each leaf that it takes is either kept whole in the merged leaf, or has all its committed versions
+  sealed. From one that's sealed, the merged leaf gets just the latest version of each record that
+  still exists, and every uncommitted version. It has no other records.
+- It keeps the indexes tiled and the keys in their regions, as a write does.
 
 Proved about reads:
 - If the indexes that it reads tile, a history lists no version twice, and one that finishes lists
@@ -132,11 +154,14 @@ Only tested:
   records, transactions are isolated, conflicts are found, and reading today's records visits no
   sealed page. Generated scripts are compared with a plain list of commits, and test/decades.py
   takes the built program through forty years of careers.
+- Which pages are merged, and that the rows of every query are the same afterward. Generated staff
+  come and go until one leaf is left, and test/leavers.py holds the loads above to their limits.
 - A query's last line is right. For generated queries, its pages are compared with the reads that
   reached the disk.
 - Reported commits and sealed pages survive, and no transaction is half saved. That's tried with
   simulated kills, power cuts and disk failures, and with real kills. It includes saves that a full
-  batch forces in an open transaction, which test/batches.py tries at the real size.
+  batch forces in an open transaction, which test/batches.py tries at the real size. The simulated
+  faults are tried on a commit that merges pages too.
 - Readers and writers can work at the same time, and writers take turns. The proofs about saves rely
   on those turns, and on each of the three files being opened by its own name.
 - If the folder is swapped for another while a script runs, both databases stay whole.
@@ -145,6 +170,8 @@ Checked as it runs:
 - Whenever a page is read from disk: its checksum, and the order of its keys, versions and current
   links. A page that fails is reported as damaged.
 - At each split by key: that the boundary is inside the page's region.
+- At each merge: that the pages chosen may be sealed, hold nothing later than the boundary and have
+  regions that join, and that the boundary is no later than the last commit.
 - At each save: that the folder and its files are those that the run opened, with the head that it
   left, and that none has been cut short.
 - By `check`: that no file is cut short, every index tiles, and every leaf begins as the pages
