@@ -1,26 +1,34 @@
 # Notes
 
 ## Open questions about the spec
-- **May a nearly empty page be sealed, though too little of it is superseded?** Rule 5 says no, so it
-  isn't. A page that has just been merged has nothing superseded, and can't join one that began at
-  another time until more of its own records change. So when all but every thousandth of 100,000
-  staff leave, a scan visits 9 pages if they left together, but about 220 if they left 25 at a time.
+None.
 
 ## Rules that must always hold
 1. A commit that was reported is never lost, and a kill never leaves half of a transaction.
 2. A read of a past date shows the records exactly as they stood then.
 3. An uncommitted version never enters a sealed page, and nobody else sees it.
 4. A sealed page never changes.
-5. No page is sealed unless enough of it is superseded, whether it's being split or merged.
+5. No page is sealed unless enough of it is superseded, whether it's being split or merged, and even
+   if it's nearly empty.
 6. A record's history lists each version exactly once, however many pages hold copies.
 7. The past doesn't slow today's work: writing, and reading today's records, visit no sealed page,
    and a writer never waits for a reader.
 8. Merging loses, repeats and changes no version, so rules 2 and 6 hold across it, also after a kill.
 9. A `commit` whose line didn't end is never carried out.
+10. `changes` lists every committed version in its keys and period exactly once, however pages were
+    split or merged. Apart from `held` rows it lists nothing else.
+11. The books balance: the `held` records, with the changes applied in order, are exactly what `scan`
+    shows at the period's end.
+12. A database loaded from an export reads like the original, for those keys, at every time in the
+    period. An export that's cut off, or meets damage, loads only whole transactions.
+13. `changes` and `export` visit only pages whose keys and times meet those asked for. So a period
+    that begins after the last commit visits no sealed page.
 
 ## Other rules
 - "Enough" is 33% of a page's bytes, unless `init` was given another share. An empty page counts as
   wholly superseded.
+- A page that has just been merged has nothing superseded, so it can't join one that began at another
+  time until more of its own records change.
 - A database that has never outgrown one page stays one page.
 - Only pages under the same index are merged, and two indexes only when all that's below them makes
   one leaf. Such an index has then lost its current children, so it's wholly superseded. The tree
@@ -66,3 +74,7 @@
   It grows for as long as a stalled reader needs an old tree.
 - A query counts each page once, whether it came from memory or from disk.
 - Reading something that doesn't exist prints no rows, and isn't an error.
+- A period whose ends are the same instant has that microsecond. A range of keys that ends before it
+  begins is empty, as in `scan`, and isn't a mistake.
+- An export has no transaction for a commit that added no version to its keys. Its commits are dated,
+  so a machine whose clock is behind one of its stamps stops loading there.
