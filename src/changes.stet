@@ -1,0 +1,53 @@
+// What a listing of changes asks for, and the row that each version gets in it.
+import ./records { Record }
+import ./regions { Region, before_time }
+
+pub type Order = by_key | by_time
+
+pub data Request {
+  region: Region,             // The keys, during the period.
+  has_opening: Bool = false,  // The records from just before the period are listed too.
+  order: Order = :by_key,
+}
+
+pub type Kind = added | changed | deleted | held
+
+pub data Row { stamp: Moment, key: Text, kind: Kind, value: Text }
+
+// The keys and stamps that the rows can have.
+pub fn Request.all_rows(self) -> Region {
+  Region { ..@region, after: if @has_opening { before_time } else { @region.after } }
+}
+
+pub fn Request.start(self) -> Moment { @region.after + 1us }
+
+// The time whose leaf gives the row with this stamp. A held version is in the leaf where the period
+// starts, if only as a copy, so no page from before the period is needed.
+pub fn Request.leaf_time(self, stamp: Moment) -> Moment { max(stamp, @start()) }
+
+// The row for one of a record's versions. One from before the period only has a row if it's held.
+//
+// A leaf begins with a copy of each record that exists, so a version needs no other leaf to say
+// what it replaced.
+pub fn Request.row(self, record: Record, at: Int) -> Row? {
+  version = record.versions[at]
+  (stamp, key) = (version.stamp, record.key[..])
+  if stamp < @start() {
+    if record.versions.get(at + 1) is some(next) and next.stamp < @start() { return none }
+    return Row { stamp, key, kind: :held, value: try version.value }
+  }
+
+  match (record.versions.get(at - 1)?.value, version.value) {
+    (none, some(value)) => Row { stamp, key, kind: :added, value }
+    (some(_), some(value)) => Row { stamp, key, kind: :changed, value }
+    (some(value), none) => Row { stamp, key, kind: :deleted, value }
+    (none, none) => panic("only a record that exists is ever deleted")
+  }
+}
+
+pub fn Order.is_before(self, row: Row, other: Row) -> Bool {
+  match self {
+    :by_key => if row.key == other.key { row.stamp < other.stamp } else { row.key < other.key }
+    :by_time => if row.stamp == other.stamp { row.key < other.key } else { row.stamp < other.stamp }
+  }
+}
