@@ -1,4 +1,5 @@
 // The text that a query prints: a line with a tab for each row, and then the pages that it visited.
+import ./changes { Request, Totals }
 import ./queries { Visits }
 import ./regions { Region, end_of_time }
 import ./stamps { Period }
@@ -43,6 +44,24 @@ pub fn history<E>(store: Store, key: Str, traces: Bool, print: fn(Str) fails E) 
   })
 
   print(report(counted(count, "version", "versions"), visits, traces))
+}
+
+pub fn listing<E>(store: Store, request: Request, traces: Bool, print: fn(Str) fails E) {
+  var visits = Visits(), count = 0
+  var totals = Totals { at_start: queries.count_at_start(store, request, edit visits) }
+  queries.list_changes(store, request, edit visits, row => {
+    count += 1
+    totals.add(row.kind)
+    print("{row.stamp}\t{row.key}\t{row.kind.name}\t{row.value}\n")
+  })
+
+  print(totals_line(totals))
+  print(report(counted(count, "version", "versions"), visits, traces))
+}
+
+fn totals_line(totals: Totals) -> Text {
+  between = "{totals.added} added, {totals.changed} changed, {totals.deleted} deleted"
+  "# {totals.at_start} at start; {between}; {totals.at_end()} at end\n"
 }
 
 // The number has no commas, so that programs can read it too.

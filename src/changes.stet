@@ -51,3 +51,16 @@ pub fn Order.is_before(self, row: Row, other: Row) -> Bool {
     :by_time => if row.stamp == other.stamp { row.key < other.key } else { row.stamp < other.stamp }
   }
 }
+
+pub data Totals { at_start: Int, added: Int = 0, changed: Int = 0, deleted: Int = 0 }
+
+pub fn Totals.add(edit self, kind: Kind) {
+  match kind {
+    :added => @added += 1
+    :changed => @changed += 1
+    :deleted => @deleted += 1
+    :held => {}
+  }
+}
+
+pub fn Totals.at_end(self) -> Int { @at_start + @added - @deleted }

@@ -92,6 +92,51 @@ fn Model.history(self, key: Str) -> List<Text> {
   with_count(lines, "version")
 }
 
+// What `changes` prints for the commits from `since` through `until`, which needn't exist.
+fn Model.changes(self, first: Str, last: Str, since: Int, until: Int, flags: Str) -> List<Text> {
+  var lines = List<(Int, Text, Text, Text)>(), latest = Map<Text, (Int, Text)>()
+  for n, commit in @commits.first_items(since) {
+    for key, value in commit { latest[key] = (n, value) }
+  }
+
+  for key, (n, value) in latest {
+    if value != "" and flags.contains("opening") { lines.push((n, key, "held", value)) }
+  }
+
+  for n in since..min(until + 1, @commits.size) {
+    for key, value in @commits[n] {
+      was: Text = latest.get(key)?.1 else ""
+      kind = if value == "" { "deleted" } else if was == "" { "added" } else { "changed" }
+      lines.push((n, key, kind, if value == "" { was } else { value }))
+      latest[key] = (n, value)
+    }
+  }
+
+  lines.retain(line => first <= line.1 <= last)
+  lines.sort()
+  if not flags.contains("by-time") { lines.sort_by(line => line.1[..]) }
+
+  at_start = rows(@state(min(since, @commits.size)), first, last).size
+  at_end = rows(@state(min(until + 1, @commits.size)), first, last).size
+  kinds =
+    ["added", "changed", "deleted"].map(kind => "{lines.count(line => line.2 == kind)} {kind}")
+  listed = lines.map(((n, key, kind, value)) => "{@stamp(n)}\t{key}\t{kind}\t{value}")
+  var output = with_count(listed, "version")
+  output.insert(listed.size, "# {at_start} at start; {kinds.join(", ")}; {at_end} at end")
+  output
+}
+
+// Makes up a `changes` of these keys. Returns it with the lines that it should print.
+fn Model.draw_changes(self, edit rng: random.Rng, first: Str, last: Str) -> (Text, List<Text>) {
+  since = rng.below(@commits.size + 2)
+  until = since + rng.below(1 + rng.below(@commits.size + 1))
+  flags = ["", "opening", "by-time", "opening by-time"][rng.below(4)]
+  (
+    "changes from {first} to {last} since {@stamp(since)} until {@stamp(until)} {flags}",
+    @changes(first, last, since, until, flags),
+  )
+}
+
 // Makes up a statement and takes it. Returns it with the lines that it should print.
 fn Model.step(edit self, edit rng: random.Rng, keys: [Text]) -> (Text, List<Text>) {
   name = "t{rng.below(1 + rng.below(3))}"
@@ -102,7 +147,7 @@ fn Model.step(edit self, edit rng: random.Rng, keys: [Text]) -> (Text, List<Text
 
   key = keys[rng.below(1 + rng.below(keys.size))]
   last = keys[rng.below(keys.size)]
-  match rng.below(20) {
+  match rng.below(21) {
     0..=7 => {
       // Some values are larger than a page.
       value = "v{rng.below(1000)}".repeat(if rng.below(25) == 0 { 90 } else { 1 })
@@ -114,6 +159,7 @@ fn Model.step(edit self, edit rng: random.Rng, keys: [Text]) -> (Text, List<Text
     16 => ("scan from {key} to {last} in {name}", @scan_inside(name, key, last))
     17 => ("history {key}", @history(key))
     18 => ("scan to {last}", scan(@state(@commits.size), "", last))
+    19 => @draw_changes(edit rng, key, last)
     else => {
       seen = rng.below(@commits.size + 1)
       ("scan from {key} at {@stamp(seen - 1)}", scan(@state(seen), key, "z"))
@@ -128,6 +174,11 @@ fn without_pages(output: Str) -> Text {
     if line.strip_prefix("# visited ") is some(page) {
       expect not traced.has(page)
       traced.push(page)
+      continue
+    }
+
+    if line.ends_with(" at end") {
+      kept.push(line)
       continue
     }
 
@@ -245,6 +296,12 @@ test "however staff come and go, their past is kept and their pages aren't" (see
   for seen in 0..=model.commits.size {
     expect_output(edit session, "scan at {model.stamp(seen - 1)}", scan(model.state(seen), "", "z"))
   }
+
+  expect_output(edit session, "changes", model.changes("", "z", 0, model.commits.size, ""))
+  for _ in 0..10 {
+    (line, output) = model.draw_changes(edit rng, "a", "z")
+    expect_output(edit session, line, output)
+  }
 }
 
 // Runs one query. If it's inside a transaction, a new one stands in for that.
@@ -285,7 +342,7 @@ test "a query reports the pages that a new reader takes from the disk" (seed: u1
   var writer = Session(store.open_to_write("db"), true)
   for _ in 0..600 {
     (line, _) = model.step(edit rng, keys)
-    if line.starts_with("scan") or line.starts_with("history") {
+    if ["scan", "history", "changes"].any(verb => line.starts_with(verb)) {
       queries.push(line)
     } else {
       writer.execute(script.parse(line) else panic("a blank line"), second(1_000_000))

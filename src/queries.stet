@@ -3,8 +3,9 @@
 // On the way down, the region is narrowed to each link's. The regions that reach the leaves then
 // tile the one that was asked for, even where two index pages link to the same sealed page. So each
 // key and time is looked up in exactly one leaf, and copies of a version are never seen twice.
-part histories
+part histories, listings
 
+import ./changes { Request, Row }
 import ./indexes { CurrentLink, Extent, Place, SealedLink, links_at, tiles }
 import ./leaves { Draft, TransactionId }
 import ./records { Record, Version, has_version, in_key_order }
@@ -141,8 +142,7 @@ fn visit<E>(
   below
 }
 
-// A query has one time or one key, so this order is by key for the first and by time for the
-// second.
+// This order is by key for a query of one time, and by time for a query of one key.
 fn steps_below(current: [CurrentLink], sealed: [SealedLink], part: Region) -> List<Step> {
   claim every key: Text, time: Moment {
     steps_at(result, key, time)

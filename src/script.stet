@@ -1,6 +1,7 @@
 // The language of scripts, which has one statement on each line.
 import io
-import ./regions { Region }
+import ./changes { Request }
+import ./regions { Region, before_time, end_of_time }
 import ./stamps { Period }
 
 pub type Statement =
@@ -10,6 +11,7 @@ pub type Statement =
   | abort(name: Text)
   | scan(keys: Region, view: View)
   | history(key: Text)
+  | changes(Request)
 
 pub type View = committed(Period?) | inside(name: Text)
 
@@ -22,6 +24,7 @@ table Verb | usage: Str {
   get      | "get KEY [at TIME | in NAME]"
   scan     | "scan [from KEY] [to KEY] [at TIME | in NAME]"
   history  | "history KEY"
+  changes  | "changes [from KEY] [to KEY] [since TIME] [until TIME] [opening] [by-time]"
 }
 
 // A line that can't be carried out. It ends the script.
@@ -78,6 +81,7 @@ fn parse_operands(verb: Verb, operands: [Str], line: Str) -> Statement? {
     (:get, [key, ..]) => :scan(regions.of_key(key), try parse_view(operands[1..]))
     (:scan, _) => parse_scan(operands)
     (:history, [key]) => :history(key)
+    (:changes, _) => parse_changes(operands)
     else => none
   }
 }
@@ -93,6 +97,33 @@ fn parse_scan(operands: [Str]) -> Statement? {
   (first, after_first) = parse_option("from", operands)
   (last, rest) = parse_option("to", after_first)
   :scan(regions.of_keys(first, last), try parse_view(rest))
+}
+
+fn parse_changes(operands: [Str]) -> Statement? {
+  (first, after_first) = parse_option("from", operands)
+  (last, after_last) = parse_option("to", after_first)
+  (since, after_since) = parse_option("since", after_last)
+  (until, after_until) = parse_option("until", after_since)
+  (has_opening, after_opening) = parse_flag("opening", after_until)
+  (is_by_time, rest) = parse_flag("by-time", after_opening)
+  if not rest.is_empty() { return none }
+
+  region = during(regions.of_keys(first, last), since.map(parse_period), until.map(parse_period))
+  :changes(Request { region, has_opening, order: if is_by_time { :by_time } else { :by_key } })
+}
+
+// The same keys from the start of `since` through the end of `until`. An end that's none is left
+// open.
+pub fn during(keys: Region, since: Period?, until: Period?) -> Region {
+  after = since.map(period => period.first - 1us) else before_time
+  through = until?.last else end_of_time
+  if through <= after { fail Mistake { message: "the period ends before it begins" } }
+  Region { ..keys, after, through }
+}
+
+// Returns whether the words begin with `keyword`, and the words that remain.
+fn parse_flag(keyword: Str, words: [Str]) -> (Bool, [Str]) {
+  if words.first() == keyword { (true, words[1..]) } else { (false, words) }
 }
 
 // Returns the word after `keyword`, if the words begin with that, and the words that remain.

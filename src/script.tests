@@ -29,3 +29,24 @@ test "a mistake says what was expected" {
   line = each("begin", "commit t 1994-03-01", "scan from", "scan to b from a", "get a at noon")
   expect parse(line) fails Mistake { .. }
 }
+
+test "a listing's words are each optional, but come in one order" {
+  expect parse("changes") == :changes(Request { region: regions.everything() })
+  expect parse("changes from opening by-time")
+    == :changes(Request { region: regions.of_keys("opening", none), order: :by_time })
+
+  day = Region { after: Moment.epoch() - 1us, through: Moment.epoch() + 24h - 1us }
+  region = regions.of_keys("a", "b").intersection(day)
+  expect parse("changes from a to b since 1970-01-01 until 1970-01-01 opening by-time")
+    == :changes(Request { region, has_opening: true, order: :by_time })
+
+  words = each("by-time opening", "opening to b", "since", "since noon", "in t")
+  expect parse("changes {words}") fails Mistake { .. }
+}
+
+test "a period can be one instant, but no less" {
+  expect parse("changes since 1990-01-01 until 1990-01-01T00:00:00Z") is some(:changes(_))
+  expect parse("changes since 1990-01-02 until 1990-01-01") fails Mistake {
+    message: "the period ends before it begins",
+  }
+}

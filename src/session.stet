@@ -43,7 +43,12 @@ pub spec fn Session.sealed_end(self) -> Int { @store.sealed_end() }
 // After a Mistake, the commits so far can still be saved. After any other failure they can't.
 pub fn Session.execute(edit self, statement: Statement, now: Moment) {
   // However long the past grows, only a query reads it.
-  claim never uses Store.sealed_page except [answers.records, answers.records_in, answers.history]
+  claim never uses Store.sealed_page except [
+    answers.records,
+    answers.records_in,
+    answers.history,
+    answers.listing,
+  ]
 
   match statement {
     :begin(name) => @begin(name)
@@ -64,6 +69,7 @@ pub fn Session.execute(edit self, statement: Statement, now: Moment) {
       :rolled_back => @output.add("{name} can't read: it was rolled back\n")
     }
     :history(key) => answers.history(@store, key, @traces, text => @output.add(text))
+    :changes(request) => answers.listing(@store, request, @traces, text => @output.add(text))
   }
 }
 
