@@ -4,6 +4,7 @@ import io
 import system
 import ./answers
 import ./audit
+import ./changes { Order, Request }
 import ./checksums { Damaged }
 import ./current_file { CurrentFile }
 import ./head_file { sealed_pages_end_by }
@@ -28,6 +29,7 @@ type Command =
   | get(folder: cli.File, key: Text, When)    // print a record
   | scan(folder: cli.File, Range)             // print a range of records
   | history(folder: cli.File, key: Text)      // print every version of a record
+  | changes(folder: cli.File, Listing)        // print all that changed in a period
   | check(folder: cli.File)                   // check every page, and count what they hold
 
 data Init {
@@ -45,6 +47,15 @@ data Range {
   at: Period?,  // read as of this time, or the end of this date
 }
 
+data Listing {
+  from: Text?,     // the first key
+  to: Text?,       // the last key
+  since: Period?,  // begin at this time, or the start of this date
+  until: Period?,  // end at this time, or the end of this date
+  opening: Bool,   // also print each record as it stood just before the period
+  by_time: Bool,   // order the rows by stamp, and then by key
+}
+
 Decades is cli.Cli { command as "COMMAND" }
 
 Init is cli.Cli {
@@ -53,6 +64,10 @@ Init is cli.Cli {
 
 When is cli.Cli { at as "--at TIME" }
 Range is cli.Cli { from as "--from KEY", to as "--to KEY", at as "--at TIME" }
+
+Listing is cli.Cli {
+  from as "--from KEY", to as "--to KEY", since as "--since TIME", until as "--until TIME"
+}
 
 // A commit whose line didn't end is never carried out.
 claim before Transaction.commit(_, _, _, _, _) {
@@ -126,6 +141,7 @@ fn run(command: Command, traces: Bool, limits: BatchLimits) -> u8 {
       database = store.open_to_read(folder.path())
       io.with_stdout(add => answers.history(database, key, traces, text => add(text)))
     }
+    :changes(folder, listing) => print_changes(folder.path(), listing, traces)
     :check(folder) => io.write_stdout(audit.check(store.open_to_read(folder.path())).report())
   }
 
@@ -135,6 +151,14 @@ fn run(command: Command, traces: Bool, limits: BatchLimits) -> u8 {
 fn print_records(folder: Path, keys: regions.Region, at: Period?, traces: Bool) {
   database = store.open_to_read(folder)
   io.with_stdout(add => answers.records(database, keys, at, traces, text => add(text)))
+}
+
+fn print_changes(folder: Path, listing: Listing, traces: Bool) {
+  region = script.during(regions.of_keys(listing.from, listing.to), listing.since, listing.until)
+  order: Order = if listing.by_time { :by_time } else { :by_key }
+  request = Request { region, has_opening: listing.opening, order }
+  database = store.open_to_read(folder)
+  io.with_stdout(add => answers.listing(database, request, traces, text => add(text)))
 }
 
 fn run_script(folder: Path, file: Path?, traces: Bool, limits: BatchLimits) -> u8 {
