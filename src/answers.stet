@@ -64,6 +64,30 @@ fn totals_line(totals: Totals) -> Text {
   "# {totals.at_start} at start; {between}; {totals.at_end()} at end\n"
 }
 
+// A script that makes the region's versions again, after those that were in force as it began.
+pub fn export<E>(store: Store, region: Region, traces: Bool, print: fn(Str) fails E) {
+  var visits = Visits(), count = 0, open: Moment? = none
+  request = Request { region, has_opening: true, order: :by_time }
+  queries.list_changes(store, request, edit visits, row => {
+    // Only a later stamp, or the end, shows that damage has kept nothing out of a transaction.
+    if open != row.stamp {
+      if open is some(stamp) { print(commit_line(stamp)) }
+      print("begin t\n")
+      open = row.stamp
+    }
+
+    count += 1
+    print(
+      if row.kind is :deleted { "delete t {row.key}\n" } else { "put t {row.key} {row.value}\n" }
+    )
+  })
+
+  if open is some(stamp) { print(commit_line(stamp)) }
+  print(report(counted(count, "version", "versions"), visits, traces))
+}
+
+fn commit_line(stamp: Moment) -> Text { "commit t at {stamp}\n" }
+
 // The number has no commas, so that programs can read it too.
 pub fn counted(n: Int, one: Str, many: Str) -> Text { "{n} {if n == 1 { one } else { many }}" }
 

@@ -150,6 +150,8 @@ table Command | arguments: Str {
   write       | "run db four"
   other_write | "run db also-four"
   read_past   | "history db ann"
+  list        | "changes db"
+  export      | "export db"
   check       | "check db"
 }
 
@@ -158,10 +160,21 @@ test "two commands at once act as if one ran after the other" with scenarios {
     (Command.write, Command.other_write),
     (Command.write, Command.read_past),
     (Command.read_past, Command.write),
+    (Command.list, Command.write),
+    (Command.export, Command.write),
     (Command.check, Command.write),
   )
 
   with_staff(() => check_concurrent(first.arguments, second.arguments, reads: ["history db ann"]))
+}
+
+fn write_without_waiting() {
+  started = Clock.monotonic()
+  for grade in 4..=7 {
+    expect run_command("run db", input: on_its_date(grade)).exit_code == 0
+  }
+
+  expect Clock.monotonic() - started < 10s
 }
 
 test "a reader that stalls holds up no writer, and still reads one whole state" with scenarios {
@@ -171,14 +184,7 @@ test "a reader that stalls holds up no writer, and still reads one whole state" 
       operation,
       1m,
       () => rows("scan db"),
-      _ => {
-        started = Clock.monotonic()
-        for grade in 4..=7 {
-          expect run_command("run db", input: on_its_date(grade)).exit_code == 0
-        }
-
-        expect Clock.monotonic() - started < 10s
-      },
+      _ => write_without_waiting(),
     )
 
     if operation == 25 { expect writes is none }  // So no operation was left out.
@@ -186,9 +192,29 @@ test "a reader that stalls holds up no writer, and still reads one whole state" 
   })
 }
 
+test "a listing that stalls holds up no writer, and has only whole commits" with scenarios {
+  with_staff(() => {
+    command = each("changes db", "export db") + " --from di --since 1983-01-01"
+    before = rows(command)
+    operation = each(1..=40)
+    (outcome, writes) =
+      sim.pause_at_file_operation(operation, 1m, () => rows(command), _ => write_without_waiting())
+
+    if operation == 40 { expect writes is none }  // So no operation was left out.
+    expect outcome == before or outcome == rows(command)
+  })
+}
+
 test "a damaged byte is reported, and never changes an answer" (position: u16) with scenarios {
   with_staff(() => {
-    commands = ["scan db", "scan db --at 1981-06-01", "history db flo", "check db"]
+    commands = [
+      "scan db",
+      "scan db --at 1981-06-01",
+      "history db flo",
+      "changes db",
+      "export db",
+      "check db",
+    ]
     sound = commands.map(command => run_command(command))
     file = each("db/head", "db/current", "db/history")
     var contents = read_file_bytes(file) else panic("no such file")

@@ -30,6 +30,7 @@ type Command =
   | scan(folder: cli.File, Range)             // print a range of records
   | history(folder: cli.File, key: Text)      // print every version of a record
   | changes(folder: cli.File, Listing)        // print all that changed in a period
+  | export(folder: cli.File, Export)          // print a script that copies a period
   | check(folder: cli.File)                   // check every page, and count what they hold
 
 data Init {
@@ -56,6 +57,13 @@ data Listing {
   by_time: Bool,   // order the rows by stamp, and then by key
 }
 
+data Export {
+  from: Text?,     // the first key
+  to: Text?,       // the last key
+  since: Period?,  // begin at this time, or the start of this date
+  until: Period?,  // end at this time, or the end of this date
+}
+
 Decades is cli.Cli { command as "COMMAND" }
 
 Init is cli.Cli {
@@ -66,6 +74,10 @@ When is cli.Cli { at as "--at TIME" }
 Range is cli.Cli { from as "--from KEY", to as "--to KEY", at as "--at TIME" }
 
 Listing is cli.Cli {
+  from as "--from KEY", to as "--to KEY", since as "--since TIME", until as "--until TIME"
+}
+
+Export is cli.Cli {
   from as "--from KEY", to as "--to KEY", since as "--since TIME", until as "--until TIME"
 }
 
@@ -142,6 +154,7 @@ fn run(command: Command, traces: Bool, limits: BatchLimits) -> u8 {
       io.with_stdout(add => answers.history(database, key, traces, text => add(text)))
     }
     :changes(folder, listing) => print_changes(folder.path(), listing, traces)
+    :export(folder, export) => print_export(folder.path(), export, traces)
     :check(folder) => io.write_stdout(audit.check(store.open_to_read(folder.path())).report())
   }
 
@@ -159,6 +172,12 @@ fn print_changes(folder: Path, listing: Listing, traces: Bool) {
   request = Request { region, has_opening: listing.opening, order }
   database = store.open_to_read(folder)
   io.with_stdout(add => answers.listing(database, request, traces, text => add(text)))
+}
+
+fn print_export(folder: Path, export: Export, traces: Bool) {
+  region = script.during(regions.of_keys(export.from, export.to), export.since, export.until)
+  database = store.open_to_read(folder)
+  io.with_stdout(add => answers.export(database, region, traces, text => add(text)))
 }
 
 fn run_script(folder: Path, file: Path?, traces: Bool, limits: BatchLimits) -> u8 {

@@ -3,8 +3,10 @@
 import io
 import random
 import system { FakeDisk }
+import ./answers
 import ./audit
 import ./pages { Policy }
+import ./regions { Region }
 import ./samples { second }
 import ./script
 import ./session { BatchLimits, Session }
@@ -302,6 +304,41 @@ test "however staff come and go, their past is kept and their pages aren't" (see
     (line, output) = model.draw_changes(edit rng, "a", "z")
     expect_output(edit session, line, output)
   }
+}
+
+test "a database loaded from an export reads like the original throughout the period" (seed: u16) {
+  var rng = random.new(seed)
+  var model = draw_model(edit rng)
+  keys = draw_keys(edit rng)
+  store.create("db", draw_policy(edit rng))
+  var session = Session(store.open_to_write("db"), true)
+  for _ in 0..500 {
+    (line, _) = model.step(edit rng, keys)
+    session.execute(script.parse(line) else panic("a blank line"), second(1_000_000))
+  }
+
+  _ = session.end_batch()
+  (first, last) = (keys[rng.below(2)], keys[rng.below(keys.size)])
+  since = rng.below(model.commits.size)
+  until = since + rng.below(model.commits.size - since)
+  period = Region { after: model.stamp(since) - 1us, through: model.stamp(until) }
+  var exported = ""
+  region = regions.of_keys(first, last).intersection(period)
+  answers.export(store.open_to_read("db"), region, true, text => exported.add(text))
+
+  store.create("new", draw_policy(edit rng))
+  var loaded = Session(store.open_to_write("new"), true)
+  for line in exported.lines() {
+    if script.parse(line) is some(statement) { loaded.execute(statement, second(1_000_000)) }
+  }
+
+  _ = loaded.end_batch()
+  for n in since..=until {
+    expect_output(edit loaded, "scan at {model.stamp(n)}", scan(model.state(n + 1), first, last))
+  }
+
+  listed = model.changes(first, last, since, until, "opening")
+  expect_output(edit loaded, "changes since {model.stamp(since)} opening", listed)
 }
 
 // Runs one query. If it's inside a transaction, a new one stands in for that.

@@ -135,7 +135,7 @@ test "a listing with no rows still has its totals" with scenarios {
 
 test "a period that ends before it begins is a mistake" with scenarios {
   with_careers(() => {
-    expect run_command("changes db --since 1991-04-06 --until 1991-04-05")
+    expect run_command("{each("changes", "export")} db --since 1991-04-06 --until 1991-04-05")
       == CommandResult { exit_code: 2, stderr: "decades: the period ends before it begins\n" }
 
     input = "begin t\ndelete t emp/4\ncommit t at 1993-01-01\n"
@@ -145,5 +145,46 @@ test "a period that ends before it begins is a mistake" with scenarios {
       stdout: "t committed at 1993-01-01T00:00:00.000Z\n",
       stderr: "decades: line 4: the period ends before it begins\n",
     }
+  })
+}
+
+test "an export has a transaction for each stamp, from the opening records on" with scenarios {
+  with_careers(() => {
+    expect run_command("export db --from emp/1 --since 1990-04-06 --until 1990-12-31") == printed([
+      "begin t\nput t emp/2 Bram, driver\ncommit t at 1988-09-01T00:00:00.000Z",
+      "begin t\nput t emp/1 Ada, senior clerk\ncommit t at 1990-04-05T23:59:59.999999Z",
+      "begin t\nput t emp/3 Cleo, nurse\ncommit t at 1990-04-06T00:00:00.000Z",
+      "begin t\ndelete t emp/2\ncommit t at 1990-04-06T00:00:00.000001Z",
+      "begin t\nput t emp/1 Ada, senior clerk\ndelete t emp/3",
+      "commit t at 1990-11-30T00:00:00.000Z",
+      "# 6 versions; {one_page}",
+    ])
+    expect run_command("export db --until 1970-01-01") == printed(["# 0 versions; {one_page}"])
+  })
+}
+
+test "odd keys, values and stamps are loaded from an export as they were" with scenarios {
+  input = "begin a\nput a # # at\t x\ry\u{b}\nput a \u{feff}é\u{0} \u{a0}\ncommit a at 0000-01-01\n"
+    + "begin a\ndelete a #\nput a commit t\ncommit a at 1969-12-31T23:59:59.999999Z\n"
+  scenarios.run(main.main, autostart: false, () => {
+    expect run_command("init db") == CommandResult {}
+    expect run_command("run db", input: input).exit_code == 0
+    expect run_command("init new") == CommandResult {}
+    expect run_command("run new", input: run_command("export db").stdout).exit_code == 0
+    expect run_command("changes new") == run_command("changes db")
+  })
+}
+
+test "wherever an export is cut off, it loads only whole transactions" with scenarios {
+  with_careers(() => {
+    whole = run_command("export db --to emp/1 --until 1990-04-05").stdout
+    size = each(0..=220)
+    expect whole.first_bytes(220).contains("\n#")  // So no cut that matters is left out.
+
+    sent = whole.first_bytes(size)
+    expect run_command("init new") == CommandResult {}
+    _ = run_command("run new", input: sent)
+    loaded = run_command("export new").stdout.cut('#').0
+    expect sent.starts_with(loaded) and loaded.count("Z\n") == sent.count("Z\n")
   })
 }
