@@ -8,6 +8,7 @@ pub data Request {
   region: Region,             // The keys, during the period.
   has_opening: Bool = false,  // The records from just before the period are listed too.
   order: Order = :by_key,
+  window_bytes: Size = 32 << 20,  // The memory for rows that wait to be sorted.
 }
 
 pub type Kind = added | changed | deleted | held
@@ -24,6 +25,11 @@ pub fn Request.start(self) -> Moment { @region.after + 1us }
 // The time whose leaf gives the row with this stamp. A held version is in the leaf where the period
 // starts, if only as a copy, so no page from before the period is needed.
 pub fn Request.leaf_time(self, stamp: Moment) -> Moment { max(stamp, @start()) }
+
+// Where the leaves are for the rows with these keys and stamps.
+pub fn Request.leaves_for(self, rows: Region) -> Region {
+  Region { ..rows, after: max(rows.after, @region.after), through: @leaf_time(rows.through) }
+}
 
 // The row for one of a record's versions. One from before the period only has a row if it's held.
 //

@@ -18,18 +18,41 @@ pub fn list_changes<E>(
   edit visits: Visits,
   found: fn(Row) fails E,
 ) {
-  var rows = List<Row>()
-  wanted = request.all_rows()
-  walk_from_root(store, request.region, edit visits, (records, _, part) => {
-    for record in within(records, part) {
-      for at, version in record.versions {
-        if part.has_time(request.leaf_time(version.stamp)) and wanted.has_time(version.stamp) {
-          if request.row(record, at) is some(row) { rows.push(row) }
-        }
-      }
-    }
-  })
+  var pending: List<Region> = [request.all_rows()]
+  while pending.pop() is some(region) {
+    window = fill_window(store, request, region, edit visits)
+    for row in window.rows { found(row) }
+    pending.extend(window.cut_off)
+  }
+}
 
-  rows.sort_with((row, other) => request.order.is_before(row, other))
-  for row in rows { found(row) }
+// Returns the region's first rows, in order.
+fn fill_window(store: Store, request: Request, region: Region, edit visits: Visits) -> Window {
+  var window = Window(region, request.order, request.window_bytes)
+  var pending = first_steps(store, request.leaves_for(region))
+  while pending.pop() is some(step) {
+    // The window may have shrunk since the step was planned.
+    if not step.part.overlaps(request.leaves_for(window.region)) { continue }
+    pending.append(
+      visit(
+        store,
+        step,
+        edit visits,
+        (records, _) => add_rows(edit window, request, records, step.part),
+      )
+    )
+  }
+
+  window.sort()
+  window
+}
+
+fn add_rows(edit window: Window, request: Request, records: [Record], part: Region) {
+  for record in within(records, part) {
+    for at, version in record.versions {
+      if not part.has_time(request.leaf_time(version.stamp)) { continue }
+      if not window.region.has(record.key, version.stamp) { continue }
+      if request.row(record, at) is some(row) { window.add(row) }
+    }
+  }
 }

@@ -5,6 +5,7 @@ import random
 import system { FakeDisk }
 import ./answers
 import ./audit
+import ./changes { Request }
 import ./pages { Policy }
 import ./regions { Region }
 import ./samples { second }
@@ -239,8 +240,18 @@ test "interleaved transactions do what the model says, over several runs" (seed:
 
 // Takes a statement on the engine, which has to print what the model did.
 fn expect_output(edit session: Session, line: Str, output: [Text]) {
-  session.execute(script.parse(line) else panic("a blank line"), second(1_000_000))
-  expect without_pages(session.end_batch()) == output.join("\n")
+  statement = script.parse(line) else panic("a blank line")
+  session.execute(statement, second(1_000_000))
+  printed = session.end_batch()
+  expect without_pages(printed) == output.join("\n")
+
+  // With room for only a few rows at a time, a listing has the same rows and counts.
+  if statement is :changes(request) {
+    session.execute(:changes(Request { ..request, window_bytes: 1000 }), second(1_000_000))
+    cramped = session.end_batch()
+    expect without_pages(cramped) == output.join("\n")
+    expect cramped.lines().last() == printed.lines().last()
+  }
 }
 
 // Writes one value to all the keys in a transaction, and then commits or aborts it.

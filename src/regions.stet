@@ -16,9 +16,11 @@ pub fn everything() -> Region { Region {} }
 
 // The keys from `first` through `last`, at all times. A limit that's none is left open.
 pub fn of_keys(first: Str?, last: Str?) -> Region {
-  // No key lies between `last` and `last` followed by a zero byte.
-  Region { low: first else "", high: last.map(key => "{key}\u{0}") }
+  Region { low: first else "", high: last.map(key => next_key(key)) }
 }
+
+// No key lies between `key` and `key` followed by a zero byte.
+pub fn next_key(key: Str) -> Text { "{key}\u{0}" }
 
 pub fn of_key(key: Str) -> Region {
   claim every other: Text { result.has_key(other) == (other == key) }
