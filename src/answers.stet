@@ -97,7 +97,7 @@ fn record_row(key: Str, value: Str) -> Text { "{key}\t{value}\n" }
 fn report(found: Str, visits: Visits, traces: Bool) -> Text {
   var text = ""
   if traces {
-    for address in visits.pages { text.add("# visited {address.name()}\n") }
+    for page in visits.pages { text.add("# visited {page.name()}\n") }
   }
 
   total = visits.pages.size

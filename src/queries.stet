@@ -15,22 +15,34 @@ import ./windows { Window }
 
 pub type Address = current(Place) | sealed(Extent)
 
-pub fn Address.name(self) -> Text {
+pub fn Address.name(self) -> Text { @id().name() }
+
+// A sealed page's offset, or a negative number for a current page's slot. It's a third the size of
+// an Address, and a listing may have to remember millions.
+pub type PageId = distinct Int
+
+fn Address.id(self) -> PageId {
   match self {
-    :current(place) => "current page {place.slot}"
-    :sealed(extent) => "sealed page {extent.offset}"
+    :current(place) => PageId(-1 - Int(place.slot))
+    :sealed(extent) => PageId(extent.offset)
   }
+}
+
+fn PageId.is_sealed(self) -> Bool { Int(self) >= 0 }
+
+pub fn PageId.name(self) -> Text {
+  if @is_sealed() { "sealed page {Int(self)}" } else { "current page {-1 - Int(self)}" }
 }
 
 // A page, and the part of the query that it has to answer.
 data Step { address: Address, part: Region }
 
 // The pages that a query read, in the order that it first reached them.
-pub type Visits { pub readonly pages: Set<Address> = Set() }
+pub type Visits { pub readonly pages: Set<PageId> = Set() }
 
 pub fn Visits.new() -> Visits { Visits {} }
 
-pub fn Visits.sealed_count(self) -> Int { @pages.count(address => address is :sealed(_)) }
+pub fn Visits.sealed_count(self) -> Int { @pages.count(page => page.is_sealed()) }
 
 // Passes `found` each record among the region's keys as it stood at `time`, in the order of keys.
 pub fn scan<E>(
@@ -126,7 +138,7 @@ fn visit<E>(
     }
   }
 
-  _ = visits.pages.add(step.address)
+  _ = visits.pages.add(step.address.id())
   var below = List<Step>()
   match step.address {
     :current(place) => store.with_page(place, page => match page {
