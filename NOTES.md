@@ -61,6 +61,7 @@ None.
   saved and answered whenever no further line has been read yet.
 - A batch is full at about 64 MiB of changed pages, or 1 MiB of output. That can save pages in the
   middle of an open transaction, but never its versions.
+- A script's `changes` that has over 1 MiB of output ends the batch first, and is printed as it goes.
 - After a kill or exit code 3, commits that weren't reported may have been saved too, but always
   whole and in order.
 - If the folder or its files are moved, replaced or cut short while a script runs, its next save

@@ -12,7 +12,7 @@ import ./history_file { HistoryFile }
 import ./pages { Policy }
 import ./regions
 import ./script { Mistake }
-import ./session { BatchLimits, Session }
+import ./session { BatchLimits, LongListing, Session }
 import ./stamps { Period }
 import ./store { FolderProblem }
 import ./transactions { Transaction }
@@ -188,7 +188,7 @@ fn run_script(folder: Path, file: Path?, traces: Bool, limits: BatchLimits) -> u
 
     line_number += 1
     {
-      if line.statement() is some(statement) { running.execute(statement, Clock.now()) }
+      if line.statement() is some(statement) { execute(edit running, statement) }
     } catch Mistake(mistake) {
       io.write_stdout(running.end_batch())
       fail Mistake { message: "line {line_number}: {mistake.message}" }
@@ -202,4 +202,10 @@ fn run_script(folder: Path, file: Path?, traces: Bool, limits: BatchLimits) -> u
   running.end()
   io.write_stdout(running.end_batch())
   if running.has_lost_work { exit_lost_work } else { 0 }
+}
+
+fn execute(edit running: Session, statement: script.Statement) {
+  running.execute(statement, Clock.now()) catch LongListing(long) {
+    io.with_stdout(add => running.stream_listing(long.request, text => add(text)))
+  }
 }

@@ -166,6 +166,24 @@ test "whatever fails, a transaction that fills batches is saved whole or not at 
   })
 }
 
+test "a listing that's too long for a batch is printed once, in its place" with scenarios {
+  limits = BatchLimits { held_output: each(100, 1000) }
+  scenarios.run(() => main_with(limits), autostart: false, () => {
+    expect run_command("init db") == CommandResult {}
+    input = careers + "begin t\nput t bo chef\nchanges from bo\ncommit t at 2000-01-01\n"
+    expect run_command("run db", input: input) == printed([
+      "hire committed at 1979-04-02T00:00:00.000Z",
+      "promote committed at 1994-03-01T00:00:00.000Z",
+      "1979-04-02T00:00:00.000Z\tbo\tadded\tcook",
+      "1994-03-01T00:00:00.000Z\tbo\tdeleted\tcook",
+      "1994-03-01T00:00:00.000Z\tcy\tadded\tdriver",
+      "# 0 at start; 2 added, 0 changed, 1 deleted; 1 at end",
+      "# 3 versions; {one_page}",
+      "t committed at 2000-01-01T00:00:00.000Z",
+    ])
+  })
+}
+
 fn cut_off_at(line_number: Int) -> CommandResult {
   refused(2, "line {line_number}: this commit has no newline after it, so it may have been cut off")
 }

@@ -10,7 +10,7 @@ import ./pages { Policy }
 import ./regions { Region }
 import ./samples { second }
 import ./script
-import ./session { BatchLimits, Session }
+import ./session { BatchLimits, LongListing, Session }
 import ./store
 
 with Fs, Disk, FileInfo, FileControl = FakeDisk.new()
@@ -216,13 +216,19 @@ test "interleaved transactions do what the model says, over several runs" (seed:
     small = BatchLimits { unsaved_bytes: rng.below(8000), held_output: rng.below(4000) }
     limits = if rng.below(3) == 0 { small } else { BatchLimits {} }
     var session = Session(store.open_to_write("db"), true, limits), expected = List<Text>()
+    var streamed = ""
     for step in 1..=400 {
       (line, output) = model.step(edit rng, keys)
-      session.execute(script.parse(line) else panic("a blank line"), second(1_000_000))
+      statement = script.parse(line) else panic("a blank line")
+      session.execute(statement, second(1_000_000)) catch LongListing(long) {
+        session.stream_listing(long.request, text => streamed.add(text))
+      }
+
       expected.extend(output)
       if step < 400 and rng.below(30) != 0 and not session.is_batch_full() { continue }
 
-      expect without_pages(session.end_batch()) == expected.join("\n")
+      expect without_pages(streamed + session.end_batch()) == expected.join("\n")
+      streamed.clear()
       expected.clear()
 
       // What was sealed is still there, byte for byte.

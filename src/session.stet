@@ -1,6 +1,7 @@
 // One run of a script. Its output is held back until the commits that it reports are durable, so
 // many commits can share one save.
 import ./answers
+import ./changes { Request }
 import ./conflicts { Conflicts }
 import ./leaves { TransactionId }
 import ./script { Mistake, Statement }
@@ -10,6 +11,9 @@ import ./transactions { Transaction }
 
 // These bound the memory that a batch of commits takes.
 pub data BatchLimits { unsaved_bytes: Size = 64 << 20, held_output: Size = 1 << 20 }
+
+// A listing has more output than a batch may hold. None of it was kept, so it can be streamed.
+pub data LongListing { request: Request }
 
 pub type Session {
   store: Store,
@@ -40,7 +44,8 @@ pub fn Session.new(
 
 pub spec fn Session.sealed_end(self) -> Int { @store.sealed_end() }
 
-// After a Mistake, the commits so far can still be saved. After any other failure they can't.
+// After a Mistake or a LongListing, the commits so far can still be saved. After any other failure
+// they can't.
 pub fn Session.execute(edit self, statement: Statement, now: Moment) {
   // However long the past grows, only a query reads it.
   claim never uses Store.sealed_page except [
@@ -69,8 +74,26 @@ pub fn Session.execute(edit self, statement: Statement, now: Moment) {
       :rolled_back => @output.add("{name} can't read: it was rolled back\n")
     }
     :history(key) => answers.history(@store, key, @traces, text => @output.add(text))
-    :changes(request) => answers.listing(@store, request, @traces, text => @output.add(text))
+    :changes(request) => @output.add(@short_listing(request))
   }
+}
+
+fn Session.short_listing(self, request: Request) -> Text {
+  var listed = ""
+  answers.listing(@store, request, @traces, text => {
+    listed.add(text)
+    if listed.size > @limits.held_output { fail LongListing { request } }
+  })
+
+  listed
+}
+
+// Ends the batch, so that the listing's rows needn't be held back.
+pub fn Session.stream_listing<E>(edit self, request: Request, print: fn(Str) fails E) {
+  claim before answers.listing(_, _, _, _) { Session.end_batch returned _ }
+
+  print(@end_batch())
+  answers.listing(@store, request, @traces, print)
 }
 
 fn not_begun(name: Str) -> Mistake { Mistake { message: "no transaction called {name} is open" } }
