@@ -3,6 +3,7 @@ import system { FakeDisk }
 import ./audit
 import ./pages { Policy }
 import ./samples { second, small_store, write }
+import ./surveys
 
 with Fs, Disk, FileInfo, FileControl = FakeDisk.new()
 
@@ -83,4 +84,55 @@ test "a deep tree answers as a plain log does" (seed: u8, key_count: u8) {
 
   tree.save()
   expect audit.check(tree).versions == keys.sum(key => model_history(log, key).size)
+}
+
+// Every page, with the whole region that its link gives it.
+fn all_pages(tree: Store) -> Map<PageId, Region> {
+  var found = Map<PageId, Region>(), pending = first_steps(tree, regions.everything())
+  var visits = Visits()
+  while pending.pop() is some(step) {
+    if found.has(step.address.id()) { continue }
+    found[step.address.id()] = step.part
+    whole = Step { ..step, part: regions.everything() }
+    pending.append(visit(tree, whole, edit visits, (_, _) => {}))
+  }
+
+  found
+}
+
+test "a listing visits just the pages whose keys and times meet those asked for" (seed: u8) {
+  var rng = random.new(seed), tree = small_store()
+  for n in 0..300 {
+    key = "k{rng.below(30).zero_pad(2)}"
+    write(edit tree, key, if rng.below(3) == 0 { "" } else { "v{n}" }, n)
+    surveys.compact(edit tree, key)
+  }
+
+  everywhere = all_pages(tree)
+  for n in 0..20 {
+    // Pages end on whole seconds, and the first period begins just after the last commit.
+    since = if n == 0 { second(299) + 1us } else { second(rng.below(300)) + 1us * rng.below(2) }
+    until = since + 1s * rng.below(100)
+    low = rng.below(30)
+    (first, last) = ("k{low.zero_pad(2)}", "k{(low + rng.below(30)).zero_pad(2)}")
+    request = Request {
+      region: Region { ..regions.of_keys(first, last), after: since - 1us, through: until },
+      has_opening: rng.below(2) == 0,
+      order: if rng.below(2) == 0 { :by_key } else { :by_time },
+      window_bytes: rng.below(5000),
+    }
+
+    var visits = Visits()
+    _ = count_at_start(tree, request, edit visits)
+    list_changes(tree, request, edit visits, _ => {})
+    met = everywhere.filter((_, page) => {
+      page.low <= last
+        and first < (page.high else "z")
+        and page.after < until
+        and since <= page.through
+    })
+
+    expect visits.pages == Set.of(met.keys())
+    if n == 0 { expect visits.sealed_count() == 0 }
+  }
 }
