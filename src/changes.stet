@@ -9,7 +9,7 @@ pub data Request {
   has_opening: Bool = false,  // The records from just before the period are listed too.
   order: Order = :by_key,
   window_bytes: Size = 32 << 20,  // The memory for rows that wait to be sorted.
-}
+} where region.after < region.through
 
 pub type Kind = added | changed | deleted | held
 
@@ -28,6 +28,10 @@ pub fn Request.leaf_time(self, stamp: Moment) -> Moment { max(stamp, @start()) }
 
 // Where the leaves are for the rows with these keys and stamps.
 pub fn Request.leaves_for(self, rows: Region) -> Region {
+  claim every key: Text, stamp: Moment {
+    if rows.has(key, stamp) { result.has(key, @leaf_time(stamp)) }
+  }
+
   Region { ..rows, after: max(rows.after, @region.after), through: @leaf_time(rows.through) }
 }
 
@@ -36,6 +40,12 @@ pub fn Request.leaves_for(self, rows: Region) -> Region {
 // A leaf begins with a copy of each record that exists, so a version needs no other leaf to say
 // what it replaced.
 pub fn Request.row(self, record: Record, at: Int) -> Row? {
+  proved require 0 <= at < record.versions.size
+  claim (result is not none) == @is_due(record, at)
+  claim if result is some(row) {
+    row.stamp == record.versions[at].stamp and @agrees(row, record)
+  }
+
   version = record.versions[at]
   (stamp, key) = (version.stamp, record.key[..])
   if stamp < @start() {
@@ -48,6 +58,39 @@ pub fn Request.row(self, record: Record, at: Int) -> Row? {
     (some(_), some(value)) => Row { stamp, key, kind: :changed, value }
     (some(value), none) => Row { stamp, key, kind: :deleted, value }
     (none, none) => panic("only a record that exists is ever deleted")
+  }
+}
+
+// Whether a version gets a row: it isn't from before the period, or it's a put that lasted until
+// then.
+pub spec fn Request.is_due(self, record: Record, at: Int) -> Bool {
+  record.versions.get(at) is some(version)
+    and (version.stamp > @region.after
+      or (version.value is not none
+        and if record.versions.get(at + 1) is some(next) { next.stamp > @region.after }))
+}
+
+// Whether the row says the same as reads of the record do.
+pub spec fn Request.agrees(self, row: Row, record: Record) -> Bool {
+  was = record.value_at(row.stamp - 1us)
+  now = record.value_at(row.stamp)
+  row.key == record.key and (row.kind is :held) == (row.stamp <= @region.after) and match row.kind {
+    :added => was is none and now == row.value
+    :changed => was is not none and now == row.value
+    :deleted => was == row.value and now is none
+    :held => now == row.value and record.value_at(@region.after) == row.value
+  }
+}
+
+// A record has one held row if it existed just before the period, and otherwise none.
+pub proof fn held_once(request: Request, record: Record) {
+  spec earlier = record.versions.find_last_where(version => version.stamp <= request.region.after)
+  claim if record.value_at(request.region.after) is not none { earlier is not none }
+  claim every at, version in record.versions {
+    if version.stamp <= request.region.after {
+      request.is_due(record, at)
+        == (earlier == at and record.value_at(request.region.after) is not none)
+    }
   }
 }
 
