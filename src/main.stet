@@ -181,6 +181,9 @@ fn print_export(folder: Path, export: Export, traces: Bool) {
 }
 
 fn run_script(folder: Path, file: Path?, traces: Bool, limits: BatchLimits) -> u8 {
+  claim before HistoryFile.save(history) { sealed_pages_end_by(history.saved_size) }
+  claim before head_file.save(_, head) { sealed_pages_end_by(head.history_size) }
+
   var input = io.reader_or_stdin(file)
   var running = Session(store.open_to_write(folder), traces, limits), line_number = 0
   while script.read_line(edit input) is some(line) {
@@ -205,7 +208,11 @@ fn run_script(folder: Path, file: Path?, traces: Bool, limits: BatchLimits) -> u
 }
 
 fn execute(edit running: Session, statement: script.Statement) {
+  claim running.sealed_end() >= (old running).sealed_end()
+  claim if succeeds or fails Mistake(_) { sealed_pages_end_by(running.sealed_end()) }
+
   running.execute(statement, Clock.now()) catch LongListing(long) {
+    io.write_stdout(running.end_batch())
     io.with_stdout(add => running.stream_listing(long.request, text => add(text)))
   }
 }

@@ -221,6 +221,7 @@ test "interleaved transactions do what the model says, over several runs" (seed:
       (line, output) = model.step(edit rng, keys)
       statement = script.parse(line) else panic("a blank line")
       session.execute(statement, second(1_000_000)) catch LongListing(long) {
+        streamed.add(session.end_batch())
         session.stream_listing(long.request, text => streamed.add(text))
       }
 

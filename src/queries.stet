@@ -11,7 +11,7 @@ import ./leaves { Draft, TransactionId }
 import ./records { Record, Version, has_version, in_key_order }
 import ./regions { Region, before_time, end_of_time }
 import ./store { Store }
-import ./windows { Window }
+import ./windows { Window, regions_at, rows_at }
 
 pub type Address = current(Place) | sealed(Extent)
 

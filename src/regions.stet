@@ -20,16 +20,20 @@ pub fn of_keys(first: Str?, last: Str?) -> Region {
 }
 
 // No key lies between `key` and `key` followed by a zero byte.
-pub fn next_key(key: Str) -> Text { "{key}\u{0}" }
-
-pub fn of_key(key: Str) -> Region {
-  claim every other: Text { result.has_key(other) == (other == key) }
+pub fn next_key(key: Str) -> Text {
+  claim every other: Text { (key <= other < result) == (other == key) }
 
   prove every other: Text {
     if key < other { not other.bytes.less(key.bytes + [0]) }
   } by {
     nothing_between(key, other)
   }
+
+  "{key}\u{0}"
+}
+
+pub fn of_key(key: Str) -> Region {
+  claim every other: Text { result.has_key(other) == (other == key) }
 
   of_keys(key, key)
 }

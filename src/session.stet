@@ -3,6 +3,8 @@
 import ./answers
 import ./changes { Request }
 import ./conflicts { Conflicts }
+import ./head_file { sealed_pages_end_by }
+import ./history_file { HistoryFile }
 import ./leaves { TransactionId }
 import ./script { Mistake, Statement }
 import ./stamps { Period, StampProblem }
@@ -55,6 +57,8 @@ pub fn Session.execute(edit self, statement: Statement, now: Moment) {
     answers.listing,
   ]
 
+  claim @sealed_end() >= (old self).sealed_end()
+
   match statement {
     :begin(name) => @begin(name)
     :write(name, key, value) => @write(name, key, value)
@@ -88,11 +92,10 @@ fn Session.short_listing(self, request: Request) -> Text {
   listed
 }
 
-// Ends the batch, so that the listing's rows needn't be held back.
-pub fn Session.stream_listing<E>(edit self, request: Request, print: fn(Str) fails E) {
-  claim before answers.listing(_, _, _, _) { Session.end_batch returned _ }
+// Call this just after `end_batch`, when there's nothing for the listing's rows to wait for.
+pub fn Session.stream_listing<E>(self, request: Request, print: fn(Str) fails E) {
+  proved require @output.is_empty() and @saved_through == @store.head.last_commit
 
-  print(@end_batch())
   answers.listing(@store, request, @traces, print)
 }
 
@@ -141,6 +144,7 @@ fn Session.commit(edit self, name: Str, asked: Period?, now: Moment) {
 // those split may be, and then have to be merged again.
 pub fn Session.end(edit self) {
   claim never uses Store.sealed_page
+  claim @sealed_end() >= (old self).sealed_end()
 
   @has_ended = true
   for name in @named.keys().sorted() {
@@ -164,6 +168,17 @@ fn Session.needs_save(self) -> Bool {
 // Saves the commits so far, and returns the output that was waiting for that.
 pub fn Session.end_batch(edit self) -> Text {
   claim if succeeds and old @store.head.last_commit != old @saved_through { Store.save returned _ }
+
+  // These repeat `Store.save`'s claims, which keeps the proof of a whole script short.
+  claim @sealed_end() >= (old self).sealed_end()
+  claim if succeeds { sealed_pages_end_by(@sealed_end()) }
+  claim before HistoryFile.save(history) {
+    history.saved_size >= (old self).sealed_end() and sealed_pages_end_by(history.saved_size)
+  }
+
+  claim before head_file.save(_, head) {
+    head.history_size >= (old self).sealed_end() and sealed_pages_end_by(head.history_size)
+  }
 
   if @needs_save() {
     @store.save()

@@ -7,7 +7,7 @@ import bytes
 import io
 import ./checksums { Damaged }
 import ./current_file { CurrentFile }
-import ./head_file { Head }
+import ./head_file { Head, sealed_pages_end_by }
 import ./history_file { HistoryFile }
 import ./indexes { Extent, Generation, Place, Slot }
 import ./pages { Page, Policy, SealedPage, Weights }
@@ -29,6 +29,7 @@ pub type Store {
 }
   // The head says just where the sealed pages end.
   claim @head.history_size == @history.size()
+  claim @saved_head.history_size <= @history.saved_size
   claim every _, page in @changed { page.is_settled(@head.policy) }
   claim every _, saved in @kept { saved.page.is_settled(@head.policy) }
 
@@ -57,6 +58,8 @@ pub fn create(path: Path, policy: Policy) {
 
 // Waits for any other writer to finish.
 pub fn open_to_write(path: Path) -> Store {
+  claim if succeeds { sealed_pages_end_by(result.sealed_end()) }
+
   folder = database_folder(() => io.Folder.open_to_edit(path))
   turn = folder.lock()
 
@@ -224,6 +227,17 @@ pub fn Store.save(edit self) {
   }
 
   claim if succeeds { head_file.save returned _ }
+
+  // The end of the sealed pages never moves back, in the file or in any head.
+  claim @sealed_end() >= (old self).sealed_end()
+  claim if succeeds { sealed_pages_end_by(@sealed_end()) }
+  claim before HistoryFile.save(history) {
+    history.saved_size >= (old self).sealed_end() and sealed_pages_end_by(history.saved_size)
+  }
+
+  claim before head_file.save(_, head) {
+    head.history_size >= (old self).sealed_end() and sealed_pages_end_by(head.history_size)
+  }
 
   @check_files()
   @trim()
