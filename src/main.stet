@@ -190,8 +190,11 @@ fn run_script(folder: Path, file: Path?, traces: Bool, limits: BatchLimits) -> u
     invariant sealed_pages_end_by(running.sealed_end())
 
     line_number += 1
+    var deferred: Request? = none
     {
-      if line.statement() is some(statement) { execute(edit running, statement) }
+      if line.statement() is some(statement) {
+        running.execute(statement, Clock.now()) catch LongListing(long) { deferred = long.request }
+      }
     } catch Mistake(mistake) {
       io.write_stdout(running.end_batch())
       fail Mistake { message: "line {line_number}: {mistake.message}" }
@@ -199,20 +202,16 @@ fn run_script(folder: Path, file: Path?, traces: Bool, limits: BatchLimits) -> u
 
     // Whoever feeds a pipe may be waiting for an answer before they send more.
     may_wait = input.size() is none and not input.buffered().has('\n')
-    if may_wait or running.is_batch_full() { io.write_stdout(running.end_batch()) }
+    if may_wait or running.is_batch_full() or deferred is not none {
+      io.write_stdout(running.end_batch())
+    }
+
+    if deferred is some(request) {
+      io.with_stdout(add => running.stream_listing(request, text => add(text)))
+    }
   }
 
   running.end()
   io.write_stdout(running.end_batch())
   if running.has_lost_work { exit_lost_work } else { 0 }
-}
-
-fn execute(edit running: Session, statement: script.Statement) {
-  claim running.sealed_end() >= (old running).sealed_end()
-  claim if succeeds or fails Mistake(_) { sealed_pages_end_by(running.sealed_end()) }
-
-  running.execute(statement, Clock.now()) catch LongListing(long) {
-    io.write_stdout(running.end_batch())
-    io.with_stdout(add => running.stream_listing(long.request, text => add(text)))
-  }
 }

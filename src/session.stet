@@ -46,6 +46,10 @@ pub fn Session.new(
 
 pub spec fn Session.sealed_end(self) -> Int { @store.sealed_end() }
 
+pub spec fn Session.is_between_batches(self) -> Bool {
+  @output.is_empty() and @saved_through == @store.head.last_commit
+}
+
 // After a Mistake or a LongListing, the commits so far can still be saved. After any other failure
 // they can't.
 pub fn Session.execute(edit self, statement: Statement, now: Moment) {
@@ -94,7 +98,7 @@ fn Session.short_listing(self, request: Request) -> Text {
 
 // Call this just after `end_batch`, when there's nothing for the listing's rows to wait for.
 pub fn Session.stream_listing<E>(self, request: Request, print: fn(Str) fails E) {
-  proved require @output.is_empty() and @saved_through == @store.head.last_commit
+  proved require @is_between_batches()
 
   answers.listing(@store, request, @traces, print)
 }
@@ -168,6 +172,7 @@ fn Session.needs_save(self) -> Bool {
 // Saves the commits so far, and returns the output that was waiting for that.
 pub fn Session.end_batch(edit self) -> Text {
   claim if succeeds and old @store.head.last_commit != old @saved_through { Store.save returned _ }
+  claim if succeeds { @is_between_batches() }
 
   // These repeat `Store.save`'s claims, which keeps the proof of a whole script short.
   claim @sealed_end() >= (old self).sealed_end()
