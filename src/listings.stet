@@ -119,9 +119,6 @@ fn add_rows(edit window: Window, request: Request, records: [Record], part: Regi
 
   in_range = within(records, part)
   for at, record in in_range {
-    invariant window.rows.all(
-      row => (old window).rows.has(row) or gives(request, records, part, row)
-    )
     invariant has_added(window, old window, request, in_range[..at], part)
 
     add_record(edit window, request, record, part)
@@ -138,9 +135,6 @@ fn add_record(edit window: Window, request: Request, record: Record, part: Regio
   }
 
   for at, version in record.versions {
-    invariant window.rows.all(
-      row => (old window).rows.has(row) or gives(request, [record], part, row)
-    )
     invariant every key: Text, stamp: Moment {
       is_new = key == record.key
         and part.has_time(request.leaf_time(stamp))

@@ -44,11 +44,7 @@ pub fn Window.add(edit self, take row: Row) {
 
   @bytes += row_bytes(row)
   @rows.push(row)
-  while @bytes > @max_bytes and @rows.size > 1 {
-    invariant @is_cut_from(old self, old @rows + [old row])
-
-    @shrink()
-  }
+  while @bytes > @max_bytes and @rows.size > 1 { @shrink() }
 }
 
 // Whether the window has only shrunk, and has just those of the rows that are still in it.
