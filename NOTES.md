@@ -73,7 +73,8 @@ None.
 - The file `current` also has the blocks that pages have moved out of, which later saves use again.
   Merging frees blocks too, but the file only shrinks when those at its end are free.
   It grows for as long as a stalled reader needs an old tree.
-- A query counts each page once, whether it came from memory or from disk.
+- A query counts each page once, whether it came from memory or from disk, and however often it was
+  read.
 - Reading something that doesn't exist prints no rows, and isn't an error.
 - A period whose ends are the same instant has that microsecond. A range of keys that ends before it
   begins is empty, as in `scan`, and isn't a mistake.

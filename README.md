@@ -35,6 +35,8 @@ Each query ends with the pages that it visited, and `--trace` names them.
 | `get FOLDER KEY [--at TIME]` | Prints a record |
 | `scan FOLDER [--from KEY] [--to KEY] [--at TIME]` | Prints a range of records, including both ends |
 | `history FOLDER KEY` | Prints every version of a record, oldest first |
+| `changes FOLDER [--from KEY] [--to KEY] [--since TIME] [--until TIME] [--opening] [--by-time]` | Prints all that changed in a period |
+| `export FOLDER [--from KEY] [--to KEY] [--since TIME] [--until TIME]` | Prints a script that copies a period to a new database |
 | `check FOLDER` | Checks that the pages are intact and fit together, and counts what they hold |
 
 A TIME is a date in UTC, such as `1994-03-01`, or an instant, such as `1994-03-01T09:30:00Z`. To read
@@ -56,6 +58,7 @@ KEY is one word, and a VALUE is the rest of the line.
     get KEY [at TIME | in NAME]
     scan [from KEY] [to KEY] [at TIME | in NAME]
     history KEY
+    changes [from KEY] [to KEY] [since TIME] [until TIME] [opening] [by-time]
 
 A commit stamps all of its versions with the time now, or with the TIME given, which has to be after
 the last commit and not in the future. Once `NAME committed at …` is printed, the commit is on disk.
@@ -71,6 +74,54 @@ since then, or has yet to commit.
 One script runs on a database at a time, and the next waits its turn. The other commands read beside
 it, and neither waits for the other. So to feed a script from the same database, use those: one
 `run` piped into another can wait forever.
+
+## A period's changes
+
+`changes` lists the committed versions that were stamped in a period. Both ends are included, from
+the start of a `since` date to the end of an `until` date, and an end that's left out is unbounded.
+A period that ends before it begins is a mistake.
+
+    $ tmp/decades changes tmp/office --since 1989-04-06 --until 1990-04-05
+    1989-09-30T00:00:00.000Z	emp/001	changed	Ada Quill, senior clerk, grade 4
+    1989-09-30T00:00:00.000Z	emp/002	deleted	Bram Oake, driver, grade 3
+    # 3 at start; 0 added, 1 changed, 1 deleted; 2 at end
+    # 2 versions; 2 pages visited: 1 current, 1 sealed
+
+| Kind | Meaning |
+|-|-|
+| `added` | A put where no record existed, also after a delete |
+| `changed` | Any other put, even of the same value |
+| `deleted` | A delete, with the record's last value |
+| `held` | Only with `opening`: a record as it stood just before the period, with that version's own stamp |
+
+Rows go by key and then stamp, or with `by-time`, by stamp and then key. The totals begin and end
+with the number of records in the range, and are the same with or without `opening`.
+
+`export` prints the versions of `changes --opening --by-time` as a script, with a transaction for
+each stamp. Run it on a new database of any page size, and those keys read as they do in the
+original, at every time in the period.
+
+    $ tmp/decades export tmp/office --from emp/002 --to emp/002 --since 1989-04-06
+    begin t
+    put t emp/002 Bram Oake, driver, grade 3
+    commit t at 1984-01-01T00:00:00.000Z
+    begin t
+    delete t emp/002
+    commit t at 1989-09-30T00:00:00.000Z
+    # 2 versions; 3 pages visited: 2 current, 1 sealed
+
+**The copy is incomplete before the period.** It has only the versions that were still in force as
+the period began, so a read of an earlier date can miss people who were there, and a `history` can
+start late. In this copy, Bram seems to have been hired in 1984, and not in 1979. Nor does a copy
+have anything from after the period.
+
+An export that's cut off, or meets damage, loads only whole transactions. Loading it can still exit
+with 0, so see that it ends with its `# … versions` line.
+
+Both commands sort about 32 MiB of rows at a time, and read a page again if a later part needs it.
+Forty years of monthly pay for 20,000 staff are 9.6 million versions, which take about 8 seconds
+and 60 MB in either order, or 19 seconds and 185 MB with the smallest pages. It's slower where every
+part needs every page: 5 million staff with one version each take 4 seconds by key, and 27 by time.
 
 ## How it's stored
 
@@ -99,7 +150,8 @@ pages.
 
 To read the code, begin with src/pages.stet, which chooses a split, and then src/tree.stet,
 src/queries.stet and src/store.stet. src/surveys.stet chooses a merge, and src/merges.stet carries
-it out.
+it out. src/changes.stet makes a listing's rows, src/listings.stet finds them, and src/windows.stet
+puts them in order.
 
 ## What's proved, and what's tested
 
@@ -136,7 +188,12 @@ Proved about reads:
 - If the indexes that it reads tile, a history lists no version twice, and one that finishes lists
   every version that's in the leaf for its key and stamp. It lists nothing else. This stops where
   a version is handed over to be printed.
-- A search of a leaf finds just the records in the range asked for. Among a page's versions of a
+- On the same terms, `changes` and `export` list no version twice, and one that finishes lists every
+  version of its keys and period that's in the leaf for its key and stamp. The only other rows are
+  the opening ones, if asked for: one for each record that existed just before the period, going by
+  the leaf where the period starts.
+- Each of those rows has the kind and value that reads of its leaf give, at its stamp and just before.
+ finds just the records in the range asked for. Among a page's versions of a
   record, a read picks the one that held at the time asked for.
 
 Proved about saves:
@@ -154,6 +211,11 @@ Only tested:
   records, transactions are isolated, conflicts are found, and reading today's records visits no
   sealed page. Generated scripts are compared with a plain list of commits, and test/decades.py
   takes the built program through forty years of careers.
+- A listing's order and totals, that its books balance with `scan`, and which pages it visits.
+  Generated listings are compared with the plain list too, also with room for just a few rows.
+- A database loaded from an export reads like the original, and one that's cut off or meets damage
+  loads whole transactions. test/payroll.py holds both commands to their time and memory for five
+  years of pay, and slow/payroll.sh for all forty.
 - Which pages are merged, and that the rows of every query are the same afterward. Generated staff
   come and go until one leaf is left, and test/leavers.py holds the loads above to their limits.
 - A query's last line is right. For generated queries, its pages are compared with the reads that
@@ -169,6 +231,7 @@ Only tested:
 Checked as it runs:
 - Whenever a page is read from disk: its checksum, and the order of its keys, versions and current
   links. A page that fails is reported as damaged.
+- At each `deleted` row: that its leaf has the value that was deleted.
 - At each split by key: that the boundary is inside the page's region.
 - At each merge: that the pages chosen may be sealed, hold nothing later than the boundary and have
   regions that join, and that the boundary is no later than the last commit.
