@@ -211,8 +211,9 @@ Only tested:
   records, transactions are isolated, conflicts are found, and reading today's records visits no
   sealed page. Generated scripts are compared with a plain list of commits, and test/decades.py
   takes the built program through forty years of careers.
-- A listing's order and totals, that its books balance with `scan`, and which pages it visits.
-  Generated listings are compared with the plain list too, also with room for just a few rows.
+- Reading a listing's options, its order and totals, that its books balance with `scan`, and which
+  pages it visits. Generated listings are compared with the plain list too, also with room for just
+  a few rows.
 - A database loaded from an export reads like the original, and one that's cut off or meets damage
   loads whole transactions. test/payroll.py holds both commands to their time and memory for five
   years of pay, and slow/payroll.sh for all forty.

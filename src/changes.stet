@@ -17,6 +17,13 @@ pub data Row { stamp: Moment, key: Text, kind: Kind, value: Text }
 
 // The keys and stamps that the rows can have.
 pub fn Request.all_rows(self) -> Region {
+  claim every key: Text, stamp: Moment {
+    is_opening = @has_opening and @region.has_key(key) and stamp <= @region.after
+    if stamp > before_time {
+      result.has(key, stamp) == (@region.has(key, stamp) or is_opening)
+    }
+  }
+
   Region { ..@region, after: if @has_opening { before_time } else { @region.after } }
 }
 
@@ -24,7 +31,11 @@ pub fn Request.start(self) -> Moment { @region.after + 1us }
 
 // The time whose leaf gives the row with this stamp. A held version is in the leaf where the period
 // starts, if only as a copy, so no page from before the period is needed.
-pub fn Request.leaf_time(self, stamp: Moment) -> Moment { max(stamp, @start()) }
+pub fn Request.leaf_time(self, stamp: Moment) -> Moment {
+  claim result == if stamp > @region.after { stamp } else { @region.after + 1us }
+
+  max(stamp, @start())
+}
 
 // Where the leaves are for the rows with these keys and stamps.
 pub fn Request.leaves_for(self, rows: Region) -> Region {

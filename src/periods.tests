@@ -164,7 +164,8 @@ test "an export has a transaction for each stamp, from the opening records on" w
 }
 
 test "odd keys, values and stamps are loaded from an export as they were" with scenarios {
-  input = "begin a\nput a # # at\t x\ry\u{b}\nput a \u{feff}é\u{0} \u{a0}\ncommit a at 0000-01-01\n"
+  input = "begin a\nput a # # at\t x\ry\u{b}\nput a \u{feff}é\u{0} \u{a0}\n"
+    + "commit a at 0000-01-01\n"
     + "begin a\ndelete a #\nput a commit t\ncommit a at 1969-12-31T23:59:59.999999Z\n"
   scenarios.run(main.main, autostart: false, () => {
     expect run_command("init db") == CommandResult {}
