@@ -1,15 +1,22 @@
 # Notes
 
 ## Open questions about the spec
-None.
+- **Should `seal` take a leaf that has only a little superseded?** The ticket asks for each leaf that
+  holds superseded versions. But the spec splits a page by time "only when enough of it is
+  superseded", which is rule 5, and `check` calls any other sealed page damage. The ticket doesn't
+  lift that rule, so `seal` leaves such a leaf alone, and its old versions still miss the archive.
+  Sealing them all would mean an exception to rule 5, and to `check`.
+- **Is a read `in` a transaction one of today's records, for rule 7?** It's taken as a read of the
+  last commit before its `begin`, so it visits a sealed page that ends at that commit. A full leaf's
+  split could already cause that, and a `seal` makes it more common, until the next commit.
 
 ## Rules that must always hold
 1. A commit that was reported is never lost, and a kill never leaves half of a transaction.
 2. A read of a past date shows the records exactly as they stood then.
 3. An uncommitted version never enters a sealed page, and nobody else sees it.
 4. A sealed page never changes.
-5. No page is sealed unless enough of it is superseded, whether it's being split or merged, and even
-   if it's nearly empty.
+5. No page is sealed unless enough of it is superseded, whether it's full, being merged or met by a
+   `seal`, and even if it's nearly empty.
 6. A record's history lists each version exactly once, however many pages hold copies.
 7. The past doesn't slow today's work: writing, and reading today's records, visit no sealed page,
    and a writer never waits for a reader.
@@ -23,13 +30,19 @@ None.
     period. An export that's cut off, or meets damage, loads only whole transactions.
 13. `changes` and `export` visit only pages whose keys and times meet those asked for. So a period
     that begins after the last commit visits no sealed page.
+14. Sealing changes no row of any query, only the pages that it visits.
+15. A kill during a `seal` loses nothing, and leaves a database that passes `check`. Once its line is
+    printed, its work is on disk.
 
 ## Other rules
 - "Enough" is 33% of a page's bytes, unless `init` was given another share. An empty page counts as
   wholly superseded.
-- A page that has just been merged has nothing superseded, so it can't join one that began at another
-  time until more of its own records change.
-- A database that has never outgrown one page stays one page.
+- A `seal` weighs only a leaf's committed versions, so an open transaction's writes don't hold it
+  back. It merges nothing, and reads every current page, so damage in any ends the script with exit
+  code 3.
+- A page that has just been merged, or split by a `seal`, has nothing superseded. So it can't join
+  one that began at another time until more of its own records change.
+- A database that has never outgrown one page stays one page, until a `seal` splits it.
 - Only pages under the same index are merged, and two indexes only when all that's below them makes
   one leaf. Such an index has then lost its current children, so it's wholly superseded. The tree
   never loses a level.
@@ -61,6 +74,9 @@ None.
   saved and answered whenever no further line has been read yet.
 - A batch is full at about 64 MiB of changed pages, or 1 MiB of output. That can save pages in the
   middle of an open transaction, but never its versions.
+- A `seal` saves whenever it has filled a batch, so a kill can leave some leaves sealed, and the next
+  `seal` does the rest. Even `0 leaves sealed` waits for any page that the script's uncommitted
+  writes have already sealed by filling it.
 - A script's `changes` that has over 1 MiB of output ends the batch first, and is printed as it goes.
 - After a kill or exit code 3, commits that weren't reported may have been saved too, but always
   whole and in order.
