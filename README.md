@@ -193,7 +193,7 @@ Proved about reads:
   the opening ones, if asked for: one for each record that existed just before the period, going by
   the leaf where the period starts.
 - Each of those rows has the kind and value that reads of its leaf give, at its stamp and just before.
- finds just the records in the range asked for. Among a page's versions of a
+- A search of a leaf finds just the records in the range asked for. Among a page's versions of a
   record, a read picks the one that held at the time asked for.
 
 Proved about saves:
