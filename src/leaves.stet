@@ -140,6 +140,9 @@ pub fn Leaf.weight(self) -> Int {
   @records.sum(record => record.weight()) + @drafts.sum(draft => draft.weight())
 }
 
+// What a sealed page would get.
+pub fn Leaf.committed_weight(self) -> Int { @records.sum(record => record.weight()) }
+
 pub fn Leaf.superseded_weight(self) -> Int {
   claim result == @exact_superseded_weight()
 

@@ -261,3 +261,16 @@ pub fn Page.split_early(edit self, policy: Policy, boundary: Moment) -> SealedPa
     :index(index) => :index(index.split_off_past(boundary))
   }
 }
+
+// Whether a `seal` takes this page. The share is the same as for a full page, but of just what
+// would be sealed, so that a draft can't hold the past back.
+pub fn Page.is_ready_to_seal(self, policy: Policy) -> Bool {
+  :leaf(leaf) = self else return false
+  superseded = leaf.superseded_weight()
+  superseded > 0 and policy.is_enough(superseded, leaf.committed_weight())
+}
+
+// Splits a leaf by time if it's ready to be sealed, however much room it has.
+pub fn Page.split_on_request(edit self, policy: Policy) -> Split {
+  if @is_ready_to_seal(policy) { @split_by_time() } else { :not_split }
+}

@@ -54,3 +54,26 @@ test "a page isn't split early at a time before its last commit" {
   var page = leaf_with(40)
   expect page.split_early(small, second(2)) is none
 }
+
+test "a leaf that isn't full needs the same share to be split on request" {
+  roomy = Policy { ..small, page_size: 4096 }
+  var enough = leaf_with(40), too_little = leaf_with(39)
+  expect enough.split_on_request(roomy) is :by_time(boundary, :leaf(past))
+    and boundary == second(3)
+    and leaf_page(past) == leaf_with(40)
+  expect enough == leaf_page([record("a", [(2, "y")]), record("b", [(3, "y")])])
+  expect too_little.split_on_request(roomy) is :not_split and too_little == leaf_with(39)
+}
+
+test "a leaf with nothing superseded isn't split on request, even an empty one" {
+  var page = leaf_page(each([], [record("a", [(1, "x")])]))
+  expect page.split_on_request(Policy { superseded: 1 }) is :not_split
+}
+
+test "a draft doesn't hold back a split on request, and stays in the current leaf" {
+  draft = Draft { key: "a", owner: TransactionId(1), value: "x".repeat(500) }
+  left = record("a", [(1, "x"), (2, "")])
+  var page = leaf_page([left], [draft])
+  expect page.split_on_request(Policy {}) is :by_time(_, past) and past == :leaf([left])
+  expect page == leaf_page([], [draft])
+}

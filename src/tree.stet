@@ -1,5 +1,5 @@
 // Changes to the tree. They go down through current pages alone, and splits come back up.
-part merges
+part merges, seals
 
 import ./indexes { CurrentLink, Index, SealedLink, links_at }
 import ./leaves { Change, Leaf }

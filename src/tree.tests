@@ -80,3 +80,40 @@ test "merging indexes seals all that's below them, and keeps the records and dra
   expect change_leaf(edit tree, "a", :commit(second(22))).is_applied
   expect scanned(tree, 22) == ["a", "k9"]
 }
+
+test "a tree of one leaf gets an index when it's sealed" {
+  var tree = small_store()
+  expect leaves_to_seal(tree).is_empty()
+  for n in 0..4 { write(edit tree, "ann", "v{n}", n) }
+  tree.set_last_commit(second(9))
+  expect leaves_to_seal(tree) == [""]
+  seal_leaf(edit tree, "")
+  expect leaves_to_seal(tree).is_empty()
+
+  // The past ends at the leaf's own last commit.
+  :index(root) = take_root(edit tree) else panic("the root wasn't split")
+  expect root.sealed.map(link => link.region) == [Region { through: second(3) }]
+  expect tree.sealed_page(root.sealed[0].extent)
+    == :leaf([record("ann", [(0, "v0"), (1, "v1"), (2, "v2"), (3, "v3")])])
+  expect tree.take_page(root.current[0].place) == :leaf(Leaf([record("ann", [(3, "v3")])]))
+}
+
+test "sealing the leaves of a deep tree splits its indexes, and changes no scan" {
+  var tree = small_store()
+  keys = List.filled_by(100, n => "k{n.zero_pad(2)}")
+  for n, key in keys { write(edit tree, key, "clerk", n) }
+  for n, key in keys[..80] { write(edit tree, key, "", 100 + n) }
+  tree.save()
+  before = audit.check(tree)
+  scans = List.filled_by(180, n => scanned(tree, n))
+
+  ready = leaves_to_seal(tree)
+  for key in ready { seal_leaf(edit tree, key) }
+  tree.save()
+  after = audit.check(tree)
+  expect ready.size > 10 and after.sealed.leaves == before.sealed.leaves + ready.size
+  expect after.current.indexes > before.current.indexes
+  expect (after.current.leaves, after.versions) == (before.current.leaves, before.versions)
+  expect List.filled_by(180, n => scanned(tree, n)) == scans
+  expect leaves_to_seal(tree).is_empty()
+}
