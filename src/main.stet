@@ -86,10 +86,13 @@ claim before Transaction.commit(_, _, _, _, _) {
   last script.read_line returned line and line?.has_newline == true
 }
 
-// The only pages that are ever sealed are those that one of these two chose to split off by time.
+// The only pages that are ever sealed are those that one of these three chose to split off by time.
 claim before store.Store.seal(_, page) {
   any pages.Page.split(_, _) returned split { split is :by_time(_, past) and past == page }
     or any pages.Page.split_early(_, _, _) returned past { past == page }
+    or any pages.Page.split_on_request(_, _) returned split {
+      split is :by_time(_, past) and past == page
+    }
 }
 
 // Sealed pages never change, from one run to the next. A run only writes beyond those that the head

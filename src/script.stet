@@ -12,6 +12,7 @@ pub type Statement =
   | scan(keys: Region, view: View)
   | history(key: Text)
   | changes(Request)
+  | seal
 
 pub type View = committed(Period?) | inside(name: Text)
 
@@ -25,6 +26,7 @@ table Verb | usage: Str {
   scan     | "scan [from KEY] [to KEY] [at TIME | in NAME]"
   history  | "history KEY"
   changes  | "changes [from KEY] [to KEY] [since TIME] [until TIME] [opening] [by-time]"
+  seal     | "seal"
 }
 
 // A line that can't be carried out. It ends the script.
@@ -82,6 +84,7 @@ fn parse_operands(verb: Verb, operands: [Str], line: Str) -> Statement? {
     (:scan, _) => parse_scan(operands)
     (:history, [key]) => :history(key)
     (:changes, _) => parse_changes(operands)
+    (:seal, []) => :seal
     else => none
   }
 }

@@ -12,6 +12,7 @@ test "each statement is read" {
   expect parse("scan from a to b at 1994-03-01")
     == :scan(regions.of_keys("a", "b"), :committed(day))
   expect parse("history ann") == :history("ann")
+  expect parse(" seal\r") == :seal
 }
 
 test "a value is the rest of its line" {
@@ -25,6 +26,7 @@ test "blank lines and comments are skipped" {
 test "a mistake says what was expected" {
   expect parse("put t ann") fails Mistake { message: "expected put NAME KEY VALUE" }
   expect parse("fetch ann") fails Mistake { message: "there's no statement called fetch" }
+  expect parse("seal {each("now", "# the year's end")}") fails Mistake { message: "expected seal" }
   expect parse([0xff]) fails Mistake { message: "the line isn't UTF-8" }
   line = each("begin", "commit t 1994-03-01", "scan from", "scan to b from a", "get a at noon")
   expect parse(line) fails Mistake { .. }

@@ -10,6 +10,7 @@ import ./script { Mistake, Statement }
 import ./stamps { Period, StampProblem }
 import ./store { Store }
 import ./transactions { Transaction }
+import ./tree
 
 // These bound the memory that a batch of commits takes.
 pub data BatchLimits { unsaved_bytes: Size = 64 << 20, held_output: Size = 1 << 20 }
@@ -22,6 +23,7 @@ pub type Session {
   traces: Bool,
   limits: BatchLimits,
   saved_through: Moment,
+  has_unsaved_seal: Bool = false,
   has_saved: Bool = false,
   has_ended: Bool = false,
   named: Map<Text, State> = Map(),
@@ -83,6 +85,7 @@ pub fn Session.execute(edit self, statement: Statement, now: Moment) {
     }
     :history(key) => answers.history(@store, key, @traces, text => @output.add(text))
     :changes(request) => @output.add(@short_listing(request))
+    :seal => @seal()
   }
 }
 
@@ -144,6 +147,16 @@ fn Session.commit(edit self, name: Str, asked: Period?, now: Moment) {
   @output.add("{name} committed at {stamp}\n")
 }
 
+fn Session.seal(edit self) {
+  keys = tree.leaves_to_seal(@store)
+  for key in keys { tree.seal_leaf(edit @store, key) }
+
+  // Even with no keys: a draft may have filled a leaf first, and no commit need follow to save
+  // that.
+  @has_unsaved_seal = @store.has_unsaved_past()
+  @output.add("{answers.counted(keys.size, "leaf", "leaves")} sealed\n")
+}
+
 // Gives up the transactions that are still open. Their drafts are never saved, but the pages that
 // those split may be, and then have to be merged again.
 pub fn Session.end(edit self) {
@@ -164,12 +177,14 @@ pub fn Session.is_batch_full(self) -> Bool {
 }
 
 fn Session.needs_save(self) -> Bool {
+  if @has_unsaved_seal { return true }
+
   // An earlier save may have the empty pages of a transaction that has since been rolled back.
   if @has_ended and @has_saved and @store.unsaved_size() > 0 { return true }
   @store.head.last_commit != @saved_through or @store.unsaved_size() >= @limits.unsaved_bytes
 }
 
-// Saves the commits so far, and returns the output that was waiting for that.
+// Saves the commits and seals so far, and returns the output that was waiting for that.
 pub fn Session.end_batch(edit self) -> Text {
   claim if succeeds and old @store.head.last_commit != old @saved_through { Store.save returned _ }
   claim if succeeds { @is_between_batches() }
@@ -188,6 +203,7 @@ pub fn Session.end_batch(edit self) -> Text {
   if @needs_save() {
     @store.save()
     @has_saved = true
+    @has_unsaved_seal = false
     @saved_through = @store.head.last_commit
   }
 

@@ -34,6 +34,20 @@ test "a script that commits nothing saves nothing" {
   expect session.has_lost_work and saved_head().generation == 1
 }
 
+test "a seal that finds nothing saves nothing, and one that finds a leaf saves it once" {
+  var session = Session(small_store(), false)
+  session.run("begin t; put t ann clerk; seal")
+  expect session.end_batch() == "0 leaves sealed\n" and saved_head().generation == 1
+  session.run("commit t; begin t; delete t ann; commit t")
+  _ = session.end_batch()
+
+  for line in ["1 leaf sealed\n", "0 leaves sealed\n"] {
+    session.run("seal")
+    expect session.end_batch() == line and session.end_batch() == ""
+    expect saved_head().generation == 3
+  }
+}
+
 test "a conflict rolls back all of a transaction, and the script goes on" {
   var session = Session(small_store(), false)
   session.run("begin a; begin b; put b bo cook; put a ann clerk; put b ann cook; put b cy cook")

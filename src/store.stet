@@ -212,6 +212,8 @@ pub fn Store.unsaved_size(self) -> Int {
   @changed.size * @head.policy.page_size + @overflow + @history.unsaved.size
 }
 
+pub fn Store.has_unsaved_past(self) -> Bool { not @history.unsaved.is_empty() }
+
 pub fn Store.save(edit self) {
   // The head is only replaced once the pages that it leads to are durable.
   claim before head_file.save(_, _) { CurrentFile.sync returned _ and HistoryFile.save returned _ }
