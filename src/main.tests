@@ -166,6 +166,36 @@ test "whatever fails, a transaction that fills batches is saved whole or not at 
   })
 }
 
+const reads_of_posts: List<Text> = ["scan db", "scan db --at 1980-01-01", "changes db", "export db"]
+
+fn rows_of_posts() -> List<Text> {
+  lines = reads_of_posts.flat_map(command => run_command(command).stdout.lines().map(Text))
+  lines.filter(line => not line.contains("visited"))
+}
+
+test "whatever fails, a seal that fills batches changes no row, and can be finished"
+    with scenarios {
+  past = appoint("old") + "commit old at 1980-01-01\n" + appoint("mid") + "commit mid\n"
+  limits = BatchLimits { unsaved_bytes: 3 * 192 }
+  files: [(Str, [u8])] = [("seal", "begin t\nput t k0 new\nseal\nabort t\n")]
+  scenarios.run(() => main_with(limits), autostart: false, files: files, () => {
+    expect run_command("init db --page-size 192 --superseded 30").exit_code == 0
+    expect run_command("run db", input: past).exit_code == 0
+    (rows, sealed, saves) = (rows_of_posts(), file_bytes("db/history"), saves_so_far())
+
+    outcome = simulate(() => run_command("run db seal"))
+    power_loss()
+    expect run_command("check db").exit_code == 0 and rows_of_posts() == rows
+
+    again = run_command("run db", input: "seal\n")
+    expect again.exit_code == 0 and saves_so_far() >= saves + 2
+    if outcome.stdout.contains("sealed") { expect again == printed(["0 leaves sealed"]) }
+    expect run_command("check db").exit_code == 0 and rows_of_posts() == rows
+    expect file_bytes("db/history").starts_with(sealed)
+    expect not file_bytes("db/history").contains("new")
+  })
+}
+
 test "a listing that's too long for a batch is printed once, in its place" with scenarios {
   limits = BatchLimits { held_output: each(100, 1000) }
   scenarios.run(() => main_with(limits), autostart: false, () => {

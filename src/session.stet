@@ -149,7 +149,12 @@ fn Session.commit(edit self, name: Str, asked: Period?, now: Moment) {
 
 fn Session.seal(edit self) {
   keys = tree.leaves_to_seal(@store)
-  for key in keys { tree.seal_leaf(edit @store, key) }
+  for key in keys {
+    tree.seal_leaf(edit @store, key)
+
+    // The tree is whole after each leaf, and there may be more of them than memory should hold.
+    if @store.unsaved_size() >= @limits.unsaved_bytes { @save() }
+  }
 
   // Even with no keys: a draft may have filled a leaf first, and no commit need follow to save
   // that.
@@ -200,12 +205,13 @@ pub fn Session.end_batch(edit self) -> Text {
     head.history_size >= (old self).sealed_end() and sealed_pages_end_by(head.history_size)
   }
 
-  if @needs_save() {
-    @store.save()
-    @has_saved = true
-    @has_unsaved_seal = false
-    @saved_through = @store.head.last_commit
-  }
-
+  if @needs_save() { @save() }
   replace(edit @output, "")
+}
+
+fn Session.save(edit self) {
+  @store.save()
+  @has_saved = true
+  @has_unsaved_seal = false
+  @saved_through = @store.head.last_commit
 }
