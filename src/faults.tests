@@ -146,6 +146,35 @@ test "a reader beside a merge sees the pages from before it or after it" with sc
   })
 }
 
+// Starts with several leaves that have room, and are half superseded.
+fn with_quiet_pages(scene: fn()) {
+  scenarios.run(main.main, autostart: false, files: [("seal", "seal\n")], () => {
+    expect run_command("init db --page-size 256 --superseded 35").exit_code == 0
+    expect run_command("run db", input: on_its_date(1) + on_its_date(2)).exit_code == 0
+    scene()
+  })
+}
+
+test "the quiet pages have several leaves to seal" with scenarios {
+  with_quiet_pages(() => {
+    expect run_command("run db seal").stdout == "3 leaves sealed\n"
+  })
+}
+
+test "whatever fails, a seal within one batch is saved whole or not at all" with scenarios {
+  with_quiet_pages(() => {
+    check_all_or_nothing("run db seal", reads: ["scan db", "changes db", "check db"])
+  })
+}
+
+test "a seal takes turns with another, and a reader sees the pages before or after" with scenarios {
+  with_quiet_pages(() => {
+    check_concurrent(each("run db seal", "changes db", "check db"), "run db seal", reads: [
+      "check db",
+    ])
+  })
+}
+
 table Command | arguments: Str {
   write       | "run db four"
   other_write | "run db also-four"

@@ -6,12 +6,14 @@ import system { FakeDisk }
 import ./answers
 import ./audit
 import ./changes { Request }
+import ./indexes { Place }
 import ./pages { Policy }
+import ./records { Record }
 import ./regions { Region }
 import ./samples { second }
 import ./script
 import ./session { BatchLimits, LongListing, Session }
-import ./store
+import ./store { Store }
 
 with Fs, Disk, FileInfo, FileControl = FakeDisk.new()
 
@@ -142,6 +144,9 @@ fn Model.draw_changes(self, edit rng: random.Rng, first: Str, last: Str) -> (Tex
 
 // Makes up a statement and takes it. Returns it with the lines that it should print.
 fn Model.step(edit self, edit rng: random.Rng, keys: [Text]) -> (Text, List<Text>) {
+  // A seal changes nothing here. It's rare enough that pages still fill in between.
+  if rng.below(80) == 0 { return ("seal", ["some leaves sealed"]) }
+
   name = "t{rng.below(1 + rng.below(3))}"
   if not @open.has(name) {
     @open[name] = Open { snapshot: @commits.size }
@@ -171,12 +176,18 @@ fn Model.step(edit self, edit rng: random.Rng, keys: [Text]) -> (Text, List<Text
 }
 
 // The model has no pages. So this checks each query's counts against its trace, and drops both.
+// It drops a seal's count too.
 fn without_pages(output: Str) -> Text {
   var kept = List<Str>(), traced = List<Str>()
   for line in output.lines() {
     if line.strip_prefix("# visited ") is some(page) {
       expect not traced.has(page)
       traced.push(page)
+      continue
+    }
+
+    if line.words().list() is [_, "leaf" | "leaves", "sealed"] {
+      kept.push("some leaves sealed")
       continue
     }
 
@@ -321,6 +332,53 @@ test "however staff come and go, their past is kept and their pages aren't" (see
   for _ in 0..10 {
     (line, output) = model.draw_changes(edit rng, "a", "z")
     expect_output(edit session, line, output)
+  }
+}
+
+fn current_leaves(db: Store, place: Place) -> List<List<Record>> {
+  match db.read_page(place).page {
+    :leaf(leaf) => [leaf.records]
+    :index(index) => index.current.flat_map(link => current_leaves(db, link.place))
+  }
+}
+
+fn saved_leaves() -> List<List<Record>> {
+  db = store.open_to_read("db")
+  current_leaves(db, db.head.root else return [])
+}
+
+// What a seal should leave of a leaf: just today's versions, if the rest is the policy's share of
+// it.
+fn after_seal(leaf: [Record], policy: Policy) -> List<Record> {
+  today = leaf
+    .filter(record => record.newest().value is not none)
+    .map(record => Record(record.key, record.newest()))
+  (kept, all) = (today.sum(record => record.weight()), leaf.sum(record => record.weight()))
+  if 100 * (all - kept) >= policy.superseded * all { today } else { copy leaf }
+}
+
+test "a seal takes just the leaves that have enough superseded, and counts them" (seed: u16) {
+  var rng = random.new(seed)
+  var model = draw_model(edit rng)
+  policy = Policy { page_size: 128 + rng.below(1000), superseded: 1 + rng.below(60) }
+  keys = draw_keys(edit rng)
+  store.create("db", policy)
+  limits = BatchLimits { unsaved_bytes: rng.below(8000) }
+  var session = Session(store.open_to_write("db"), true, limits)
+  for year in 0..8 {
+    for _ in 0..rng.below(60) {
+      (line, output) = model.step(edit rng, keys)
+      expect_output(edit session, line, output)
+    }
+
+    // This commit saves every page, and some still have drafts in memory.
+    model.write_all(edit session, ["year"], "v{year}", true)
+    (leaves, before) = (saved_leaves(), audit.check(store.open_to_read("db")))
+    count = leaves.count(leaf => after_seal(leaf, policy) != leaf)
+    expect ask(edit session, "seal") == "{count.with_noun("leaf", "leaves")} sealed\n"
+    expect saved_leaves() == leaves.map(leaf => after_seal(leaf, policy))
+    after = audit.check(store.open_to_read("db"))
+    expect (after.sealed.leaves, after.versions) == (before.sealed.leaves + count, before.versions)
   }
 }
 
