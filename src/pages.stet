@@ -265,6 +265,12 @@ pub fn Page.split_early(edit self, policy: Policy, boundary: Moment) -> SealedPa
 // Whether a `seal` takes this page. The share is the same as for a full page, but of just what
 // would be sealed, so that a draft can't hold the past back.
 pub fn Page.is_ready_to_seal(self, policy: Policy) -> Bool {
+  claim result
+    == (self is :leaf(leaf)
+      and leaf.exact_superseded_weight() > 0
+      and 100 * leaf.exact_superseded_weight()
+        >= policy.superseded * leaf.records.sum(record => record.exact_weight()))
+
   :leaf(leaf) = self else return false
   superseded = leaf.superseded_weight()
   superseded > 0 and policy.is_enough(superseded, leaf.committed_weight())
@@ -272,5 +278,42 @@ pub fn Page.is_ready_to_seal(self, policy: Policy) -> Bool {
 
 // Splits a leaf by time if it's ready to be sealed, however much room it has.
 pub fn Page.split_on_request(edit self, policy: Policy) -> Split {
+  // It's split exactly when it's ready, and is otherwise left alone.
+  claim (result is :by_time(_, _)) == (old self).is_ready_to_seal(policy)
+  claim result is :by_time(_, _) or (result is :not_split and self == old self)
+
+  // The sealed leaf has the committed versions and nothing else, and ends at the last of them. The
+  // drafts all stay.
+  claim if old self is :leaf(was) and result is :by_time(boundary, past) {
+    past is :leaf(sealed)
+      and sealed == was.records
+      and sealed.all(record => record.newest().stamp <= boundary)
+      and sealed.any(record => record.newest().stamp == boundary)
+      and self is :leaf(now)
+      and now.drafts == was.drafts
+  }
+
+  // No later read finds a record gone, changed or brought back.
+  claim if old self is :leaf(was) and self is :leaf(now) and result is :by_time(boundary, _) {
+    every time: Moment {
+      if time > boundary {
+        is_read_in(was.records, now.records, time) and is_read_in(now.records, was.records, time)
+      }
+    }
+  }
+
+  claim every region: Region {
+    if (old self).fits(region) { result.fits(self, region) }
+  }
+
   if @is_ready_to_seal(policy) { @split_by_time() } else { :not_split }
+}
+
+// Whether each of the records that exists at that time has the same value then among the others.
+spec fn is_read_in(records: [Record], others: [Record], time: Moment) -> Bool {
+  every record in records {
+    record.value_at(time) is none or any other in others {
+      other.key == record.key and other.value_at(time) == record.value_at(time)
+    }
+  }
 }

@@ -22,6 +22,17 @@ fn ready_below(store: Store, link: CurrentLink) -> List<Text> {
 // Splits the current leaf that covers `key` by time, and splits the indexes that this fills. The
 // leaf has to be ready, and no commit may have drafts left to stamp.
 pub fn seal_leaf(edit store: Store, key: Str) {
+  claim store.head.last_commit == old store.head.last_commit
+
+  // If the pages that it takes fit their links, so do all those that it puts back.
+  claim before link_current(_, added, its_region) {
+    if taken_pages_fit() { added.fits(its_region) }
+  }
+
+  claim before link_sealed(_, added, its_region) {
+    if taken_pages_fit() { added.fits(its_region) }
+  }
+
   place = store.head.root else panic("there's a leaf to seal")
   root = CurrentLink { region: regions.everything(), place }
   set_top(edit store, seal_below(edit store, root, key))
@@ -29,6 +40,16 @@ pub fn seal_leaf(edit store: Store, key: Str) {
 
 // Returns the links to what the page has become.
 fn seal_below(edit store: Store, link: CurrentLink, key: Str) -> Index {
+  proved require is_below(link.region.low, link.region.high)
+  claim if succeeds { replaces(result, link.region) }
+  claim before link_current(_, added, its_region) {
+    if taken_pages_fit() { added.fits(its_region) }
+  }
+
+  claim before link_sealed(_, added, its_region) {
+    if taken_pages_fit() { added.fits(its_region) }
+  }
+
   var page = take_linked(edit store, link)
   if edit page is :index(index) {
     at = index.position_of(key)

@@ -63,7 +63,19 @@ pub fn Session.execute(edit self, statement: Statement, now: Moment) {
     answers.listing,
   ]
 
+  // A long `seal` saves as it goes, so these repeat `Store.save`'s claims, as `end_batch` does.
   claim @sealed_end() >= (old self).sealed_end()
+  claim if succeeds or fails Mistake(_) or fails LongListing(_) {
+    sealed_pages_end_by(@sealed_end())
+  }
+
+  claim before HistoryFile.save(history) {
+    history.saved_size >= (old self).sealed_end() and sealed_pages_end_by(history.saved_size)
+  }
+
+  claim before head_file.save(_, head) {
+    head.history_size >= (old self).sealed_end() and sealed_pages_end_by(head.history_size)
+  }
 
   match statement {
     :begin(name) => @begin(name)
@@ -148,8 +160,19 @@ fn Session.commit(edit self, name: Str, asked: Period?, now: Moment) {
 }
 
 fn Session.seal(edit self) {
+  // It uses no stamp, and ends no transaction.
+  claim @store.head.last_commit == old @store.head.last_commit
+  claim identical(@named, old @named)
+
+  // Whatever has been sealed is saved already, or will be before the output is let out.
+  claim if succeeds {
+    @has_unsaved_seal or @store.sealed_end() == @store.head.history_size
+  }
+
   keys = tree.leaves_to_seal(@store)
   for key in keys {
+    invariant @sealed_end() >= (old self).sealed_end() and sealed_pages_end_by(@sealed_end())
+
     tree.seal_leaf(edit @store, key)
 
     // The tree is whole after each leaf, and there may be more of them than memory should hold.
@@ -192,6 +215,7 @@ fn Session.needs_save(self) -> Bool {
 // Saves the commits and seals so far, and returns the output that was waiting for that.
 pub fn Session.end_batch(edit self) -> Text {
   claim if succeeds and old @store.head.last_commit != old @saved_through { Store.save returned _ }
+  claim if succeeds and old @has_unsaved_seal { Store.save returned _ }
   claim if succeeds { @is_between_batches() }
 
   // These repeat `Store.save`'s claims, which keeps the proof of a whole script short.
