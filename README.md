@@ -59,6 +59,7 @@ KEY is one word, and a VALUE is the rest of the line.
     scan [from KEY] [to KEY] [at TIME | in NAME]
     history KEY
     changes [from KEY] [to KEY] [since TIME] [until TIME] [opening] [by-time]
+    seal
 
 A commit stamps all of its versions with the time now, or with the TIME given, which has to be after
 the last commit and not in the future. Once `NAME committed at …` is printed, the commit is on disk.
@@ -123,6 +124,32 @@ Forty years of monthly pay for 20,000 staff are 9.6 million versions, which take
 and 60 MB in either order, or 19 seconds and 185 MB with the smallest pages. It's slower where every
 part needs every page: 5 million staff with one version each take 4 seconds by key, and 27 by time.
 
+## Sealing the past
+
+A quiet page can go for years without filling, so its old versions stay among today's records. The
+statement `seal` moves them to sealed pages now, say before those are copied at the year's end.
+
+    $ echo seal | tmp/decades run tmp/office
+    1 leaf sealed
+    $ tmp/decades get tmp/office emp/001 --at 2000-01-01
+    emp/001	Ada Quill, manager, grade 6
+    # 1 record; 2 pages visited: 1 current, 1 sealed
+
+It splits by time each current leaf that has enough superseded, however much room is left. The
+sealed page ends at the leaf's last commit, and the records that still exist stay in the current
+leaf. The count leaves out indexes, and once it's printed, the work is on disk.
+
+**A leaf with too little superseded is left alone,** so some old versions can still miss the copy.
+It needs the same share as any time split, which is 33% unless `init` was given another, here of the
+leaf's committed bytes. A database that's made with a lower `--superseded` leaves less behind.
+
+`seal` takes no other words, and can come anywhere in a script. It adds no version and uses no
+stamp, and open transactions stay open. Queries give the same rows afterward, from other pages. If
+it's killed, nothing is lost, and the next `seal` does what's left.
+
+It reads every current page, and saves about 64 MiB at a time. Sealing the 333,000 leaves of 3
+million staff takes about 7 seconds and 155 MB.
+
 ## How it's stored
 
 - `history` has the sealed pages, and is only added to.
@@ -150,8 +177,8 @@ pages.
 
 To read the code, begin with src/pages.stet, which chooses a split, and then src/tree.stet,
 src/queries.stet and src/store.stet. src/surveys.stet chooses a merge, and src/merges.stet carries
-it out. src/changes.stet makes a listing's rows, src/listings.stet finds them, and src/windows.stet
-puts them in order.
+it out, as src/seals.stet does a `seal`. src/changes.stet makes a listing's rows, src/listings.stet
+finds them, and src/windows.stet puts them in order.
 
 ## What's proved, and what's tested
 
@@ -160,12 +187,13 @@ key and time there has exactly one of its links.
 
 Proved about splits and commits, for each call that returns:
 - A full page is split by time exactly when the chosen share of it is superseded. The only other
-  way to seal a page is a merge's early split, which refuses one that has less than that share.
-  Shares are measured by an estimate of each item's size on disk.
+  ways to seal a page are a merge's early split and a `seal`, which refuse one that has less than
+  that share. Shares are measured by an estimate of each item's size on disk, and a `seal` counts
+  only what's committed.
 - A sealed leaf gets the page's committed versions and nothing else. The uncommitted ones stay in
   the current page, along with just the latest version of each record that still exists.
   When a full leaf is split, the sealed leaf's time ends at the last of those commits.
-- Writing, committing and aborting never read a sealed page.
+- Writing, committing, aborting and `seal` never read a sealed page.
 - Stamping an uncommitted version changes no other version in its leaf, and never makes the leaf
   heavier. While a commit is stamping, it splits no leaf by time that has a version awaiting its
   stamp, and it only merges pages once it has finished.
@@ -183,6 +211,12 @@ Proved about each merge that finishes:
   sealed. From one that's sealed, the merged leaf gets just the latest version of each record that
   still exists, and every uncommitted version. It has no other records.
 - It keeps the indexes tiled and the keys in their regions, as a write does.
+
+Proved about `seal`:
+- A leaf that it splits has all its committed versions sealed, in a page that ends at the last of
+  them. At any later time the current leaf reads as it did, and it keeps every uncommitted version.
+- It keeps the indexes tiled and the keys in their regions, as a write does.
+- It leaves the last commit's stamp and the list of open transactions as they were.
 
 Proved about reads:
 - If the indexes that it reads tile, a history lists no version twice, and one that finishes lists
@@ -219,6 +253,10 @@ Only tested:
   years of pay, and slow/payroll.sh for all forty.
 - Which pages are merged, and that the rows of every query are the same afterward. Generated staff
   come and go until one leaf is left, and test/leavers.py holds the loads above to their limits.
+- That `seal` finds every leaf with enough superseded and counts them, that the rows of every query
+  are the same afterward, and that its work is on disk when it's reported. The generated scripts
+  have seals among their statements. Simulated faults are tried on a seal of one batch and of
+  several, and test/year_end.py tries a real kill and holds it to its memory.
 - A query's last line is right. For generated queries, its pages are compared with the reads that
   reached the disk.
 - Reported commits and sealed pages survive, and no transaction is half saved. That's tried with

@@ -12,6 +12,8 @@ test "$(grep -c 'committed at' committed)" = 7
 "$PROGRAM" history office emp/003 >> out
 "$PROGRAM" changes office --since 1989-04-06 --until 1990-04-05 >> out
 "$PROGRAM" export office --from emp/002 --to emp/002 --since 1989-04-06 >> out
+echo seal | "$PROGRAM" run office >> out
+"$PROGRAM" get office emp/001 --at 2000-01-01 >> out
 
 printf '%b\n' \
   'emp/001\tAda Quill, clerk, grade 2' \
@@ -28,5 +30,8 @@ printf '%b\n' \
   '# 2 versions; 2 pages visited: 1 current, 1 sealed' \
   'begin t\nput t emp/002 Bram Oake, driver, grade 3\ncommit t at 1984-01-01T00:00:00.000Z' \
   'begin t\ndelete t emp/002\ncommit t at 1989-09-30T00:00:00.000Z' \
-  '# 2 versions; 3 pages visited: 2 current, 1 sealed' > expected
+  '# 2 versions; 3 pages visited: 2 current, 1 sealed' \
+  '1 leaf sealed' \
+  'emp/001\tAda Quill, manager, grade 6' \
+  '# 1 record; 2 pages visited: 1 current, 1 sealed' > expected
 diff expected out
