@@ -169,6 +169,10 @@ fn Session.seal(edit self) {
     @has_unsaved_seal or @store.sealed_end() == @store.head.history_size
   }
 
+  // The end of the sealed pages never moves back.
+  claim @sealed_end() >= (old self).sealed_end()
+  claim if succeeds { sealed_pages_end_by(@sealed_end()) }
+
   keys = tree.leaves_to_seal(@store)
   for key in keys {
     invariant @sealed_end() >= (old self).sealed_end() and sealed_pages_end_by(@sealed_end())
