@@ -152,7 +152,8 @@ million staff takes about 7 seconds and 155 MB.
 
 ## How it's stored
 
-- `history` has the sealed pages, and is only added to.
+- `history` has the sealed pages, and new ones go at its end. A kill can leave unfinished bytes
+  there, which a later save writes over. So to archive it, copy the whole file, not just its new end.
 - `current` has the current pages. One that changes is written to a free block, never in place.
   Uncommitted versions sit in their current pages in memory, and are left out when those are saved.
 - `head` says where the root is. Replacing it completes a save, so a kill needs no recovery.
@@ -185,6 +186,10 @@ finds them, and src/windows.stet puts them in order.
 A page's *region* is the keys and times that its link gives it. An index *tiles* its region if each
 key and time there has exactly one of its links.
 
+The proofs about a page's versions cover one step at a time: a split, a merge or a search. What joins
+those steps is only tested. So **it's tested, and not proved, that the database as a whole loses no
+version** and reads the same after a split, a merge or a `seal`.
+
 Proved about splits and commits, for each call that returns:
 - A full page is split by time exactly when the chosen share of it is superseded. The only other
   ways to seal a page are a merge's early split and a `seal`, which refuse one that has less than
@@ -199,7 +204,8 @@ Proved about splits and commits, for each call that returns:
   stamp, and it only merges pages once it has finished.
 - No commit is made from a line that was read as having no newline. Reading the lines is only
   tested, with a script that's cut off at each of its bytes.
-- The stamp that's chosen for a commit is later than the last commit's.
+- The stamp that's chosen for a commit is later than the last commit's. Keeping track of that last
+  stamp is only tested.
 - Splitting a leaf by key loses no version, and splitting an index either way loses no link.
 - A current leaf has its keys in order, each once. An index's links to current pages are in order,
   with no gap or overlap.
@@ -213,34 +219,36 @@ Proved about each merge that finishes:
 - It keeps the indexes tiled and the keys in their regions, as a write does.
 
 Proved about `seal`:
-- A leaf that it splits has all its committed versions sealed, in a page that ends at the last of
-  them. At any later time the current leaf reads as it did, and it keeps every uncommitted version.
+- It divides a leaf at that leaf's last commit. The part to be sealed has all the committed
+  versions. The part to be kept has every uncommitted one, and reads as the leaf did at any later
+  time.
 - It keeps the indexes tiled and the keys in their regions, as a write does.
 - It leaves the last commit's stamp and the list of open transactions as they were.
 
-Proved about reads:
-- If the indexes that it reads tile, a history lists no version twice, and one that finishes lists
-  every version that's in the leaf for its key and stamp. It lists nothing else. This stops where
-  a version is handed over to be printed.
-- On the same terms, `changes` and `export` list no version twice, and one that finishes lists every
-  version of its keys and period that's in the leaf for its key and stamp. The only other rows are
-  the opening ones, if asked for: one for each record that existed just before the period, going by
-  the leaf where the period starts.
+Proved about reads, provided that the indexes tile, and that each version is in the leaf that's
+searched for its key and stamp:
+- A history lists no version twice, and one that finishes lists every version of its record. It
+  lists nothing else.
+- `changes` and `export` list no version twice, and one that finishes lists every version of its
+  keys and period. The only other rows are the opening ones, if asked for: one for each record that
+  existed just before the period, going by the leaf where the period starts.
 - Each of those rows has the kind and value that reads of its leaf give, at its stamp and just before.
 - A search of a leaf finds just the records in the range asked for. Among a page's versions of a
   record, a read picks the one that held at the time asked for.
 
 Proved about saves:
-- Saving sealed pages never writes or cuts their file below the end that's given by any head that
-  the run has read or saved, and the run never saves a head with an earlier end. A head covers all
-  the pages sealed so far, and its bytes decode to the same head.
-- The only other code that writes is that for the head and the current pages, and `init` only saves
-  a head where it found none. Only a save writes or cuts the files of pages.
+- A sealed page that has been saved is never written over or cut off. The head says where those
+  pages end, and a run never changes `history` before that end, or moves the end back.
+- A saved head covers all the pages sealed so far, and its bytes decode to the same head.
+- Only a save writes or cuts the files of pages. Nothing else is written but the head, and `init`
+  only saves one where it found none.
 - Each page that a save writes is synced before the head is replaced.
 
 Only tested:
+- A split or a merge is given the database's own share, and the pages that it makes are stored
+  unchanged, with links that meet at the boundary that it chose.
 - A link leads back to the page that was stored for it, in memory or on disk, and the head leads to
-  the root. That's what joins the proofs about writes to those about reads.
+  the root. A query's search is given all that the page holds, and what it finds is printed.
 - Each version is in the leaf for its stamp, a history is oldest first, scans give the right
   records, transactions are isolated, conflicts are found, and reading today's records visits no
   sealed page. Generated scripts are compared with a plain list of commits, and test/decades.py
