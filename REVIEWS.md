@@ -69,3 +69,71 @@ In a scratch copy I made these five slips together, and `stet prove` still prove
 - A commit is remembered as a microsecond earlier than its stamp.
 
 The committed code has none of them. README.md is corrected to say that these steps are only tested.
+
+## 2027-01-08, at 2ac5cd9
+
+A second review, of what the first left alone. I found two bugs, one of space and one of speed, both
+with the default pages and one long record. I found no wrong row, lost commit or panic.
+
+### What I tried
+- About 1,500 generated databases, fed through a pipe and compared with a new model. They had keys
+  and values of several blocks, odd page sizes, commits a microsecond apart, stalled readers, and
+  kills between saves. About 600 were begun by one of three earlier builds of the program.
+- Sixteen large loads, with each kind of query timed: descending keys, a queue, staff who all come
+  and go a hundred times, repeated aborts, a few busy records among quiet ones, and long records.
+- A bit flipped in each byte of a small database's three files. Every one gave exit code 3.
+- Writes refused at six file sizes, SIGINT, SIGTERM and SIGHUP, closed standard streams, file
+  permissions, another time zone, and twenty ways to write a time.
+- 30,000 reads and checks beside two writers that kept filling and emptying the database.
+
+### Bug 1: after one long record, a load in descending order takes 100 times the disk
+Store a note of 5,000 bytes, and then load 200,000 staff, highest number first:
+
+    { printf 'begin t\nput t about '; head -c 5000 /dev/zero | tr '\0' x
+      printf '\ncommit t\nbegin t\n'; seq -f 'put t emp/%06.0f clerk' 200000 -1 1
+      echo 'commit t'; } > tmp/newest_first.txt
+    tmp/decades init tmp/newest_first
+    tmp/decades run tmp/newest_first tmp/newest_first.txt
+    ls -l tmp/newest_first/current
+
+SPEC.md says that current records stay compact. `current` should have about 16 MB, and today's
+`scan` should visit about 3,980 pages, as they do with the same lines in ascending order, or with a
+note of 5 bytes. The file has **1.65 GB**, and `scan` visits 13,563 pages, over half of them indexes.
+
+A note of 4,000 bytes does the same, and 20,000 staff take 152 MB. The file was still 1.65 GB after
+1,000 more commits and a `seal`, and 847 MB after every record was then rewritten twice. The load
+passes `check`.
+
+### Bug 2: one large old value makes `check` take minutes
+Store a handbook of 5 MB, replace it once, and then hire a million staff:
+
+    { for year in 1980 1981; do
+        printf 'begin t\nput t handbook '; head -c 5000000 /dev/zero | tr '\0' x
+        printf '\ncommit t at %s-01-01\n' $year
+      done
+      echo 'begin t'; seq -f 'put t emp/%07.0f clerk' 1000000
+      echo 'commit t at 1990-01-01'; } > tmp/handbook.txt
+    tmp/decades init tmp/handbook
+    tmp/decades run tmp/handbook tmp/handbook.txt
+    time tmp/decades check tmp/handbook
+
+It should take about a second. NOTES.md puts no limit on a value, and if the handbook's two versions
+come after the hiring, a database with the same counts of pages is checked in 0.3 seconds. It took
+**3 minutes 22 seconds**, and passed. With 100,000 staff it took 22 seconds.
+
+Queries of the past are slowed too. `changes` took 22 seconds against 1, and `scan --at 1980-06-01`
+took 7 seconds to print one record, while reporting that it visited one sealed page.
+
+### For the owner to decide
+I saw each of these happen. They look deliberate, but could hurt a user. The worst come first.
+
+1. **Should a transaction that wrote nothing use up a stamp?** Load records through 1990, and then
+   only read: `begin r`, `get KEY in r`, `commit r`. That commit is stamped today, so 1991 is refused
+   for good, though `history` and `changes` show nothing after 1990. It's the harm that an earlier
+   ticket closed for a commit that was cut off. README.md doesn't warn of it. Ending with `abort r`
+   is safe, and the way back is to load an export into a new database.
+2. **Is `export` fast enough where records are long?** Give each of 20,000 staff a contract of
+   100 KB, one to a commit, in random order of key. `changes` lists them in 6 seconds, and `export`
+   takes 93. README.md names this gap, but its example has 5 million staff and takes 27 seconds.
+3. **Should a script's `scan` be printed as it goes, as its `changes` is?** For 100,000 records of
+   8 KB, the command `scan` takes 13 MB of memory, and the statement takes 771 MB.
