@@ -279,3 +279,51 @@ test "wherever a script is cut off, just the commits whose lines ended are made"
     expect run_command("run db", input: "begin u\ncommit u at 1992-01-01\n").exit_code == 0
   })
 }
+
+test "a commit that changes nothing takes no stamp, unless it's dated" with scenarios {
+  scenarios.run(main, autostart: false, () => {
+    expect run_command("init db") == CommandResult {}
+    read = "begin t\nput t emp/1 clerk\ncommit t at 1990-01-01\nbegin r\nget emp/1 in r\ncommit r\n"
+    expect run_command(
+      "run db",
+      input: read + "begin t\nput t emp/1 clerk\ncommit t at 1991-01-01\n",
+    )
+      == printed([
+        "t committed at 1990-01-01T00:00:00.000Z",
+        "emp/1\tclerk",
+        "# 1 record; {one_page}",
+        "r committed: nothing changed",
+        "t committed at 1991-01-01T00:00:00.000Z",
+      ])
+
+    saves = saves_so_far()
+    for writes in ["", "delete r emp/9\n", "put r emp/8 porter\ndelete r emp/8\n"] {
+      expect run_command("run db", input: "begin r\n{writes}commit r\nhistory emp/8\n")
+        == printed(["r committed: nothing changed", "# 0 versions; {one_page}"])
+    }
+
+    expect saves_so_far() == saves
+    expect run_command("run db", input: "begin r\ncommit r") == cut_off_at(2)
+
+    clash =
+      "begin a\nbegin b\nput a emp/1 cook\nput b emp/1 porter\ncommit b\ncommit a at 1991-01-01\n"
+    expect run_command("run db", input: clash) == CommandResult {
+      ..printed([
+        "b rolled back: another transaction wrote emp/1",
+        "b not committed: it was rolled back",
+        "a committed at 1991-01-01T00:00:00.000001Z",
+      ]),
+      exit_code: 1,
+    }
+
+    dated = "begin r\ncommit r at 1992-01-01\nbegin t\nput t emp/2 driver\ncommit t at 1991-06-01\n"
+    expect run_command("run db", input: dated) == CommandResult {
+      ..refused(2, "line 5: t has to be later than the last commit, at 1992-01-01T00:00:00.000Z"),
+      stdout: "r committed at 1992-01-01T00:00:00.000Z\n",
+    }
+
+    // The same value is still a version.
+    again = run_command("run db", input: "begin t\nput t emp/1 cook\ncommit t\n")
+    expect again.stdout.starts_with("t committed at 2027-")
+  })
+}
