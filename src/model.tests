@@ -3,6 +3,7 @@
 import io
 import random
 import system { FakeDisk }
+import time
 import ./answers
 import ./audit
 import ./changes { Request }
@@ -66,13 +67,21 @@ fn Model.write(edit self, name: Str, key: Str, value: Str) -> List<Text> {
   []
 }
 
-fn Model.commit(edit self, name: Str) -> List<Text> {
+fn Model.commit(edit self, name: Str, is_dated: Bool = true) -> List<Text> {
   var mine = @open.swap_remove(name) else panic("not open")
   if mine.is_rolled_back { return ["{name} not committed: it was rolled back"] }
   before = @state(@commits.size)
   mine.writes.retain((key, value) => value != "" or (before.get(key) else "") != "")
+  if mine.writes.is_empty() and not is_dated { return ["{name} committed: nothing changed"] }
   @commits.push(mine.writes)
   ["{name} committed at {@stamp(@commits.size - 1)}"]
+}
+
+// The time at which to run a statement that should print this. It's long after any date that's yet
+// to be committed, unless the statement takes a stamp.
+fn clock(output: [Text]) -> Moment {
+  stamp = output.first()?.cut_text(" committed at ").1 else return second(1_000_000)
+  time.parse(stamp) else panic("not a stamp")
 }
 
 fn Model.abort(edit self, name: Str) -> List<Text> {
@@ -162,7 +171,8 @@ fn Model.step(edit self, edit rng: random.Rng, keys: [Text]) -> (Text, List<Text
       ("put {name} {key} {value}", @write(name, key, value))
     }
     8..=9 => ("delete {name} {key}", @write(name, key, ""))
-    10..=14 => ("commit {name} at {@stamp(@commits.size)}", @commit(name))
+    10..=12 => ("commit {name} at {@stamp(@commits.size)}", @commit(name))
+    13..=14 => ("commit {name}", @commit(name, is_dated: false))
     15 => ("abort {name}", @abort(name))
     16 => ("scan from {key} to {last} in {name}", @scan_inside(name, key, last))
     17 => ("history {key}", @history(key))
@@ -231,7 +241,7 @@ test "interleaved transactions do what the model says, over several runs" (seed:
     for step in 1..=400 {
       (line, output) = model.step(edit rng, keys)
       statement = script.parse(line) else panic("a blank line")
-      session.execute(statement, second(1_000_000)) catch LongListing(long) {
+      session.execute(statement, clock(output)) catch LongListing(long) {
         streamed.add(session.end_batch())
         session.stream_listing(long.request, text => streamed.add(text))
       }
@@ -259,7 +269,7 @@ test "interleaved transactions do what the model says, over several runs" (seed:
 // Takes a statement on the engine, which has to print what the model did.
 fn expect_output(edit session: Session, line: Str, output: [Text]) {
   statement = script.parse(line) else panic("a blank line")
-  session.execute(statement, second(1_000_000))
+  session.execute(statement, clock(output))
   printed = session.end_batch()
   expect without_pages(printed) == output.join("\n")
 
@@ -389,8 +399,8 @@ test "a database loaded from an export reads like the original throughout the pe
   store.create("db", draw_policy(edit rng))
   var session = Session(store.open_to_write("db"), true)
   for _ in 0..500 {
-    (line, _) = model.step(edit rng, keys)
-    session.execute(script.parse(line) else panic("a blank line"), second(1_000_000))
+    (line, output) = model.step(edit rng, keys)
+    session.execute(script.parse(line) else panic("a blank line"), clock(output))
   }
 
   _ = session.end_batch()
@@ -454,11 +464,11 @@ test "a query reports the pages that a new reader takes from the disk" (seed: u1
   store.create("db", policy)
   var writer = Session(store.open_to_write("db"), true)
   for _ in 0..600 {
-    (line, _) = model.step(edit rng, keys)
+    (line, output) = model.step(edit rng, keys)
     if ["scan", "history", "changes"].any(verb => line.starts_with(verb)) {
       queries.push(line)
     } else {
-      writer.execute(script.parse(line) else panic("a blank line"), second(1_000_000))
+      writer.execute(script.parse(line) else panic("a blank line"), clock(output))
     }
   }
 

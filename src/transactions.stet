@@ -42,6 +42,12 @@ pub fn Transaction.commit(
   now: Moment,
   asked: Period?,
 ) -> Moment {
+  // The dates that are left to commit change just if it's dated, or a leaf gains a version.
+  claim if succeeds {
+    (store.head.last_commit != old store.head.last_commit)
+      == (asked is not none or Leaf.commit_draft returned true)
+  }
+
   // A merge may seal a leaf that has drafts, so it waits until these all have their stamp.
   claim before surveys.compact(_, _) { Transaction.stamp_drafts returned _ }
   claim never uses Leaf.split_off_past except [Transaction.stamp_drafts, surveys.compact]
