@@ -33,6 +33,7 @@
 14. Sealing changes no row of any query, only the pages that it visits.
 15. A kill during a `seal` loses nothing, and leaves a database that passes `check`. Once its line is
     printed, its work is on disk.
+16. An undated commit that adds no version never changes which dates can be committed afterward.
 
 ## Other rules
 - "Enough" is 33% of a page's bytes, unless `init` was given another share. An empty page counts as
@@ -50,6 +51,7 @@
   below it. So pages left by an earlier program are merged where they're written to. The same goes
   for the empty pages of a load that a kill or a mistake cut short.
 - A script that has saved anything also saves the merges of its rollbacks, at the latest as it ends.
+  A commit that takes no stamp is like a rollback in this, and needs no save of its own.
 - A merge reads the leaf's neighbors, so damage there ends the script with exit code 3.
 - Each merge that seals a key's page adds a sealed page to those that its history visits.
 - Stamps come from the clock, unless a script dates its commit. Dated commits only move forward, and

@@ -64,6 +64,10 @@ KEY is one word, and a VALUE is the rest of the line.
 A commit stamps all of its versions with the time now, or with the TIME given, which has to be after
 the last commit and not in the future. Once `NAME committed at …` is printed, the commit is on disk.
 
+An undated commit that adds no version takes no stamp, so it bars no date, and it prints
+`NAME committed: nothing changed`. That's one that only read, or only deleted records that weren't
+there before it. A dated commit always takes its stamp, and putting the same value adds a version.
+
 A `commit` needs its newline, whether it's dated or not, and in a file as in a pipe. On a last line
 that has none it may have been cut off, so it's a mistake: it isn't carried out, and the exit code
 is 2. Earlier commits are kept and reported. Any other statement runs without a newline.
@@ -204,8 +208,9 @@ Proved about splits and commits, for each call that returns:
   stamp, and it only merges pages once it has finished.
 - No commit is made from a line that was read as having no newline. Reading the lines is only
   tested, with a script that's cut off at each of its bytes.
-- The stamp that's chosen for a commit is later than the last commit's. Keeping track of that last
-  stamp is only tested.
+- The stamp that's chosen for a commit is later than the last commit's. A commit takes it just if
+  it's dated or adds a version to a leaf, and otherwise leaves the last stamp as it was. Keeping
+  that last stamp from one commit to the next is only tested.
 - Splitting a leaf by key loses no version, and splitting an index either way loses no link.
 - A current leaf has its keys in order, each once. An index's links to current pages are in order,
   with no gap or overlap.

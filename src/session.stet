@@ -156,7 +156,10 @@ fn Session.commit(edit self, name: Str, asked: Period?, now: Moment) {
     }
   }
 
-  @output.add("{name} committed at {stamp}\n")
+  @output.add(match stamp {
+    some(taken) => "{name} committed at {taken}\n"
+    none => "{name} committed: nothing changed\n"
+  })
 }
 
 fn Session.seal(edit self) {

@@ -3,6 +3,7 @@ import system { FakeDisk }
 import ./audit
 import ./head_file
 import ./pages
+import ./regions
 import ./samples { second, small_store }
 
 with Fs, Disk, FileInfo, FileControl = FakeDisk.new()
@@ -110,6 +111,19 @@ test "a load that's rolled back leaves no pages, even if they were saved and no 
   expect totals.records == 1 and totals.current.leaves == 1
 }
 
+test "a load that's deleted again takes no stamp and leaves no pages, even if they were saved" {
+  var session = Session(small_store(), false, BatchLimits { unsaved_bytes: 4 * 128 })
+  session.run("begin big")
+  for n in 0..40 { session.run("put big k{n} unconfirmed") }
+  expect session.end_batch() == "" and saved_head().generation == 2
+  for n in 0..40 { session.run("delete big k{n}") }
+  session.run("commit big")
+  session.end()
+  expect session.end_batch() == "big committed: nothing changed\n" and not session.has_lost_work
+  expect audit.check(store.open_to_read("db")).current.leaves == 1
+  expect saved_head().last_commit == regions.before_time
+}
+
 test "output that fills a batch is let out, with no need for a save" {
   var session = Session(small_store(), false, BatchLimits { held_output: 20 })
   session.run("begin a; abort a")
@@ -154,7 +168,7 @@ test "pages that an earlier program never merged are merged where they're writte
   expect audit.check(db).current.leaves > 8
 
   var session = Session(take db, false)
-  session.run("begin t; {each("put t k7 clerk", "delete t k7")}; commit t")
+  session.run("begin t; {each("put t k7 clerk; commit t", "delete t k7; commit t at 1970-01-01")}")
   _ = session.end_batch()
   expect audit.check(store.open_to_read("db")).current.leaves == 1
 }

@@ -33,19 +33,23 @@ pub fn Transaction.write(
   is_added
 }
 
-// Gives all the drafts one stamp, and returns it. The commit is durable after the store's next
-// save.
+// Gives all the drafts one stamp, and returns it. An undated commit that adds no version takes no
+// stamp. The commit is durable after the store's next save.
 pub fn Transaction.commit(
   take self,
   edit store: Store,
   edit conflicts: Conflicts,
   now: Moment,
   asked: Period?,
-) -> Moment {
+) -> Moment? {
   // The dates that are left to commit change just if it's dated, or a leaf gains a version.
   claim if succeeds {
     (store.head.last_commit != old store.head.last_commit)
       == (asked is not none or Leaf.commit_draft returned true)
+  }
+
+  claim if succeeds {
+    store.head.last_commit == (result else old store.head.last_commit)
   }
 
   // A merge may seal a leaf that has drafts, so it waits until these all have their stamp.
@@ -54,31 +58,38 @@ pub fn Transaction.commit(
 
   conflicts.close(@id)
   stamp = stamps.next_stamp(store.head.last_commit, now, asked)
-  sparse = @stamp_drafts(edit store, edit conflicts, stamp)
-  store.set_last_commit(stamp)
+  (has_version, sparse) = @stamp_drafts(edit store, edit conflicts, stamp)
+  takes_stamp = has_version or asked is not none
+  if takes_stamp { store.set_last_commit(stamp) }
   for key in sparse { surveys.compact(edit store, key) }
-  stamp
+  if takes_stamp { stamp } else { none }
 }
 
-// Returns the keys whose leaves this left sparse.
+// Returns whether this added a version, and the keys whose leaves it left sparse.
 fn Transaction.stamp_drafts(
   self,
   edit store: Store,
   edit conflicts: Conflicts,
   stamp: Moment,
-) -> List<Str> {
+) -> (Bool, List<Str>) {
+  claim if succeeds { result.0 == (Leaf.commit_draft returned true) }
+
   // A leaf isn't split by time while it has some of these versions and awaits others, which would
   // belong in the sealed page too.
   claim before Leaf.split_off_past(leaf) { leaf.drafts.is_empty() }
 
-  var sparse = List<Str>()
+  var has_version = false, sparse = List<Str>()
   for key in @written {
     outcome = tree.change_leaf(edit store, key, :commit(stamp))
-    if outcome.is_applied { conflicts.add_version(key, stamp) }
+    if outcome.is_applied {
+      has_version = true
+      conflicts.add_version(key, stamp)
+    }
+
     if outcome.is_sparse { sparse.push(key) }
   }
 
-  sparse
+  (has_version, sparse)
 }
 
 pub fn Transaction.roll_back(take self, edit store: Store, edit conflicts: Conflicts) {

@@ -29,6 +29,10 @@ pub data Outcome {
 
 // Changes the current leaf that covers `key`, and splits the pages that this fills.
 pub fn change_leaf(edit store: Store, key: Str, change: Change) -> Outcome {
+  claim if succeeds and change is :commit(_) {
+    result.is_applied == (Leaf.commit_draft returned true)
+  }
+
   // If the pages that it takes fit their links, so do all those that it puts back.
   claim before link_current(_, added, its_region) {
     if taken_pages_fit() { added.fits(its_region) }
@@ -75,6 +79,10 @@ fn change_below(
   proved require page.is_settled(store.head.policy)
   proved require is_below(region.low, region.high)
   claim if succeeds { replaces(result, region) }
+  claim if succeeds and change is :commit(_) {
+    outcome.is_applied == (Leaf.commit_draft returned true)
+  }
+
   claim before Leaf.split_off_past(leaf) {
     if change is :commit(_) { leaf.drafts.is_empty() }
   }
