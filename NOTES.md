@@ -34,6 +34,7 @@
 15. A kill during a `seal` loses nothing, and leaves a database that passes `check`. Once its line is
     printed, its work is on disk.
 16. An undated commit that adds no version never changes which dates can be committed afterward.
+17. Today's pages stay compact beside a long record, in whatever order the keys arrive.
 
 ## Other rules
 - "Enough" is 33% of a page's bytes, unless `init` was given another share. An empty page counts as
@@ -65,6 +66,10 @@
   index, a link is superseded if its page ended before any of the index's current children began.
 - Keys are ordered by their UTF-8 bytes. A value can't be empty, and loses the spaces around it.
 - Keys and values have no size limit. A page that one large record fills takes several blocks.
+- Two keys that share a long beginning can need a boundary of that length between their pages. A load
+  beside them can then take up to a third more pages, all of them indexes.
+- Nothing shrinks a file that an earlier program swelled beside a long record, but later saves use
+  its free blocks.
 - A transaction adds one version for each record that it wrote, with the last value. A put adds one
   even if the value is the same, and deleting a record that doesn't exist adds none.
 - A commit at a date gets that day's first free microsecond. If the clock is behind the last commit,

@@ -162,6 +162,9 @@ million staff takes about 7 seconds and 155 MB.
   Uncommitted versions sit in their current pages in memory, and are left out when those are saved.
 - `head` says where the root is. Replacing it completes a save, so a kill needs no recovery.
 
+A long record costs its neighbors little. A split by key gives the unused keys beside it to the other
+page, so later arrivals don't keep filling its own. A long key is cut short to serve as a boundary.
+
 When a transaction ends and leaves a leaf no more than an eighth full of today's records, that leaf
 is merged with its neighbors, for as long as the result fits in half a page. The indexes above them
 go the same way. Pages that began at the same time are simply joined. Otherwise their past is sealed
@@ -266,6 +269,8 @@ Only tested:
   years of pay, and slow/payroll.sh for all forty.
 - Which pages are merged, and that the rows of every query are the same afterward. Generated staff
   come and go until one leaf is left, and test/leavers.py holds the loads above to their limits.
+- That pages stay compact beside long values and keys. Generated loads in five orders are compared
+  with the same staff alone, and test/long_records.py tries 200,000.
 - That `seal` finds every leaf with enough superseded and counts them, that the rows of every query
   are the same afterward, and that its work is on disk when it's reported. The generated scripts
   have seals among their statements. Simulated faults are tried on a seal of one batch and of

@@ -3,6 +3,7 @@ import bytes { Bytes }
 import ./records {
   Record, Version, are_ordered, has_version, in_key_order, key_weight, value_weight,
 }
+import ./regions { key_between }
 
 // A version that a transaction has written but not committed, and so has no stamp. A Record can't
 // hold one, which is what keeps drafts out of sealed pages.
@@ -200,14 +201,18 @@ pub fn Leaf.split_off_past(edit self) -> List<Record> {
   replace(edit @records, present)
 }
 
-// The key that divides the weight most evenly, or none if the page is about a single record.
+// A key that divides the weight most evenly, or none if the page is about a single record.
+//
+// The unused keys between the two sides go to the lower one, unless a long record makes that much
+// the heavier. Otherwise keys that arrive in descending order would fill it again and again.
 pub fn Leaf.key_boundary(self) -> Text? {
   claim if @drafts.size > 1 { result is not none }
 
   // Neither side is empty.
   claim if result is some(boundary) {
     (@records.any(record => record.key < boundary) or @drafts.any(draft => draft.key < boundary))
-      and @has_key(boundary)
+      and (@records.any(record => record.key >= boundary)
+        or @drafts.any(draft => draft.key >= boundary))
   }
 
   var items = List<(Str, Int)>()
@@ -226,19 +231,28 @@ pub fn Leaf.key_boundary(self) -> Text? {
   prove if @drafts.size > 1 { items.any(item => item.0 != items[0].0) }
 
   total = @weight()
-  var candidates = List<(Int, Str)>(), below = 0
+  var candidates = List<Cut>(), below = 0
   for at, (key, weight) in items {
     invariant candidates.size <= at
     invariant candidates.size > 0 or every i in 0..at { items[i].0 == items[0].0 }
 
-    invariant every candidate in candidates { items[0].0 < candidate.1 and @has_key(candidate.1) }
+    invariant every cut in candidates {
+      cut.last < cut.next and @has_key(cut.last) and @has_key(cut.next)
+    }
 
-    if at > 0 and key != items[at - 1].0 { candidates.push(((total - 2 * below).abs(), key)) }
+    if at > 0 and key != items[at - 1].0 {
+      candidates.push(Cut { last: items[at - 1].0, next: key, excess: 2 * below - total })
+    }
+
     below += weight
   }
 
-  (try candidates.min()).1
+  best = try candidates.min_by(cut => cut.excess.abs())
+  key_between(best.last, best.next, is_near_last: best.excess > total / 16)
 }
+
+// A place between two of a leaf's keys, and how much more weight is below it than above.
+data Cut { last: Str, next: Str, excess: Int }
 
 // Returns the keys from `boundary` up, with all their versions and drafts.
 pub fn Leaf.split_off_keys(edit self, boundary: Str) -> Leaf {

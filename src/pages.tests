@@ -17,7 +17,7 @@ test "half of a page is enough to split it by time, and a byte less isn't" {
   var enough = leaf_with(40), too_little = leaf_with(39)
   expect enough.superseded_weight() == 52 and enough.weight() == 104
   expect enough.split(small) is :by_time(boundary, _) and boundary == second(3)
-  expect too_little.split(small) is :by_key("b", _)
+  expect too_little.split(small) is :by_key("a\u{0}", _)
 }
 
 test "the policy says how much is enough" {
@@ -32,7 +32,7 @@ test "a draft doesn't supersede the version that it would replace" {
     [Draft { key: "a", owner: TransactionId(1), value: none }],
   )
 
-  expect page.split(small) is :by_key("b", _)
+  expect page.split(small) is :by_key("a\u{0}", _)
 }
 
 test "one large record stays whole" {

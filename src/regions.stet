@@ -32,6 +32,26 @@ pub fn next_key(key: Str) -> Text {
   "{key}\u{0}"
 }
 
+// A boundary is kept in the links on both sides of it, where a long one would crowd out the others.
+const short_key_size = 64
+const last_char = "\u{10ffff}"
+
+// A boundary between two keys, as near to one of them as it can be without being needlessly long.
+pub fn key_between(last: Str, next: Str, is_near_last: Bool) -> Text {
+  proved require last < next
+  claim last < result <= next
+
+  nearest: Text = if is_near_last { next_key(last) } else { next }
+  var size = short_key_size
+  while size < nearest.size {
+    shorter = nearest.first_bytes(size) + if is_near_last { last_char } else { "" }
+    if last < shorter <= next { return shorter }
+    size *= 2
+  }
+
+  nearest
+}
+
 pub fn of_key(key: Str) -> Region {
   claim every other: Text { result.has_key(other) == (other == key) }
 

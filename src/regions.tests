@@ -26,3 +26,14 @@ test "the two sides of a cut don't overlap" {
   expect not past.overlaps(present) and not present.overlaps(past)
   expect left.overlaps(past)
 }
+
+test "a boundary is next to the key that was asked for, and is cut short if that's long" {
+  (low, high) = ("a" + "é".repeat(500), "b" + "é".repeat(500))
+  expect key_between("a", "b", true) == "a\u{0}" and key_between("a", "b", false) == "b"
+  expect key_between(low, high, true) == "a{"é".repeat(31)}\u{10ffff}"
+  expect key_between(low, high, false) == "b{"é".repeat(31)}"
+
+  // It has to be long enough to tell the two apart.
+  expect key_between(low, low + high, false).size == 1024
+  expect key_between("a" + last_char.repeat(500), "b", true).size == 2002
+}
