@@ -485,3 +485,30 @@ test "a query reports the pages that a new reader takes from the disk" (seed: u1
     expect ask(edit writer, query) == output
   }
 }
+
+// The pages that a query visits, as its trace names them.
+fn visited(edit session: Session, query: Str) -> List<Text> {
+  session.execute(script.parse(query) else panic("a blank line"), second(1_000_000))
+  session.end_batch().lines().filter(line => line.starts_with("# visited")).map(Text)
+}
+
+test "however pages were sealed, nobody who reads today's records visits one" (seed: u16) {
+  var rng = random.new(seed)
+  var model = draw_model(edit rng)
+  keys = draw_keys(edit rng)
+  store.create("db", draw_policy(edit rng))
+  var session = Session(store.open_to_write("db"), true)
+  for _ in 0..300 {
+    (line, output) = model.step(edit rng, keys)
+    expect_output(edit session, line, output)
+
+    query: Text = if rng.below(2) == 0 { "scan" } else { "get {keys[rng.below(keys.size)]}" }
+    today = visited(edit session, query)
+    expect not today.any(page => page.contains("sealed"))
+    for name, open in model.open {
+      if open.snapshot == model.commits.size and not open.is_rolled_back {
+        expect visited(edit session, "{query} in {name}") == today
+      }
+    }
+  }
+}
