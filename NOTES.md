@@ -1,14 +1,7 @@
 # Notes
 
 ## Open questions about the spec
-- **Should `seal` take a leaf that has only a little superseded?** The ticket asks for each leaf that
-  holds superseded versions. But the spec splits a page by time "only when enough of it is
-  superseded", which is rule 5, and `check` calls any other sealed page damage. The ticket doesn't
-  lift that rule, so `seal` leaves such a leaf alone, and its old versions still miss the archive.
-  Sealing them all would mean an exception to rule 5, and to `check`.
-- **Is a read `in` a transaction one of today's records, for rule 7?** It's taken as a read of the
-  last commit before its `begin`, so it visits a sealed page that ends at that commit. A full leaf's
-  split could already cause that, and a `seal` makes it more common, until the next commit.
+None.
 
 ## Rules that must always hold
 1. A commit that was reported is never lost, and a kill never leaves half of a transaction.
@@ -19,7 +12,8 @@
    `seal`, and even if it's nearly empty.
 6. A record's history lists each version exactly once, however many pages hold copies.
 7. The past doesn't slow today's work: writing, and reading today's records, visit no sealed page,
-   and a writer never waits for a reader.
+   and a writer never waits for a reader. A read `in` a transaction is of today's records until
+   another commit takes a stamp.
 8. Merging loses, repeats and changes no version, so rules 2 and 6 hold across it, also after a kill.
 9. A `commit` whose line didn't end is never carried out.
 10. `changes` lists every committed version in its keys and period exactly once, however pages were

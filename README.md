@@ -74,7 +74,7 @@ is 2. Earlier commits are kept and reported. Any other statement runs without a 
 
 Several transactions can be open at once. A read `in` one sees the records as they stood when it
 began, with its own writes on top. It's rolled back if it writes a record that another has written
-since then, or has yet to commit.
+since then, or has yet to commit. Until another commit takes a stamp, its reads visit no sealed page.
 
 One script runs on a database at a time, and the next waits its turn. The other commands read beside
 it, and neither waits for the other. So to feed a script from the same database, use those: one
@@ -259,8 +259,8 @@ Only tested:
   the root. A query's search is given all that the page holds, and what it finds is printed.
 - Each version is in the leaf for its stamp, a history is oldest first, scans give the right
   records, transactions are isolated, conflicts are found, and reading today's records visits no
-  sealed page. Generated scripts are compared with a plain list of commits, and test/decades.py
-  takes the built program through forty years of careers.
+  sealed page, in a transaction or out. Generated scripts are compared with a plain list of commits,
+  and test/decades.py takes the built program through forty years of careers.
 - Reading a listing's options, its order and totals, that its books balance with `scan`, and which
   pages it visits. Generated listings are compared with the plain list too, also with room for just
   a few rows.

@@ -3,7 +3,7 @@
 import ./conflicts { Conflicts }
 import ./leaves { Leaf, TransactionId }
 import ./queries { Visits }
-import ./regions { Region }
+import ./regions { Region, end_of_time }
 import ./stamps { Period }
 import ./store { Store }
 import ./surveys
@@ -110,9 +110,12 @@ pub fn Transaction.scan(
   edit visits: Visits,
   found: fn(Str, Str),
 ) {
+  // The last commit's instant may have been sealed, but until the next commit, the current pages
+  // have the same records.
+  time = if @snapshot == store.head.last_commit { end_of_time } else { @snapshot }
   drafts = queries.drafts(store, keys, @id, edit visits)
   var next = 0
-  queries.scan(store, keys, @snapshot, edit visits, (key, value) => {
+  queries.scan(store, keys, time, edit visits, (key, value) => {
     while drafts.get(next) is some(draft) and draft.key <= key {
       if draft.value is some(drafted) { found(draft.key, drafted) }
       next += 1
