@@ -1,9 +1,13 @@
 // A long record takes its own room and time, and adds little to what its neighbors take.
 import random
 import system { FakeDisk }
+import ./answers
 import ./audit
+import ./changes { Request }
 import ./pages { Policy }
-import ./samples { write }
+import ./regions
+import ./samples { second, write }
+import ./stamps { Period }
 import ./store
 
 with Fs, Disk, FileInfo, FileControl = FakeDisk.new()
@@ -52,4 +56,52 @@ test "whatever is long, and in whatever order keys arrive, few pages are added" 
   staff = arrivals(count, Arrival.all[rng.below(Arrival.all.size)], center, edit rng)
   alone = pages_after("alone", policy, [], staff)
   expect pages_after("beside", policy, records, staff) <= alone * most_percent / 100 + 8
+}
+
+// The most times that `query` reads any one page of more than `size` bytes from the disk.
+fn most_reads<E>(size: Int, query: fn() fails E) -> Int {
+  earlier = Disk.read_at.calls.size
+  query()
+  var reads = Map<Int, Int>()
+  for call in Disk.read_at.calls[earlier..] {
+    if call.result is :ok(bytes) and bytes > size { reads.increment(call.args.at) }
+  }
+
+  reads.values().max() else 0
+}
+
+test "however many staff came later, no query keeps reading a long old record" (seed: u16) {
+  var rng = random.new(seed), clock = 0
+  policy = Policy { page_size: 256 + rng.below(256), superseded: 1 + rng.below(45) }
+  store.create("db", policy)
+  var db = store.open_to_write("db")
+
+  // Long records are written, replaced and deleted, and then staff are hired and promoted.
+  for post in ["clerk", "manager"] {
+    for _ in 0..2 + rng.below(12) {
+      key = ["about", "emp/0200/", "zone"][rng.below(3)]
+      value = if rng.below(5) == 0 { "" } else { "x".repeat(2000 + rng.below(2000)) }
+      write(edit db, key, value, clock)
+      clock += 1
+    }
+
+    for number in arrivals(400, Arrival.all[rng.below(Arrival.all.size)], 200, edit rng) {
+      write(edit db, employee(number), post, clock)
+      clock += 1
+    }
+  }
+
+  db.save()
+  (all, time) = (regions.everything(), second(rng.below(14)))
+  then = Period { first: time, last: time }
+  later = regions.Region { after: time }
+
+  // One read may be in vain, and one finds the record. `check` also reads the page for itself.
+  expect most_reads(2000, () => answers.records(db, all, then, false, _ => {})) <= 2
+  expect most_reads(2000, () => { _ = audit.check(db) }) <= 3
+
+  // A period needs the record again in each part that time splits of the indexes have made of it.
+  expect most_reads(2000, () => answers.listing(db, Request { region: later }, false, _ => {}))
+    <= 10
+  expect most_reads(2000, () => answers.export(db, all, false, _ => {})) <= 10
 }
