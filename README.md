@@ -164,6 +164,8 @@ million staff takes about 7 seconds and 155 MB.
 
 A long record costs its neighbors little. A split by key gives the unused keys beside it to the other
 page, so later arrivals don't keep filling its own. A long key is cut short to serve as a boundary.
+A query that reads a sealed leaf in vain remembers its first and last keys, in up to 16 MiB, so a long
+old value isn't read again for each page of staff who came later.
 
 When a transaction ends and leaves a leaf no more than an eighth full of today's records, that leaf
 is merged with its neighbors, for as long as the result fits in half a page. The indexes above them
@@ -256,7 +258,8 @@ Only tested:
 - A split or a merge is given the database's own share, and the pages that it makes are stored
   unchanged, with links that meet at the boundary that it chose.
 - A link leads back to the page that was stored for it, in memory or on disk, and the head leads to
-  the root. A query's search is given all that the page holds, and what it finds is printed.
+  the root. A query's search is given all that the page holds, unless it has already learned that
+  none of those keys is there, and what it finds is printed.
 - Each version is in the leaf for its stamp, a history is oldest first, scans give the right
   records, transactions are isolated, conflicts are found, and reading today's records visits no
   sealed page, in a transaction or out. Generated scripts are compared with a plain list of commits,
@@ -271,6 +274,8 @@ Only tested:
   come and go until one leaf is left, and test/leavers.py holds the loads above to their limits.
 - That pages stay compact beside long values and keys. Generated loads in five orders are compared
   with the same staff alone, and test/long_records.py tries 200,000.
+- That a long old record is read only a few times by one query or `check`. test/long_records.py holds
+  them to their times beside a million staff.
 - That `seal` finds every leaf with enough superseded and counts them, that the rows of every query
   are the same afterward, and that its work is on disk when it's reported. The generated scripts
   have seals among their statements. Simulated faults are tried on a seal of one batch and of

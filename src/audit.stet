@@ -19,7 +19,12 @@ pub data Totals {
   sealed: PageCount = PageCount {},
 }
 
-type Audit { totals: Totals = Totals {}, slots: List<Slot> = [], seen: Set<Address> = Set() }
+type Audit {
+  totals: Totals = Totals {},
+  slots: List<Slot> = [],
+  seen: Set<Address> = Set(),
+  visits: Visits = Visits(),  // The scans of what came before each leaf share what they learn.
+}
 
 // Fails with Damaged at the first thing that's wrong.
 pub fn check(store: Store) -> Totals {
@@ -119,12 +124,12 @@ fn Audit.check_records(
     }
   }
 
-  var in_force = List<(Text, Text?)>(), visits = Visits()
+  var in_force = List<(Text, Text?)>()
   queries.scan(
     store,
     region,
     region.after,
-    edit visits,
+    edit @visits,
     (key, value) => in_force.push((key, value)),
   )
   if copies != in_force {

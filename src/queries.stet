@@ -10,6 +10,7 @@ import ./indexes { CurrentLink, Extent, Place, SealedLink, links_at, tiles }
 import ./leaves { Draft, TransactionId }
 import ./records { Record, Version, has_version, in_key_order }
 import ./regions { Region, before_time, end_of_time }
+import ./spans { Spans }
 import ./store { Store }
 import ./windows { Window, regions_at, rows_at }
 
@@ -37,8 +38,9 @@ pub fn PageId.name(self) -> Text {
 // A page, and the part of the query that it has to answer.
 data Step { address: Address, part: Region }
 
-// The pages that a query read, in the order that it first reached them.
-pub type Visits { pub readonly pages: Set<PageId> = Set() }
+// The pages that a query read, in the order that it first reached them, and what it has learned
+// of them.
+pub type Visits { pub readonly pages: Set<PageId> = Set(), spans: Spans = Spans() }
 
 pub fn Visits.new() -> Visits { Visits {} }
 
@@ -145,8 +147,12 @@ fn visit<E>(
       :leaf(leaf) => found(leaf.records, leaf.drafts)
       :index(index) => below = steps_below(index.current, index.sealed, step.part)
     })
+    :sealed(extent) if visits.spans.misses(extent, step.part) => found([], [])
     :sealed(extent) => match store.sealed_page(extent) {
-      :leaf(records) => found(records, [])
+      :leaf(records) => {
+        visits.spans.note(extent, records, step.part)
+        found(records, [])
+      }
       :index(links) => below = steps_below([], links, step.part)
     }
   }

@@ -99,10 +99,11 @@ pub fn Region.overlaps(self, other: Region) -> Bool {
     if @has(key, time) and other.has(key, time) { result }
   }
 
-  @after < other.through
-    and other.after < @through
-    and is_below(@low, other.high)
-    and is_below(other.low, @high)
+  @after < other.through and other.after < @through and @shares_keys(other)
+}
+
+pub fn Region.shares_keys(self, other: Region) -> Bool {
+  is_below(@low, other.high) and is_below(other.low, @high)
 }
 
 pub fn Region.intersection(self, other: Region) -> Region {
