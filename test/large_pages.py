@@ -1,0 +1,34 @@
+#!/usr/bin/env python3
+"""Writes with each size of page, and holds the largest to about the time of the default."""
+import os
+import shutil
+import subprocess
+
+PROGRAM = os.environ["PROGRAM"]
+STAFF = [f"emp/{n:06}" for n in range(20_000)]
+DEFAULT, LARGEST = 4096, 1_048_576
+
+
+def pay(keys, month, ending="commit t"):
+    puts = "".join(f"put t {key} pay {month}\n" for key in keys)
+    return f"begin t\n{puts}{ending}\n"
+
+
+def seconds_to_run(script, page_size, versions):
+    """This is processor time, since other tests run beside this one."""
+    shutil.rmtree("db", ignore_errors=True)
+    with open("script", "w") as file:
+        file.write(script)
+    subprocess.run([PROGRAM, "init", "db", "--page-size", str(page_size)], check=True)
+    writer = subprocess.Popen([PROGRAM, "run", "db", "script"], stdout=subprocess.DEVNULL)
+    _, status, usage = os.wait4(writer.pid, 0)
+    assert status == 0
+    assert f"\nversions: {versions}\n" in subprocess.check_output([PROGRAM, "check", "db"], text=True)
+    return usage.ru_utime + usage.ru_stime
+
+
+five_years = "".join(pay(STAFF, month) for month in range(1, 61))
+for page_size in [DEFAULT, 65_536, LARGEST]:
+    seconds = seconds_to_run(five_years, page_size, 1_200_000)
+    print(f"five years took {seconds:.1f} s with pages of {page_size} bytes")
+    assert seconds <= 15
