@@ -216,6 +216,7 @@ Proved about splits and commits, for each call that returns:
 - The stamp that's chosen for a commit is later than the last commit's. A commit takes it just if
   it's dated or adds a version to a leaf, and otherwise leaves the last stamp as it was. Keeping
   that last stamp from one commit to the next is only tested.
+- The weights that a leaf keeps, which decide its splits, are always the sums over what it holds.
 - Splitting a leaf by key loses no version, and splitting an index either way loses no link.
 - A current leaf has its keys in order, each once. An index's links to current pages are in order,
   with no gap or overlap.
@@ -276,6 +277,9 @@ Only tested:
   with the same staff alone, and test/long_records.py tries 200,000.
 - That a long old record is read only a few times by one query or `check`. test/long_records.py holds
   them to their times beside a million staff.
+- That writing is about as quick with the largest pages as with the default. test/large_pages.py
+  times eight loads. A new key still moves those above it in its leaf, so hiring a million staff in
+  descending order takes about 10 seconds with the largest pages, against 2.
 - That `seal` finds every leaf with enough superseded and counts them, that the rows of every query
   are the same afterward, and that its work is on disk when it's reported. The generated scripts
   have seals among their statements. Simulated faults are tried on a seal of one batch and of

@@ -84,7 +84,7 @@ fn Audit.sealed_page(edit self, store: Store, link: SealedLink) {
       @totals.sealed.leaves += 1
       @check_records(store, address, records, link.region)
       leaf = Leaf(records)
-      (leaf.superseded_weight(), leaf.weight())
+      (leaf.superseded_weight, leaf.weight())
     }
     :index(links) => {
       @totals.sealed.indexes += 1

@@ -14,19 +14,40 @@ pub type TransactionId = distinct Int
 // What a transaction does to one record. A value of none deletes it.
 pub type Change = write(owner: TransactionId, value: Text?) | commit(stamp: Moment) | roll_back
 
-pub type Leaf { pub readonly records: List<Record> = [], pub readonly drafts: List<Draft> = [] }
+pub type Leaf {
+  pub readonly records: List<Record>,
+  pub readonly drafts: List<Box<Draft>>,  // Boxed, so that one comes or goes without moving much.
+  pub readonly committed_weight: Int,     // What a sealed page would get.
+  pub readonly superseded_weight: Int,
+  drafted_weight: Int,
+}
   // Both lists are in the order of their keys, and have each key at most once.
   claim in_key_order(@records)
   claim drafts_in_key_order(@drafts)
 
-// Drafts aren't saved, so after a kill there's nothing to roll back.
-pub Leaf is Bytes { skip drafts }
+  // Every write asks for the weights, so they're kept up to date, and not added up each time.
+  claim @committed_weight == @records.sum(record => record.exact_weight())
+  claim @superseded_weight == @exact_superseded_weight()
+  claim @drafted_weight == @drafts.sum(draft => draft.weight())
 
-spec fn drafts_in_key_order(drafts: [Draft]) -> Bool {
+// Drafts aren't saved, so after a kill there's nothing to roll back.
+pub data SavedLeaf { records: List<Record> = [] }
+
+pub Leaf is Bytes
+
+pub Leaf is StandIn {
+  fn stand_in(self) -> SavedLeaf { SavedLeaf { records: @records } }
+
+  fn from_stand_in(take saved: SavedLeaf) -> Leaf? {
+    if are_ordered(saved.records) { Leaf.of(take saved.records, []) } else { none }
+  }
+}
+
+spec fn drafts_in_key_order(drafts: [Box<Draft>]) -> Bool {
   every i in 1..drafts.size { drafts[i - 1].key < drafts[i].key }
 }
 
-proof fn drafts_ascend(drafts: [Draft]) {
+proof fn drafts_ascend(drafts: [Box<Draft>]) {
   require drafts_in_key_order(drafts)
 
   about drafts_in_key_order
@@ -38,11 +59,27 @@ proof fn drafts_ascend(drafts: [Draft]) {
 pub fn Leaf.new(take records: List<Record>) -> Leaf {
   require are_ordered(records)
 
-  Leaf { records }
+  Leaf.of(records, [])
+}
+
+fn Leaf.of(take records: List<Record>, take drafts: List<Box<Draft>>) -> Leaf {
+  proved require in_key_order(records) and drafts_in_key_order(drafts)
+  claim result.records == records and result.drafts == drafts
+
+  Leaf {
+    committed_weight: records.sum(record => record.weight()),
+    superseded_weight: records.sum(record => record.superseded_weight()),
+    drafted_weight: drafts.sum(draft => draft.weight()),
+    records,
+    drafts,
+  }
 }
 
 // A draft weighs as much as it can once it's committed, so a commit never fills a page.
 fn Draft.weight(self) -> Int { key_weight(@key) + value_weight(@value) }
+
+// A box has a `value` of its own, so a claim about a boxed draft asks this.
+spec fn Draft.writes(self, value: Text?) -> Bool { @value == value }
 
 fn Leaf.find_draft(self, key: Str) -> Int? {
   claim every at, draft in @drafts { (result == at) == (draft.key == key) }
@@ -63,9 +100,11 @@ pub fn Leaf.add_draft(edit self, take draft: Draft) -> Bool {
 
   if @find_draft(draft.key) is some(at) {
     if @drafts[at].owner != draft.owner { return false }
-    @drafts[at] = draft
+    @drafted_weight += draft.weight() - @drafts[at].weight()
+    @drafts[at] = Box.of(draft)
   } else {
-    @drafts.insert(@drafts.partition_point(other => other.key < draft.key), draft)
+    @drafted_weight += draft.weight()
+    @drafts.insert(@drafts.partition_point(other => other.key < draft.key), Box.of(draft))
   }
 
   true
@@ -78,7 +117,9 @@ pub fn Leaf.remove_draft(edit self, key: Str) -> Draft {
     @drafts.has(draft) == ((old @drafts).has(draft) and draft.key != key)
   }
 
-  @drafts.remove(@find_draft(key) else panic("a draft stays until its transaction ends"))
+  draft = @drafts.remove(@find_draft(key) else panic("a draft stays until its transaction ends"))
+  @drafted_weight -= draft.weight()
+  draft
 }
 
 // Turns a draft into a version, or returns false if it deletes a record that doesn't exist.
@@ -93,19 +134,24 @@ pub fn Leaf.commit_draft(edit self, key: Str, stamp: Moment) -> Bool {
       == (has_version(old @records, other, version)
         or (other == key
           and version.stamp == stamp
-          and (old @drafts).any(draft => draft.key == key and draft.value == version.value)
+          and (old @drafts).any(draft => draft.key == key and draft.writes(version.value))
           and (version.value is not none
             or (old @records).any(record => record.key == key and not record.is_deleted()))))
   }
 
   version = Version { stamp, value: @remove_draft(key).value }
+  added = value_weight(version.value)
   at = @records.partition_point(record => record.key < key)
   if edit @records.get(at) is some(record) and record.key == key {
     if version.value is none and record.is_deleted() { return false }
+    was_lasting = record.lasting_weight()
     record.add(version)
+    @superseded_weight += added + was_lasting - record.lasting_weight()
+    @committed_weight += added
   } else {
     if version.value is none { return false }
     @records.insert(at, Record(key, version))
+    @committed_weight += key_weight(key) + added
   }
 
   true
@@ -138,34 +184,11 @@ pub spec fn Leaf.exact_superseded_weight(self) -> Int {
 pub fn Leaf.weight(self) -> Int {
   claim result == @exact_weight()
 
-  @records.sum(record => record.weight()) + @drafts.sum(draft => draft.weight())
+  @committed_weight + @drafted_weight
 }
 
-// What a sealed page would get.
-pub fn Leaf.committed_weight(self) -> Int { @records.sum(record => record.weight()) }
-
-pub fn Leaf.superseded_weight(self) -> Int {
-  claim result == @exact_superseded_weight()
-
-  @records.sum(record => record.superseded_weight())
-}
-
-// Whether what isn't superseded weighs more than `limit`. Every commit asks, so this stops as soon
-// as it knows.
-pub fn Leaf.keeps_more_than(self, limit: Int) -> Bool {
-  var kept = 0
-  for record in @records {
-    kept += record.lasting_weight()
-    if kept > limit { return true }
-  }
-
-  for draft in @drafts {
-    kept += draft.weight()
-    if kept > limit { return true }
-  }
-
-  false
-}
+// Whether what isn't superseded weighs more than `limit`.
+pub fn Leaf.keeps_more_than(self, limit: Int) -> Bool { @weight() - @superseded_weight > limit }
 
 // The time at which to split off the past: the page's last commit. Any later commit has a later
 // stamp, so nothing can arrive that would belong in the sealed page.
@@ -197,8 +220,9 @@ pub fn Leaf.split_off_past(edit self) -> List<Record> {
     }
   }
 
-  present = @records.filter_map(record => record.without_past())
-  replace(edit @records, present)
+  Leaf { records, drafts, .. } = replace(edit self, Leaf([]))
+  self = Leaf.of(records.filter_map(record => record.without_past()), drafts)
+  records
 }
 
 // A key that divides the weight most evenly, or none if the page is about a single record.
@@ -266,13 +290,16 @@ pub fn Leaf.split_off_keys(edit self, boundary: Str) -> Leaf {
       and result.drafts.has(draft) == ((old @drafts).has(draft) and draft.key >= boundary)
   }
 
-  upper = Leaf {
-    records: @records.filter(record => record.key >= boundary),
-    drafts: @drafts.filter(draft => draft.key >= boundary),
-  }
+  upper = Leaf.of(
+    @records.filter(record => record.key >= boundary),
+    @drafts.filter(draft => draft.key >= boundary),
+  )
 
   @records.retain(record => record.key < boundary)
   @drafts.retain(draft => draft.key < boundary)
+  @committed_weight -= upper.committed_weight
+  @superseded_weight -= upper.superseded_weight
+  @drafted_weight -= upper.drafted_weight
   upper
 }
 
@@ -288,6 +315,9 @@ pub fn Leaf.append(edit self, take upper: Leaf) {
 
   claim @records == old @records + upper.records and @drafts == old @drafts + upper.drafts
 
+  @committed_weight += upper.committed_weight
+  @superseded_weight += upper.superseded_weight
+  @drafted_weight += upper.drafted_weight
   @records.append(upper.records)
   @drafts.append(upper.drafts)
 }

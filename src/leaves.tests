@@ -1,21 +1,22 @@
+import bytes
+import codec
 import ./samples { record, second }
 
-fn draft(key: Str, owner: Int, value: Str?) -> Draft {
-  Draft { key, owner: TransactionId(owner), value }
+fn draft(key: Str, owner: Int, value: Str?) -> Box<Draft> {
+  Box.of(Draft { key, owner: TransactionId(owner), value })
 }
 
 test "a draft gets its stamp when it's committed" {
-  var leaf = Leaf { records: [record("bo", [(1, "clerk")])] }
+  var leaf = Leaf([record("bo", [(1, "clerk")])])
   expect leaf.add_draft(draft("bo", 1, "manager")) and leaf.add_draft(draft("ann", 1, "typist"))
   expect leaf.commit_draft("bo", second(2))
   expect leaf.commit_draft("ann", second(2))
-  expect leaf == Leaf {
-    records: [record("ann", [(2, "typist")]), record("bo", [(1, "clerk"), (2, "manager")])],
-  }
+  expect leaf
+    == Leaf([record("ann", [(2, "typist")]), record("bo", [(1, "clerk"), (2, "manager")])])
 }
 
 test "only its owner can replace a draft" {
-  var leaf = Leaf {}
+  var leaf = Leaf([])
   expect leaf.add_draft(draft("ann", 1, "clerk"))
   expect not leaf.add_draft(draft("ann", 2, "cook"))
   expect leaf.add_draft(draft("ann", 1, "typist"))
@@ -23,7 +24,7 @@ test "only its owner can replace a draft" {
 }
 
 test "deleting what doesn't exist adds no version" {
-  before = Leaf { records: [record("ann", [(1, "clerk"), (2, "")])] }
+  before = Leaf([record("ann", [(1, "clerk"), (2, "")])])
   name = each("ann", "bo")
   var leaf = copy before
   expect leaf.add_draft(draft(name, 1, none))
@@ -38,7 +39,7 @@ test "a time split copies what spans the boundary, and leaves the drafts behind"
     record("cy", [(3, "driver")]),
   ]
 
-  var leaf = Leaf { records: committed, drafts: [draft("cy", 1, "pilot")] }
+  var leaf = Leaf.of(committed, [draft("cy", 1, "pilot")])
   expect leaf.time_boundary() == second(5)
   expect leaf.split_off_past() == committed
   expect leaf.records == [record("ann", [(4, "manager")]), record("cy", [(3, "driver")])]
@@ -46,10 +47,10 @@ test "a time split copies what spans the boundary, and leaves the drafts behind"
 }
 
 test "a key split balances the weight, and keeps a draft with its record" {
-  var leaf = Leaf {
-    records: [record("a", [(1, "x")]), record("b", [(1, "x")]), record("c", [(1, "x")])],
-    drafts: [draft("c", 1, "a long value, which outweighs the rest")],
-  }
+  var leaf = Leaf.of(
+    [record("a", [(1, "x")]), record("b", [(1, "x")]), record("c", [(1, "x")])],
+    [draft("c", 1, "a long value, which outweighs the rest")],
+  )
 
   expect leaf.key_boundary() == "c"
   upper = leaf.split_off_keys("c")
@@ -59,10 +60,10 @@ test "a key split balances the weight, and keeps a draft with its record" {
 }
 
 test "appending a leaf undoes a key split" {
-  whole = Leaf {
-    records: [record("a", [(1, "x"), (2, "")]), record("c", [(1, "x")])],
-    drafts: [draft("b", 1, "y"), draft("c", 2, none)],
-  }
+  whole = Leaf.of(
+    [record("a", [(1, "x"), (2, "")]), record("c", [(1, "x")])],
+    [draft("b", 1, "y"), draft("c", 2, none)],
+  )
 
   var leaf = copy whole
   upper = leaf.split_off_keys(each("a", "b", "c", "d"))
@@ -71,11 +72,21 @@ test "appending a leaf undoes a key split" {
 }
 
 test "what a leaf keeps is all that isn't superseded" {
-  leaf = Leaf {
-    records: [record("a", [(1, "x"), (2, "")]), record("c", [(1, "x"), (2, "y")])],
-    drafts: [draft("b", 1, "y")],
-  }
+  leaf = Leaf.of(
+    [record("a", [(1, "x"), (2, "")]), record("c", [(1, "x"), (2, "y")])],
+    [draft("b", 1, "y")],
+  )
 
   limit = each(0..100)
-  expect leaf.keeps_more_than(limit) == (leaf.weight() - leaf.superseded_weight() > limit)
+  expect leaf.keeps_more_than(limit)
+    == (record("c", [(2, "y")]).weight() + draft("b", 1, "y").weight() > limit)
+}
+
+test "a leaf is stored in the bytes that earlier programs wrote, and weighed as it's read" {
+  committed = [record("a", [(1, "x"), (2, "")]), record("b", [(1, "y")])]
+  stored = codec.from_hex(
+    "81b692a2021a9879a0a202c60d94911a40420f41781a80841ee04161a102c60d94911a40420f41794162"
+  ) else panic("not hex")
+  expect bytes.encode(Leaf.of(committed, [draft("c", 1, "z")])) == stored
+  expect bytes.try_decode<Leaf>(stored) == Leaf(committed)
 }

@@ -87,7 +87,7 @@ fn Page.superseded_weight(self) -> Int {
   claim result == @exact_superseded_weight()
 
   match self {
-    :leaf(leaf) => leaf.superseded_weight()
+    :leaf(leaf) => leaf.superseded_weight
     :index(index) => index.superseded_weight()
   }
 }
@@ -255,7 +255,7 @@ pub fn Page.split_early(edit self, policy: Policy, boundary: Moment) -> SealedPa
   if not @ends_by(boundary) { return none }
   match edit self {
     :leaf(leaf) => {
-      if not policy.is_enough(leaf.superseded_weight(), leaf.weight()) { return none }
+      if not policy.is_enough(leaf.superseded_weight, leaf.weight()) { return none }
       :leaf(leaf.split_off_past())
     }
     :index(index) => :index(index.split_off_past(boundary))
@@ -272,8 +272,8 @@ pub fn Page.is_ready_to_seal(self, policy: Policy) -> Bool {
         >= policy.superseded * leaf.records.sum(record => record.exact_weight()))
 
   :leaf(leaf) = self else return false
-  superseded = leaf.superseded_weight()
-  superseded > 0 and policy.is_enough(superseded, leaf.committed_weight())
+  superseded = leaf.superseded_weight
+  superseded > 0 and policy.is_enough(superseded, leaf.committed_weight)
 }
 
 // Splits a leaf by time if it's ready to be sealed, however much room it has.

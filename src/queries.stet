@@ -70,7 +70,10 @@ pub fn drafts(
 ) -> List<Draft> {
   var found = List<Draft>()
   walk_from_root(store, keys.at(end_of_time), edit visits, (_, in_leaf, part) => {
-    found.append(in_leaf.filter(draft => draft.owner == owner and part.has_key(draft.key)))
+    for draft in in_leaf[in_leaf.partition_point(other => other.key < part.low)..] {
+      if not part.has_key(draft.key) { break }
+      if draft.owner == owner { found.push(draft) }
+    }
   })
 
   found
@@ -92,7 +95,7 @@ fn walk_from_root<E>(
   store: Store,
   region: Region,
   edit visits: Visits,
-  found: fn([Record], [Draft], Region) fails E,
+  found: fn([Record], [Box<Draft>], Region) fails E,
 ) {
   var pending = first_steps(store, region)
   while pending.pop() is some(step) {
@@ -122,7 +125,7 @@ fn visit<E>(
   store: Store,
   step: Step,
   edit visits: Visits,
-  found: fn([Record], [Draft]) fails E,
+  found: fn([Record], [Box<Draft>]) fails E,
 ) -> List<Step> {
   claim if succeeds {
     every next in result {
