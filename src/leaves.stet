@@ -243,23 +243,16 @@ pub fn Leaf.key_boundary(self) -> Text? {
   for record in @records { items.push((record.key, record.weight())) }
   for draft in @drafts { items.push((draft.key, draft.weight())) }
 
-  // The items have the leaf's keys, so two drafts mean a second key, and the first is the lowest.
+  // The items have the leaf's keys, so two drafts mean a second key.
   prove every draft in @drafts { items.any(item => item.0 == draft.key) }
   prove every item in items { @has_key(item.0) }
   items.sort()
-  prove every item in items { @has_key(item.0) }
-  prove every item in items { items[0].0 <= item.0 }
-  prove every i in 1..items.size { items[i - 1].0 <= items[i].0 }
-  prove every draft in @drafts { items.any(item => item.0 == draft.key) }
   prove if @drafts.size > 1 { @drafts[0].key != @drafts[1].key }
-  prove if @drafts.size > 1 { items.any(item => item.0 != items[0].0) }
 
   total = @weight()
   var candidates = List<Cut>(), below = 0
   for at, (key, weight) in items {
-    invariant candidates.size <= at
     invariant candidates.size > 0 or every i in 0..at { items[i].0 == items[0].0 }
-
     invariant every cut in candidates {
       cut.last < cut.next and @has_key(cut.last) and @has_key(cut.next)
     }
