@@ -62,8 +62,8 @@ None.
 - Keys and values have no size limit. A page that one large record fills takes several blocks.
 - Two keys that share a long beginning can need a boundary of that length between their pages. A load
   beside them can then take up to a third more pages, all of them indexes.
-- Nothing shrinks a file that an earlier program swelled beside a long record, but later saves use
-  its free blocks.
+- A file that an earlier program swelled beside a long record needn't shrink. Later saves use its
+  free blocks.
 - A transaction adds one version for each record that it wrote, with the last value. A put adds one
   even if the value is the same, and deleting a record that doesn't exist adds none.
 - A commit at a date gets that day's first free microsecond. If the clock is behind the last commit,
