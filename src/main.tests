@@ -327,3 +327,66 @@ test "a commit that changes nothing takes no stamp, unless it's dated" with scen
     expect again.stdout.starts_with("t committed at 2027-")
   })
 }
+
+// This is how a script from another system can look, with a byte-order mark, CRs and extra spaces.
+fn hire_first_staff() -> CommandResult {
+  staff = ["Zoe clerk", "ann nurse", "émile porter", "bo cook", "cy driver", "di vet", "ed baker"]
+  puts = staff.map(person => "put t {person.replace(" ", "   ")} \r\n").join("")
+  ending = "\r\ncommit t at 1990-01-01T09:30:00+01:00\r\nscan\r\n"
+  run_command("run db", input: "\u{feff}# The first staff.\r\nbegin t\r\n{puts}{ending}")
+}
+
+test "an office is split, has a conflict, is merged again, and keeps its past" with scenarios {
+  scenarios.run(main, autostart: false, () => {
+    expect run_command("init db --page-size 256") == CommandResult {}
+    expect hire_first_staff() == printed([
+      "t committed at 1990-01-01T08:30:00.000Z",
+      "Zoe\tclerk\nann\tnurse\nbo\tcook\ncy\tdriver\ndi\tvet\ned\tbaker\némile\tporter",
+      "# 7 records; 3 pages visited: 3 current, 0 sealed",
+    ])
+
+    promote = "begin slow\nbegin t\nput t ann head nurse\ncommit t at 1991-01-01\n"
+    clash = "get ann in slow\nput slow ann matron\nput slow bo chef\nget bo in slow\n"
+      + "commit slow at 1991-02-01\nget bo\n"
+    expect run_command("run db", input: promote + clash) == CommandResult {
+      ..printed([
+        "t committed at 1991-01-01T00:00:00.000Z",
+        "ann\tnurse\n# 1 record; 2 pages visited: 2 current, 0 sealed",
+        "slow rolled back: another transaction wrote ann",
+        "slow can't read: it was rolled back",
+        "slow not committed: it was rolled back",
+        "bo\tcook\n# 1 record; 2 pages visited: 2 current, 0 sealed",
+      ]),
+      exit_code: 1,
+    }
+
+    deletes = ["bo", "cy", "di", "ed", "émile"].map(name => "delete t {name}\n").join("")
+    leave = "begin t\n{deletes}commit t at 1992-01-01\nscan\n"
+    mistyped = "begin t\nput t flo typist\ncommit t at 2999-01-01\nscan\n"
+    expect run_command("run db", input: leave + mistyped) == CommandResult {
+      ..refused(2, "line 11: t can't be committed in the future"),
+      stdout: "t committed at 1992-01-01T00:00:00.000Z\nZoe\tclerk\nann\thead nurse\n"
+        + "# 2 records; 2 pages visited: 2 current, 0 sealed\n",
+    }
+
+    expect run_command("scan db --from ann --to di --at 1991-01-01") == printed([
+      "ann\thead nurse\nbo\tcook\ncy\tdriver\ndi\tvet",
+      "# 4 records; 3 pages visited: 1 current, 2 sealed",
+    ])
+    expect run_command("get db ann --at 1990-01-01 --trace") == printed([
+      "ann\tnurse",
+      "# visited current page 0",
+      "# visited sealed page 0",
+      "# 1 record; 2 pages visited: 1 current, 1 sealed",
+    ])
+    expect run_command("init db") == refused(2, "there's already a database in that folder")
+    expect run_command("check db") == printed([
+      "records: 2",
+      "versions: 13",
+      "copies of versions: 2",
+      "levels: 2",
+      "current pages: 1 leaf and 1 index, in 512 bytes",
+      "sealed pages: 2 leaves and 0 indexes, in 256 bytes",
+    ])
+  })
+}
