@@ -214,7 +214,6 @@ fn run_script(folder: Path, file: Path?, traces: Bool, limits: BatchLimits) -> u
     }
   }
 
-  running.end()
-  io.write_stdout(running.end_batch())
+  io.write_stdout(running.end())
   if running.has_lost_work { exit_lost_work } else { 0 }
 }

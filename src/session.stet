@@ -1,5 +1,6 @@
-// One run of a script. Its output is held back until the commits that it reports are durable, so
-// many commits can share one save.
+// One run of a script: its named transactions, and what each statement does and reports.
+part batches
+
 import ./answers
 import ./changes { Request }
 import ./conflicts { Conflicts }
@@ -12,9 +13,6 @@ import ./store { Store }
 import ./transactions { Transaction }
 import ./tree
 
-// These bound the memory that a batch of commits takes.
-pub data BatchLimits { unsaved_bytes: Size = 64 << 20, held_output: Size = 1 << 20 }
-
 // A listing has more output than a batch may hold. None of it was kept, so it can be streamed.
 pub data LongListing { request: Request }
 
@@ -22,14 +20,12 @@ pub type Session {
   store: Store,
   traces: Bool,
   limits: BatchLimits,
-  saved_through: Moment,
-  has_unsaved_seal: Bool = false,
-  has_saved: Bool = false,
-  has_ended: Bool = false,
   named: Map<Text, State> = Map(),
   conflicts: Conflicts = Conflicts(),
   begun: Int = 0,
-  output: Text = "",
+  output: Text = "",          // This is held until the batch ends.
+  history_at_seal: Size = 0,  // The size of the history when a `seal` last finished.
+  has_saved: Bool = false,
   pub readonly has_lost_work: Bool = false,  // A transaction was rolled back without an `abort`.
 }
 
@@ -42,15 +38,10 @@ pub fn Session.new(
   traces: Bool,
   limits: BatchLimits = BatchLimits {},
 ) -> Session {
-  saved_through = store.head.last_commit
-  Session { store, traces, limits, saved_through }
+  Session { store, traces, limits }
 }
 
 pub spec fn Session.sealed_end(self) -> Int { @store.sealed_end() }
-
-pub spec fn Session.is_between_batches(self) -> Bool {
-  @output.is_empty() and @saved_through == @store.head.last_commit
-}
 
 // After a Mistake or a LongListing, the commits so far can still be saved. After any other failure
 // they can't.
@@ -168,9 +159,7 @@ fn Session.seal(edit self) {
   claim identical(@named, old @named)
 
   // Whatever has been sealed is saved already, or will be before the output is let out.
-  claim if succeeds {
-    @has_unsaved_seal or @store.sealed_end() == @store.head.history_size
-  }
+  claim if succeeds { @history_at_seal == @store.head.history_size }
 
   // The end of the sealed pages never moves back.
   claim @sealed_end() >= (old self).sealed_end()
@@ -181,68 +170,28 @@ fn Session.seal(edit self) {
     invariant @sealed_end() >= (old self).sealed_end() and sealed_pages_end_by(@sealed_end())
 
     tree.seal_leaf(edit @store, key)
-
-    // The tree is whole after each leaf, and there may be more of them than memory should hold.
-    if @store.unsaved_size() >= @limits.unsaved_bytes { @save() }
+    @save_if_due(:within_seal)
   }
 
-  // Even with no keys: a draft may have filled a leaf first, and no commit need follow to save
-  // that.
-  @has_unsaved_seal = @store.has_unsaved_past()
+  // This also covers any leaf that was sealed earlier because a draft filled it.
+  @history_at_seal = @store.head.history_size
   @output.add("{answers.counted(keys.size, "leaf", "leaves")} sealed\n")
 }
 
-// Gives up the transactions that are still open. Their drafts are never saved, but the pages that
-// those split may be, and then have to be merged again.
-pub fn Session.end(edit self) {
+// Gives up the transactions that are still open, and ends the last batch.
+pub fn Session.end(edit self) -> Text {
   claim never uses Store.sealed_page
   claim @sealed_end() >= (old self).sealed_end()
 
-  @has_ended = true
+  // Unless a save follows, their drafts just vanish with the rest of what's in memory.
+  will_save = @is_save_due(:end_of_script)
   for name in @named.keys().sorted() {
     @has_lost_work = true
     some(:open(transaction)) = take @named.swap_remove(name) else continue
     @output.add("{name} rolled back: the script ended\n")
-    if @has_saved or @needs_save() { transaction.roll_back(edit @store, edit @conflicts) }
-  }
-}
-
-pub fn Session.is_batch_full(self) -> Bool {
-  @store.unsaved_size() >= @limits.unsaved_bytes or @output.size >= @limits.held_output
-}
-
-fn Session.needs_save(self) -> Bool {
-  if @has_unsaved_seal { return true }
-
-  // An earlier save may have the empty pages of a transaction that has since been rolled back.
-  if @has_ended and @has_saved and @store.unsaved_size() > 0 { return true }
-  @store.head.last_commit != @saved_through or @store.unsaved_size() >= @limits.unsaved_bytes
-}
-
-// Saves the commits and seals so far, and returns the output that was waiting for that.
-pub fn Session.end_batch(edit self) -> Text {
-  claim if succeeds and old @store.head.last_commit != old @saved_through { Store.save returned _ }
-  claim if succeeds and old @has_unsaved_seal { Store.save returned _ }
-  claim if succeeds { @is_between_batches() }
-
-  // These repeat `Store.save`'s claims, which keeps the proof of a whole script short.
-  claim @sealed_end() >= (old self).sealed_end()
-  claim if succeeds { sealed_pages_end_by(@sealed_end()) }
-  claim before HistoryFile.save(history) {
-    history.saved_size >= (old self).sealed_end() and sealed_pages_end_by(history.saved_size)
+    if will_save { transaction.roll_back(edit @store, edit @conflicts) }
   }
 
-  claim before head_file.save(_, head) {
-    head.history_size >= (old self).sealed_end() and sealed_pages_end_by(head.history_size)
-  }
-
-  if @needs_save() { @save() }
-  replace(edit @output, "")
-}
-
-fn Session.save(edit self) {
-  @store.save()
-  @has_saved = true
-  @has_unsaved_seal = false
-  @saved_through = @store.head.last_commit
+  @save_if_due(:end_of_script)
+  @end_batch()
 }

@@ -30,8 +30,7 @@ test "a script that commits nothing saves nothing" {
   var session = Session(small_store(), false)
   session.run("begin t; put t ann clerk; abort t; begin u; put u bo cook")
   expect not session.has_lost_work
-  session.end()
-  expect session.end_batch() == "t aborted\nu rolled back: the script ended\n"
+  expect session.end() == "t aborted\nu rolled back: the script ended\n"
   expect session.has_lost_work and saved_head().generation == 1
 }
 
@@ -105,8 +104,7 @@ test "a load that's rolled back leaves no pages, even if they were saved and no 
 
   // It's aborted, has a conflict, or is left open.
   session.run(each("abort big", "put big ann cook", "put big bo cook"))
-  session.end()
-  _ = session.end_batch()
+  _ = session.end()
   totals = audit.check(store.open_to_read("db"))
   expect totals.records == 1 and totals.current.leaves == 1
 }
@@ -118,8 +116,7 @@ test "a load that's deleted again takes no stamp and leaves no pages, even if th
   expect session.end_batch() == "" and saved_head().generation == 2
   for n in 0..40 { session.run("delete big k{n}") }
   session.run("commit big")
-  session.end()
-  expect session.end_batch() == "big committed: nothing changed\n" and not session.has_lost_work
+  expect session.end() == "big committed: nothing changed\n" and not session.has_lost_work
   expect audit.check(store.open_to_read("db")).current.leaves == 1
   expect saved_head().last_commit == regions.before_time
 }

@@ -18,7 +18,7 @@ pub type Store {
   path: Path,
   folder: io.Folder,        // Every file is reached through this, so they're all of one database.
   pub readonly head: Head,  // Its generation is the last one saved. The rest is up to date.
-  saved_head: Head,
+  pub readonly saved_head: Head,
   current: CurrentFile,
   history: HistoryFile,
   changed: Map<Slot, Page> = Map(),
@@ -211,8 +211,6 @@ pub fn Store.sealed_page(self, extent: Extent) -> SealedPage {
 pub fn Store.unsaved_size(self) -> Int {
   @changed.size * @head.policy.page_size + @overflow + @history.unsaved.size
 }
-
-pub fn Store.has_unsaved_past(self) -> Bool { not @history.unsaved.is_empty() }
 
 pub fn Store.save(edit self) {
   // The head is only replaced once the pages that it leads to are durable.
