@@ -1,5 +1,5 @@
-// When a session saves. Its output is held back until the work that it reports is on disk, so many
-// commits can share one save.
+// When a session saves and prints. Its output is held back until the work that it reports is on
+// disk, so many commits can share one save.
 part of session
 
 // These bound the memory that a batch of commits takes.
@@ -44,12 +44,12 @@ pub fn Session.is_batch_full(self) -> Bool {
   @are_pages_at_limit() or @output.size >= @limits.held_output
 }
 
-pub spec fn Session.is_between_batches(self) -> Bool {
+spec fn Session.is_between_batches(self) -> Bool {
   @output.is_empty() and @store.saved_head.last_commit == @store.head.last_commit
 }
 
-// Saves the commits and seals so far, and returns the output that was waiting for that.
-pub fn Session.end_batch(edit self) -> Text {
+// Saves the commits and seals so far, and prints the output that was waiting for that.
+pub fn Session.end_batch(edit self) {
   claim if succeeds and old @store.head.last_commit != old @store.saved_head.last_commit {
     Store.save returned _
   }
@@ -72,5 +72,35 @@ pub fn Session.end_batch(edit self) -> Text {
   }
 
   @save_if_due(:end_of_batch)
-  replace(edit @output, "")
+  io.write_stdout(replace(edit @output, ""))
+}
+
+// A short listing is held like any other output. A long one is printed as it goes, so the batch has
+// to end first. Its length isn't known until it's walked, and the store can't be saved during a
+// walk, so it's begun again after that. Ending the batch for every listing would cost a save each.
+fn Session.list(edit self, request: Request) {
+  if @short_listing(request) is some(listed) { return @output.add(listed) }
+  @end_batch()
+  @stream_listing(request)
+}
+
+type TooLong {}
+
+// Gives up, and returns none, as soon as there's more output than a batch may hold.
+fn Session.short_listing(self, request: Request) -> Text? {
+  var listed = ""
+  answers.listing(@store, request, @traces, text => {
+    listed.add(text)
+    if listed.size > @limits.held_output { fail TooLong {} }
+  }) catch TooLong(_) {
+    return none
+  }
+
+  listed
+}
+
+fn Session.stream_listing(self, request: Request) {
+  proved require @is_between_batches()
+
+  io.with_stdout(add => answers.listing(@store, request, @traces, text => add(text)))
 }

@@ -12,7 +12,7 @@ import ./history_file { HistoryFile }
 import ./pages { Policy }
 import ./regions
 import ./script { Mistake }
-import ./session { BatchLimits, LongListing, Session }
+import ./session { BatchLimits, Session }
 import ./stamps { Period }
 import ./store { FolderProblem }
 import ./transactions { Transaction }
@@ -193,27 +193,17 @@ fn run_script(folder: Path, file: Path?, traces: Bool, limits: BatchLimits) -> u
     invariant sealed_pages_end_by(running.sealed_end())
 
     line_number += 1
-    var deferred: Request? = none
-    {
-      if line.statement() is some(statement) {
-        running.execute(statement, Clock.now()) catch LongListing(long) { deferred = long.request }
-      }
-    } catch Mistake(mistake) {
-      io.write_stdout(running.end_batch())
+    running.run_line(line) catch Mistake(mistake) {
       fail Mistake { message: "line {line_number}: {mistake.message}" }
     }
 
     // Whoever feeds a pipe may be waiting for an answer before they send more.
-    may_wait = input.size() is none and not input.buffered().has('\n')
-    if may_wait or running.is_batch_full() or deferred is not none {
-      io.write_stdout(running.end_batch())
-    }
-
-    if deferred is some(request) {
-      io.with_stdout(add => running.stream_listing(request, text => add(text)))
-    }
+    if may_wait(input) { running.end_batch() }
   }
 
-  io.write_stdout(running.end())
+  running.end()
   if running.has_lost_work { exit_lost_work } else { 0 }
 }
+
+// Whether the next line may have yet to be sent.
+fn may_wait(input: io.Reader) -> Bool { input.size() is none and not input.buffered().has('\n') }

@@ -2,7 +2,7 @@
 // print.
 import io
 import random
-import system { FakeDisk }
+import system { FakeDisk, FakeStdout }
 import time
 import ./answers
 import ./audit
@@ -13,10 +13,11 @@ import ./records { Record }
 import ./regions { Region }
 import ./samples { second }
 import ./script
-import ./session { BatchLimits, LongListing, Session }
+import ./session { BatchLimits, Session }
+import ./sessions { flush }
 import ./store { Store }
 
-with Fs, Disk, FileInfo, FileControl = FakeDisk.new()
+with Fs, Disk, FileInfo, FileControl = FakeDisk.new(), Stdout, Console = FakeStdout.new()
 
 // A transaction sees the first `snapshot` commits. A write of "" deletes.
 data Open { snapshot: Int, writes: Map<Text, Text> = Map(), is_rolled_back: Bool = false }
@@ -237,20 +238,14 @@ test "interleaved transactions do what the model says, over several runs" (seed:
     small = BatchLimits { unsaved_bytes: rng.below(8000), held_output: rng.below(4000) }
     limits = if rng.below(3) == 0 { small } else { BatchLimits {} }
     var session = Session(store.open_to_write("db"), true, limits), expected = List<Text>()
-    var streamed = ""
     for step in 1..=400 {
       (line, output) = model.step(edit rng, keys)
       statement = script.parse(line) else panic("a blank line")
-      session.execute(statement, clock(output)) catch LongListing(long) {
-        streamed.add(session.end_batch())
-        session.stream_listing(long.request, text => streamed.add(text))
-      }
-
+      session.execute(statement, clock(output))
       expected.extend(output)
       if step < 400 and rng.below(30) != 0 and not session.is_batch_full() { continue }
 
-      expect without_pages(streamed + session.end_batch()) == expected.join("\n")
-      streamed.clear()
+      expect without_pages(flush(edit session)) == expected.join("\n")
       expected.clear()
 
       // What was sealed is still there, byte for byte.
@@ -270,13 +265,13 @@ test "interleaved transactions do what the model says, over several runs" (seed:
 fn expect_output(edit session: Session, line: Str, output: [Text]) {
   statement = script.parse(line) else panic("a blank line")
   session.execute(statement, clock(output))
-  printed = session.end_batch()
+  printed = flush(edit session)
   expect without_pages(printed) == output.join("\n")
 
   // With room for only a few rows at a time, a listing has the same rows and counts.
   if statement is :changes(request) {
     session.execute(:changes(Request { ..request, window_bytes: 1000 }), second(1_000_000))
-    cramped = session.end_batch()
+    cramped = flush(edit session)
     expect without_pages(cramped) == output.join("\n")
     expect cramped.lines().last() == printed.lines().last()
   }
@@ -403,7 +398,7 @@ test "a database loaded from an export reads like the original throughout the pe
     session.execute(script.parse(line) else panic("a blank line"), clock(output))
   }
 
-  _ = session.end_batch()
+  _ = flush(edit session)
   (first, last) = (keys[rng.below(2)], keys[rng.below(keys.size)])
   since = rng.below(model.commits.size)
   until = since + rng.below(model.commits.size - since)
@@ -418,7 +413,7 @@ test "a database loaded from an export reads like the original throughout the pe
     if script.parse(line) is some(statement) { loaded.execute(statement, second(1_000_000)) }
   }
 
-  _ = loaded.end_batch()
+  _ = flush(edit loaded)
   for n in since..=until {
     expect_output(edit loaded, "scan at {model.stamp(n)}", scan(model.state(n + 1), first, last))
   }
@@ -435,7 +430,7 @@ fn ask(edit session: Session, query: Str) -> Text {
     session.execute(script.parse(line) else panic("a blank line"), second(1_000_000))
   }
 
-  session.end_batch()
+  flush(edit session)
 }
 
 // Where the pages in a trace begin in their files, and any further blocks that they take.
@@ -472,7 +467,7 @@ test "a query reports the pages that a new reader takes from the disk" (seed: u1
     }
   }
 
-  _ = writer.end_batch()
+  _ = flush(edit writer)
   for query in queries.last_items(20) + ["get k0", "get k1 at {model.stamp(5)}"] {
     var reader = Session(store.open_to_read("db"), true)
     earlier = Disk.read_at.calls.size
@@ -489,7 +484,7 @@ test "a query reports the pages that a new reader takes from the disk" (seed: u1
 // The pages that a query visits, as its trace names them.
 fn visited(edit session: Session, query: Str) -> List<Text> {
   session.execute(script.parse(query) else panic("a blank line"), second(1_000_000))
-  session.end_batch().lines().filter(line => line.starts_with("# visited")).map(Text)
+  flush(edit session).lines().filter(line => line.starts_with("# visited")).map(Text)
 }
 
 test "however pages were sealed, nobody who reads today's records visits one" (seed: u16) {

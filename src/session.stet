@@ -1,20 +1,18 @@
 // One run of a script: its named transactions, and what each statement does and reports.
 part batches
 
+import io
 import ./answers
 import ./changes { Request }
 import ./conflicts { Conflicts }
 import ./head_file { sealed_pages_end_by }
 import ./history_file { HistoryFile }
 import ./leaves { TransactionId }
-import ./script { Mistake, Statement }
+import ./script { Line, Mistake, Statement }
 import ./stamps { Period, StampProblem }
 import ./store { Store }
 import ./transactions { Transaction }
 import ./tree
-
-// A listing has more output than a batch may hold. None of it was kept, so it can be streamed.
-pub data LongListing { request: Request }
 
 pub type Session {
   store: Store,
@@ -43,8 +41,20 @@ pub fn Session.new(
 
 pub spec fn Session.sealed_end(self) -> Int { @store.sealed_end() }
 
-// After a Mistake or a LongListing, the commits so far can still be saved. After any other failure
-// they can't.
+// Carries out one line of the script, and ends the batch if that fills it. After a Mistake, the
+// commits so far have been saved and reported.
+pub fn Session.run_line(edit self, line: Line) {
+  {
+    if line.statement() is some(statement) { @execute(statement, Clock.now()) }
+  } catch Mistake(mistake) {
+    @end_batch()
+    fail mistake
+  }
+
+  if @is_batch_full() { @end_batch() }
+}
+
+// After a Mistake, the commits so far can still be saved. After any other failure they can't.
 pub fn Session.execute(edit self, statement: Statement, now: Moment) {
   // However long the past grows, only a query reads it.
   claim never uses Store.sealed_page except [
@@ -54,11 +64,10 @@ pub fn Session.execute(edit self, statement: Statement, now: Moment) {
     answers.listing,
   ]
 
-  // A long `seal` saves as it goes, so these repeat `Store.save`'s claims, as `end_batch` does.
+  // A long `seal` or `changes` may save, so these repeat `Store.save`'s claims, as `end_batch`
+  // does.
   claim @sealed_end() >= (old self).sealed_end()
-  claim if succeeds or fails Mistake(_) or fails LongListing(_) {
-    sealed_pages_end_by(@sealed_end())
-  }
+  claim if succeeds or fails Mistake(_) { sealed_pages_end_by(@sealed_end()) }
 
   claim before HistoryFile.save(history) {
     history.saved_size >= (old self).sealed_end() and sealed_pages_end_by(history.saved_size)
@@ -87,26 +96,9 @@ pub fn Session.execute(edit self, statement: Statement, now: Moment) {
       :rolled_back => @output.add("{name} can't read: it was rolled back\n")
     }
     :history(key) => answers.history(@store, key, @traces, text => @output.add(text))
-    :changes(request) => @output.add(@short_listing(request))
+    :changes(request) => @list(request)
     :seal => @seal()
   }
-}
-
-fn Session.short_listing(self, request: Request) -> Text {
-  var listed = ""
-  answers.listing(@store, request, @traces, text => {
-    listed.add(text)
-    if listed.size > @limits.held_output { fail LongListing { request } }
-  })
-
-  listed
-}
-
-// Call this just after `end_batch`, when there's nothing for the listing's rows to wait for.
-pub fn Session.stream_listing<E>(self, request: Request, print: fn(Str) fails E) {
-  proved require @is_between_batches()
-
-  answers.listing(@store, request, @traces, print)
 }
 
 fn not_begun(name: Str) -> Mistake { Mistake { message: "no transaction called {name} is open" } }
@@ -179,7 +171,7 @@ fn Session.seal(edit self) {
 }
 
 // Gives up the transactions that are still open, and ends the last batch.
-pub fn Session.end(edit self) -> Text {
+pub fn Session.end(edit self) {
   claim never uses Store.sealed_page
   claim @sealed_end() >= (old self).sealed_end()
 

@@ -1,12 +1,13 @@
 import io
-import system { FakeDisk }
+import system { FakeDisk, FakeStdout }
 import ./audit
 import ./head_file
 import ./pages
 import ./regions
 import ./samples { second, small_store }
+import ./sessions { flush, take_printed }
 
-with Fs, Disk, FileInfo, FileControl = FakeDisk.new()
+with Fs, Disk, FileInfo, FileControl = FakeDisk.new(), Stdout, Console = FakeStdout.new()
 
 // Runs statements that are separated by semicolons, with the clock at one second past 1970.
 fn Session.run(edit self, statements: Str) {
@@ -20,8 +21,8 @@ fn saved_head() -> head_file.Head { head_file.read(io.Folder.open_to_read("db"))
 test "a commit is saved before it's reported" {
   var session = Session(small_store(), false)
   session.run("begin t; put t ann clerk; commit t")
-  expect saved_head().root is none
-  expect session.end_batch() == "t committed at 1970-01-01T00:00:01.000Z\n"
+  expect saved_head().root is none and take_printed() == ""
+  expect flush(edit session) == "t committed at 1970-01-01T00:00:01.000Z\n"
   expect saved_head().last_commit == second(1)
   expect not session.has_lost_work
 }
@@ -30,20 +31,21 @@ test "a script that commits nothing saves nothing" {
   var session = Session(small_store(), false)
   session.run("begin t; put t ann clerk; abort t; begin u; put u bo cook")
   expect not session.has_lost_work
-  expect session.end() == "t aborted\nu rolled back: the script ended\n"
+  session.end()
+  expect take_printed() == "t aborted\nu rolled back: the script ended\n"
   expect session.has_lost_work and saved_head().generation == 1
 }
 
 test "a seal that finds nothing saves nothing, and one that finds a leaf saves it once" {
   var session = Session(small_store(), false)
   session.run("begin t; put t ann clerk; seal")
-  expect session.end_batch() == "0 leaves sealed\n" and saved_head().generation == 1
+  expect flush(edit session) == "0 leaves sealed\n" and saved_head().generation == 1
   session.run("commit t; begin t; delete t ann; commit t")
-  _ = session.end_batch()
+  _ = flush(edit session)
 
   for line in ["1 leaf sealed\n", "0 leaves sealed\n"] {
     session.run("seal")
-    expect session.end_batch() == line and session.end_batch() == ""
+    expect flush(edit session) == line and flush(edit session) == ""
     expect saved_head().generation == 3
   }
 }
@@ -52,7 +54,7 @@ test "a conflict rolls back all of a transaction, and the script goes on" {
   var session = Session(small_store(), false)
   session.run("begin a; begin b; put b bo cook; put a ann clerk; put b ann cook; put b cy cook")
   session.run("get bo in b; commit b; put a bo driver; commit a; scan")
-  expect session.end_batch().lines()[..6] == [
+  expect flush(edit session).lines()[..6] == [
     "b rolled back: another transaction wrote ann",
     "b can't read: it was rolled back",
     "b not committed: it was rolled back",
@@ -80,7 +82,7 @@ test "an open transaction that fills a batch has its pages saved without its dra
     session.run("put big k{n} unconfirmed")
     if not session.is_batch_full() { continue }
 
-    expect session.end_batch() == "" and not session.is_batch_full()
+    expect flush(edit session) == "" and not session.is_batch_full()
     saves += 1
     expect saved_head().generation == 1 + saves
     expect audit.check(store.open_to_read("db")).versions == 0
@@ -90,7 +92,7 @@ test "an open transaction that fills a batch has its pages saved without its dra
   expect saves >= 5
   (ending, records) = each(("commit big", 39), ("abort big", 0))
   session.run("{ending}; begin next; delete next k7; commit next")
-  _ = session.end_batch()
+  _ = flush(edit session)
   expect audit.check(store.open_to_read("db")).records == records
   expect not session.has_lost_work
 }
@@ -100,11 +102,11 @@ test "a load that's rolled back leaves no pages, even if they were saved and no 
   session.run("begin big")
   for n in 0..40 { session.run("put big k{n} unconfirmed") }
   session.run("begin t; put t ann clerk; commit t")
-  if each(true, false) { _ = session.end_batch() }
+  if each(true, false) { _ = flush(edit session) }
 
   // It's aborted, has a conflict, or is left open.
   session.run(each("abort big", "put big ann cook", "put big bo cook"))
-  _ = session.end()
+  session.end()
   totals = audit.check(store.open_to_read("db"))
   expect totals.records == 1 and totals.current.leaves == 1
 }
@@ -113,10 +115,11 @@ test "a load that's deleted again takes no stamp and leaves no pages, even if th
   var session = Session(small_store(), false, BatchLimits { unsaved_bytes: 4 * 128 })
   session.run("begin big")
   for n in 0..40 { session.run("put big k{n} unconfirmed") }
-  expect session.end_batch() == "" and saved_head().generation == 2
+  expect flush(edit session) == "" and saved_head().generation == 2
   for n in 0..40 { session.run("delete big k{n}") }
   session.run("commit big")
-  expect session.end() == "big committed: nothing changed\n" and not session.has_lost_work
+  session.end()
+  expect take_printed() == "big committed: nothing changed\n" and not session.has_lost_work
   expect audit.check(store.open_to_read("db")).current.leaves == 1
   expect saved_head().last_commit == regions.before_time
 }
@@ -127,7 +130,7 @@ test "output that fills a batch is let out, with no need for a save" {
   expect not session.is_batch_full()
   session.run("begin b; abort b")
   expect session.is_batch_full()
-  expect session.end_batch() == "a aborted\nb aborted\n" and not session.is_batch_full()
+  expect flush(edit session) == "a aborted\nb aborted\n" and not session.is_batch_full()
   expect saved_head().generation == 1
 }
 
@@ -135,7 +138,7 @@ test "a write reads no more pages for having been open a long time" {
   var session = Session(small_store(), false)
   session.run("begin slow")
   for n in 0..300 { session.run("begin t; put t ann v{n}; commit t") }
-  _ = session.end_batch()
+  _ = flush(edit session)
 
   earlier = Disk.read_at.calls.size
   session.run("put slow bo cook")
@@ -147,7 +150,7 @@ test "commits to a sparse leaf read a neighbor once, and never a large one" {
   var session = Session(store.open_to_write("db"), false)
   session.run("begin t; put t a {"x".repeat(4020)}; put t b clerk")
   session.run("put t c {"x".repeat(100_000)}; commit t")
-  _ = session.end_batch()
+  _ = flush(edit session)
 
   earlier = Disk.read_at.calls.size
   for n in 0..20 { session.run("begin t; put t b v{n}; commit t") }
@@ -166,6 +169,6 @@ test "pages that an earlier program never merged are merged where they're writte
 
   var session = Session(take db, false)
   session.run("begin t; {each("put t k7 clerk; commit t", "delete t k7; commit t at 1970-01-01")}")
-  _ = session.end_batch()
+  _ = flush(edit session)
   expect audit.check(store.open_to_read("db")).current.leaves == 1
 }

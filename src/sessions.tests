@@ -1,0 +1,16 @@
+// Helpers for the tests that drive a Session, with no main around it.
+import system { FakeStdout }
+import ./session { Session }
+
+with Stdout, Console = FakeStdout.new()
+
+// Returns what has been printed since the last call.
+pub fn take_printed() -> Text {
+  replace(edit Stdout.out, []).into_text() else panic("the output isn't UTF-8")
+}
+
+// Ends the batch, and returns what has been printed since the last call.
+pub fn flush(edit session: Session) -> Text {
+  session.end_batch()
+  take_printed()
+}
