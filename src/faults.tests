@@ -2,10 +2,12 @@
 // other commands at the same time.
 import sim
 import server/scenarios {
-  becomes_true, check_all_or_nothing, check_concurrent, power_loss, read_file_bytes, run_command,
-  start_command, write_file,
+  becomes_true, check_all_or_nothing, check_concurrent, power_loss, run_command, start_command,
+  write_file,
 }
+import ./commands { appoint, file_bytes, printed, propose, saves_so_far, sealed_bytes }
 import ./main
+import ./session { BatchLimits }
 
 const staff = ["ann", "bo", "cy", "di", "ed", "flo"]
 
@@ -40,8 +42,6 @@ fn with_staff(scene: fn()) {
     scene()
   })
 }
-
-fn sealed_bytes() -> List<u8> { read_file_bytes("db/history") else panic("no history file") }
 
 test "whatever fails, a transaction is saved whole or not at all" with scenarios {
   with_staff(() => {
@@ -96,6 +96,46 @@ test "whatever fails, reported commits and sealed pages last, and work goes on" 
     expect rows("scan db") == all_at(7)
     expect run_command("check db").exit_code == 0
     expect sealed_bytes().starts_with(sealed) and not sealed_bytes().contains("never committed")
+  })
+}
+
+fn appointed(name: Str) -> Text {
+  List.filled_by(6, n => "k{n}\tthe {name} post\n").join("") + "#"
+}
+
+test "whatever fails, a transaction that fills batches is saved whole or not at all"
+    with scenarios {
+  past = appoint("old", "at 1980-01-01") + appoint("mid")
+  commits = each(true, false)
+  large = if commits { appoint("new") } else { propose("new") }
+  limits = BatchLimits { unsaved_bytes: 3 * 192 }
+  scenarios.run(() => main.main_with(limits), autostart: false, files: [("large", large)], () => {
+    expect run_command("init db --page-size 192 --superseded 10").exit_code == 0
+    expect run_command("run db", input: past).exit_code == 0
+    sealed = sealed_bytes()
+    saves = saves_so_far()
+
+    outcome = simulate(() => run_command("run db large"))
+
+    // With nothing committed, only full batches can have made these saves.
+    if outcome.exit_code == 1 {
+      expect saves_so_far() >= saves + 2 and sealed_bytes().size > sealed.size
+    }
+
+    expect run_command("run db", input: "begin t\nput t a clerk\ncommit t\n").exit_code == 0
+    power_loss()
+    today = run_command("scan db --from k").stdout
+    is_saved = today.starts_with(appointed("new"))
+    expect is_saved or today.starts_with(appointed("mid"))
+    if outcome.stdout.contains("new committed") { expect is_saved }
+    if not commits {
+      expect not is_saved
+      expect not (file_bytes("db/current") + sealed_bytes()).contains("new post")
+    }
+
+    expect run_command("scan db --at 1980-01-01").stdout.starts_with(appointed("old"))
+    expect run_command("check db").exit_code == 0
+    expect sealed_bytes().starts_with(sealed)
   })
 }
 
@@ -164,6 +204,36 @@ test "the quiet pages have several leaves to seal" with scenarios {
 test "whatever fails, a seal within one batch is saved whole or not at all" with scenarios {
   with_quiet_pages(() => {
     check_all_or_nothing("run db seal", reads: ["scan db", "changes db", "check db"])
+  })
+}
+
+const reads_of_posts: List<Text> = ["scan db", "scan db --at 1980-01-01", "changes db", "export db"]
+
+fn rows_of_posts() -> List<Text> {
+  lines = reads_of_posts.flat_map(command => run_command(command).stdout.lines().map(Text))
+  lines.filter(line => not line.contains("visited"))
+}
+
+test "whatever fails, a seal that fills batches changes no row, and can be finished"
+    with scenarios {
+  past = appoint("old", "at 1980-01-01") + appoint("mid")
+  limits = BatchLimits { unsaved_bytes: 3 * 192 }
+  files: [(Str, [u8])] = [("seal", "begin t\nput t k0 new\nseal\nabort t\n")]
+  scenarios.run(() => main.main_with(limits), autostart: false, files: files, () => {
+    expect run_command("init db --page-size 192 --superseded 30").exit_code == 0
+    expect run_command("run db", input: past).exit_code == 0
+    (rows, sealed, saves) = (rows_of_posts(), sealed_bytes(), saves_so_far())
+
+    outcome = simulate(() => run_command("run db seal"))
+    power_loss()
+    expect run_command("check db").exit_code == 0 and rows_of_posts() == rows
+
+    again = run_command("run db", input: "seal\n")
+    expect again.exit_code == 0 and saves_so_far() >= saves + 2
+    if outcome.stdout.contains("sealed") { expect again == printed(["0 leaves sealed"]) }
+    expect run_command("check db").exit_code == 0 and rows_of_posts() == rows
+    expect sealed_bytes().starts_with(sealed)
+    expect not sealed_bytes().contains("new")
   })
 }
 
@@ -246,7 +316,7 @@ test "a damaged byte is reported, and never changes an answer" (position: u16) w
     ]
     sound = commands.map(command => run_command(command))
     file = each("db/head", "db/current", "db/history")
-    var contents = read_file_bytes(file) else panic("no such file")
+    var contents = file_bytes(file)
     contents[position % contents.size] ^= 0x10
     write_file(file, contents)
 

@@ -126,7 +126,8 @@ const exit_files: u8 = 3
 
 fn main() -> u8 { main_with(BatchLimits {}) }
 
-fn main_with(limits: BatchLimits) -> u8 {
+// Tests call this with batches that are quick to fill.
+pub fn main_with(limits: BatchLimits) -> u8 {
   options = cli.read<Decades>("decades") catch e { return cli.report(e) }
   run(options.command, options.trace, limits) catch e {
     match e {

@@ -1,8 +1,6 @@
 // These tests run the real main on a simulated machine.
-import bytes
-import server/scenarios {
-  CommandResult, becomes_true, power_loss, read_file_bytes, run_command, start_command,
-}
+import server/scenarios { CommandResult, run_command }
+import ./commands { one_page, printed, refused, saves_so_far, with_database, with_loaded }
 
 const careers = """
   begin hire
@@ -18,28 +16,18 @@ const careers = """
 
   """
 
-// Runs a test's commands on a machine that has a database of those careers.
-fn with_careers(scene: fn()) {
-  scenarios.run(main, autostart: false, files: [("careers", careers)], () => {
-    expect run_command("init db") == CommandResult {}
+test "a script in a file is run, and reports its commits" with scenarios {
+  with_database("", () => {
+    scenarios.write_file("careers", careers)
     expect run_command("run db careers") == printed([
       "hire committed at 1979-04-02T00:00:00.000Z",
       "promote committed at 1994-03-01T00:00:00.000Z",
     ])
-    scene()
   })
 }
 
-fn printed(lines: [Str]) -> CommandResult { CommandResult { stdout: lines.join("\n") + "\n" } }
-
-fn refused(exit_code: Int, message: Str) -> CommandResult {
-  CommandResult { exit_code, stderr: "decades: {message}\n" }
-}
-
-const one_page = "1 page visited: 1 current, 0 sealed"
-
 test "records are read as they stood on a date" with scenarios {
-  with_careers(() => {
+  with_loaded(careers, () => {
     expect run_command("scan db")
       == printed(["ann\tmanager", "cy\tdriver", "# 2 records; {one_page}"])
     expect run_command("scan db --at 1994-02-28")
@@ -58,7 +46,7 @@ test "records are read as they stood on a date" with scenarios {
 }
 
 test "check counts what the pages hold" with scenarios {
-  with_careers(() => {
+  with_loaded(careers, () => {
     expect run_command("check db") == printed([
       "records: 2",
       "versions: 5",
@@ -71,7 +59,7 @@ test "check counts what the pages hold" with scenarios {
 }
 
 test "a mistake ends a script, and keeps the commits before it" with scenarios {
-  with_careers(() => {
+  with_loaded(careers, () => {
     input = "begin a\nput a di nurse\ncommit a at 2001-01-01\n"
       + "begin b\nput b ed baker\ncommit b at 2000-01-01\nbegin c\nput c flo vet\ncommit c\n"
     expect run_command("run db", input: input) == CommandResult {
@@ -84,7 +72,7 @@ test "a mistake ends a script, and keeps the commits before it" with scenarios {
 }
 
 test "each failure has its exit code" with scenarios {
-  with_careers(() => {
+  with_loaded(careers, () => {
     expect run_command("run db", input: "begin a\n")
       == CommandResult { exit_code: 1, stdout: "a rolled back: the script ended\n" }
     expect run_command("run db", input: "begin a\ncommit a at 2999-01-01\n")
@@ -97,102 +85,6 @@ test "each failure has its exit code" with scenarios {
     scenarios.write_file("db/current", "")
     expect run_command("scan db")
       == refused(3, "the database is damaged: current page 0 can't be read")
-  })
-}
-
-test "a script in a pipe is answered as it goes, and others read meanwhile" with scenarios {
-  with_careers(() => {
-    writer = start_command("run db")
-    writer.type_text("begin a\nput a ann director\nget ann in a\n")
-    expect becomes_true(1s, () => writer.stdout().contains("ann\tdirector"))
-    expect run_command("get db ann").stdout.starts_with("ann\tmanager")
-
-    writer.type_text("commit a\n")
-    expect becomes_true(1s, () => writer.stdout().contains("a committed at 2027-"))
-    expect run_command("get db ann").stdout.starts_with("ann\tdirector")
-    writer.close_input()
-    expect writer.wait_for_exit(1s) == 0
-  })
-}
-
-// Gives each of six people the same post.
-fn appoint(name: Str) -> Text {
-  "begin {name}\n" + List.filled_by(6, n => "put {name} k{n} the {name} post\n").join("")
-}
-
-fn appointed(name: Str) -> Text {
-  List.filled_by(6, n => "k{n}\tthe {name} post\n").join("") + "#"
-}
-
-fn file_bytes(name: Str) -> List<u8> { read_file_bytes(name) else panic("no such file") }
-
-fn saves_so_far() -> Int {
-  (bytes.try_decode<head_file.Head>(file_bytes("db/head")[4..]) else panic("no head")).generation
-}
-
-test "whatever fails, a transaction that fills batches is saved whole or not at all"
-    with scenarios {
-  past = appoint("old") + "commit old at 1980-01-01\n" + appoint("mid") + "commit mid\n"
-  commits = each(true, false)
-  large = appoint("new") + if commits { "commit new\n" } else { "" }
-  limits = BatchLimits { unsaved_bytes: 3 * 192 }
-  scenarios.run(() => main_with(limits), autostart: false, files: [("large", large)], () => {
-    expect run_command("init db --page-size 192 --superseded 10").exit_code == 0
-    expect run_command("run db", input: past).exit_code == 0
-    sealed = file_bytes("db/history")
-    saves = saves_so_far()
-
-    outcome = simulate(() => run_command("run db large"))
-
-    // With nothing committed, only full batches can have made these saves.
-    if outcome.exit_code == 1 {
-      expect saves_so_far() >= saves + 2 and file_bytes("db/history").size > sealed.size
-    }
-
-    expect run_command("run db", input: "begin t\nput t a clerk\ncommit t\n").exit_code == 0
-    power_loss()
-    today = run_command("scan db --from k").stdout
-    is_saved = today.starts_with(appointed("new"))
-    expect is_saved or today.starts_with(appointed("mid"))
-    if outcome.stdout.contains("new committed") { expect is_saved }
-    if not commits {
-      expect not is_saved
-      expect not (file_bytes("db/current") + file_bytes("db/history")).contains("new post")
-    }
-
-    expect run_command("scan db --at 1980-01-01").stdout.starts_with(appointed("old"))
-    expect run_command("check db").exit_code == 0
-    expect file_bytes("db/history").starts_with(sealed)
-  })
-}
-
-const reads_of_posts: List<Text> = ["scan db", "scan db --at 1980-01-01", "changes db", "export db"]
-
-fn rows_of_posts() -> List<Text> {
-  lines = reads_of_posts.flat_map(command => run_command(command).stdout.lines().map(Text))
-  lines.filter(line => not line.contains("visited"))
-}
-
-test "whatever fails, a seal that fills batches changes no row, and can be finished"
-    with scenarios {
-  past = appoint("old") + "commit old at 1980-01-01\n" + appoint("mid") + "commit mid\n"
-  limits = BatchLimits { unsaved_bytes: 3 * 192 }
-  files: [(Str, [u8])] = [("seal", "begin t\nput t k0 new\nseal\nabort t\n")]
-  scenarios.run(() => main_with(limits), autostart: false, files: files, () => {
-    expect run_command("init db --page-size 192 --superseded 30").exit_code == 0
-    expect run_command("run db", input: past).exit_code == 0
-    (rows, sealed, saves) = (rows_of_posts(), file_bytes("db/history"), saves_so_far())
-
-    outcome = simulate(() => run_command("run db seal"))
-    power_loss()
-    expect run_command("check db").exit_code == 0 and rows_of_posts() == rows
-
-    again = run_command("run db", input: "seal\n")
-    expect again.exit_code == 0 and saves_so_far() >= saves + 2
-    if outcome.stdout.contains("sealed") { expect again == printed(["0 leaves sealed"]) }
-    expect run_command("check db").exit_code == 0 and rows_of_posts() == rows
-    expect file_bytes("db/history").starts_with(sealed)
-    expect not file_bytes("db/history").contains("new")
   })
 }
 
@@ -245,8 +137,7 @@ test "a database of one page stays one page when its last record is deleted" wit
     + "begin t\nput t emp/1 manager\ncommit t at 1991-01-01\n"
   leave = "begin r\nbegin t\ndelete t emp/1\ncommit t at 1992-01-01\n"
     + "scan\nscan at 1990-06-30\nget emp/1 in r\nabort r"
-  scenarios.run(main, autostart: false, () => {
-    expect run_command("init db") == CommandResult {}
+  with_database("", () => {
     expect run_command("run db", input: past).exit_code == 0
     expect run_command("run db", input: leave) == printed([
       "t committed at 1992-01-01T00:00:00.000Z",
@@ -281,8 +172,7 @@ test "wherever a script is cut off, just the commits whose lines ended are made"
 }
 
 test "a commit that changes nothing takes no stamp, unless it's dated" with scenarios {
-  scenarios.run(main, autostart: false, () => {
-    expect run_command("init db") == CommandResult {}
+  with_database("", () => {
     read = "begin t\nput t emp/1 clerk\ncommit t at 1990-01-01\nbegin r\nget emp/1 in r\ncommit r\n"
     expect run_command(
       "run db",
@@ -337,8 +227,7 @@ fn hire_first_staff() -> CommandResult {
 }
 
 test "an office is split, has a conflict, is merged again, and keeps its past" with scenarios {
-  scenarios.run(main, autostart: false, () => {
-    expect run_command("init db --page-size 256") == CommandResult {}
+  with_database("--page-size 256", () => {
     expect hire_first_staff() == printed([
       "t committed at 1990-01-01T08:30:00.000Z",
       "Zoe\tclerk\nann\tnurse\nbo\tcook\ncy\tdriver\ndi\tvet\ned\tbaker\némile\tporter",

@@ -3,15 +3,10 @@
 import io
 import sim
 import server/scenarios { becomes_true, main_host, run_command, start_command }
+import ./commands { appoint }
 import ./main
 
 const file_names: [Str] = ["head", "current", "history"]
-
-// A transaction that gives six people the same post. A few of these seal some pages.
-fn appoint(post: Str) -> Text {
-  puts = List.filled_by(6, n => "put {post} k{n} the {post} post\n").join("")
-  "begin {post}\n{puts}commit {post}\n"
-}
 
 type Meddling =
   | move_folder

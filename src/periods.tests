@@ -1,6 +1,6 @@
 // Runs the real main on a tax year, to list and export what changed in it.
 import server/scenarios { CommandResult, run_command }
-import ./main
+import ./commands { one_page, printed, refused, with_database, with_loaded }
 
 const careers = """
   begin t
@@ -32,20 +32,8 @@ const careers = """
 
   """
 
-fn with_careers(scene: fn()) {
-  scenarios.run(main.main, autostart: false, () => {
-    expect run_command("init db") == CommandResult {}
-    expect run_command("run db", input: careers).exit_code == 0
-    scene()
-  })
-}
-
-fn printed(lines: [Str]) -> CommandResult { CommandResult { stdout: lines.join("\n") + "\n" } }
-
-const one_page = "1 page visited: 1 current, 0 sealed"
-
 test "a year's changes include someone who came and left within it" with scenarios {
-  with_careers(() => {
+  with_loaded(careers, () => {
     expect run_command("run db", input: "changes since 1990-04-06 until 1991-04-05\n") == printed([
       "1990-11-30T00:00:00.000Z\temp/1\tchanged\tAda, senior clerk",
       "1990-04-06T00:00:00.000001Z\temp/2\tdeleted\tBram, driver",
@@ -59,7 +47,7 @@ test "a year's changes include someone who came and left within it" with scenari
 }
 
 test "opening records come by their own stamps, and don't change the totals" with scenarios {
-  with_careers(() => {
+  with_loaded(careers, () => {
     command = "changes db --since 1990-04-06 --until 1991-04-05 --opening --by-time"
     expect run_command(command) == printed([
       "1988-09-01T00:00:00.000Z\temp/2\theld\tBram, driver",
@@ -76,7 +64,7 @@ test "opening records come by their own stamps, and don't change the totals" wit
 }
 
 test "nothing is held before a period with no start" with scenarios {
-  with_careers(() => {
+  with_loaded(careers, () => {
     expect run_command("changes db --to emp/1 --opening --trace") == printed([
       "1988-09-01T00:00:00.000Z\temp/0\tadded\tZed, porter",
       "1990-04-05T23:59:59.999999Z\temp/0\tdeleted\tZed, porter",
@@ -92,7 +80,7 @@ test "nothing is held before a period with no start" with scenarios {
 }
 
 test "a script lists a transaction's versions only once it has committed" with scenarios {
-  with_careers(() => {
+  with_loaded(careers, () => {
     query = "changes from emp/2 since 1992-01-01 opening\n"
     input = "begin a\nput a emp/4 Dov, cook\ndelete a emp/2\n{query}commit a at 1992-01-01\n{query}"
     expect run_command("run db", input: input) == printed([
@@ -110,7 +98,7 @@ test "a script lists a transaction's versions only once it has committed" with s
 }
 
 test "a period can be one microsecond" with scenarios {
-  with_careers(() => {
+  with_loaded(careers, () => {
     instant = "1990-04-06T00:00:00.000001Z"
     expect run_command("run db", input: "changes since {instant} until {instant}\n") == printed([
       "{instant}\temp/2\tdeleted\tBram, driver",
@@ -121,7 +109,7 @@ test "a period can be one microsecond" with scenarios {
 }
 
 test "a listing with no rows still has its totals" with scenarios {
-  with_careers(() => {
+  with_loaded(careers, () => {
     zeros = "# 0 at start; 0 added, 0 changed, 0 deleted; 0 at end"
     nothing = printed([zeros, "# 0 versions; {one_page}"])
     expect run_command("run db", input: "changes until 1970-01-01 opening by-time\n") == nothing
@@ -134,9 +122,9 @@ test "a listing with no rows still has its totals" with scenarios {
 }
 
 test "a period that ends before it begins is a mistake" with scenarios {
-  with_careers(() => {
+  with_loaded(careers, () => {
     expect run_command("{each("changes", "export")} db --since 1991-04-06 --until 1991-04-05")
-      == CommandResult { exit_code: 2, stderr: "decades: the period ends before it begins\n" }
+      == refused(2, "the period ends before it begins")
 
     input = "begin t\ndelete t emp/4\ncommit t at 1993-01-01\n"
       + "changes since 1993-01-02 until 1993-01-01\nscan\n"
@@ -149,7 +137,7 @@ test "a period that ends before it begins is a mistake" with scenarios {
 }
 
 test "an export has a transaction for each stamp, from the opening records on" with scenarios {
-  with_careers(() => {
+  with_loaded(careers, () => {
     expect run_command("export db --from emp/1 --since 1990-04-06 --until 1990-12-31") == printed([
       "begin t\nput t emp/2 Bram, driver\ncommit t at 1988-09-01T00:00:00.000Z",
       "begin t\nput t emp/1 Ada, senior clerk\ncommit t at 1990-04-05T23:59:59.999999Z",
@@ -167,8 +155,7 @@ test "odd keys, values and stamps are loaded from an export as they were" with s
   input = "begin a\nput a # # at\t x\ry\u{b}\nput a \u{feff}é\u{0} \u{a0}\n"
     + "commit a at 0000-01-01\n"
     + "begin a\ndelete a #\nput a commit t\ncommit a at 1969-12-31T23:59:59.999999Z\n"
-  scenarios.run(main.main, autostart: false, () => {
-    expect run_command("init db") == CommandResult {}
+  with_database("", () => {
     expect run_command("run db", input: input).exit_code == 0
     expect run_command("init new") == CommandResult {}
     expect run_command("run new", input: run_command("export db").stdout).exit_code == 0
@@ -177,7 +164,7 @@ test "odd keys, values and stamps are loaded from an export as they were" with s
 }
 
 test "wherever an export is cut off, it loads only whole transactions" with scenarios {
-  with_careers(() => {
+  with_loaded(careers, () => {
     whole = run_command("export db --to emp/1 --until 1990-04-05").stdout
     size = each(0..=220)
     expect whole.first_bytes(220).contains("\n#")  // So no cut that matters is left out.

@@ -1,28 +1,6 @@
 // Runs the real main on scripts that seal the past.
 import server/scenarios { CommandResult, becomes_true, power_loss, run_command, start_command }
-import ./main
-
-fn with_database(options: Str, scene: fn()) {
-  scenarios.run(main.main, autostart: false, () => {
-    expect run_command("init db {options}") == CommandResult {}
-    scene()
-  })
-}
-
-// Runs statements that are separated by semicolons.
-fn run(statements: Str) -> CommandResult {
-  run_command("run db", input: statements.replace(";", "\n") + "\n")
-}
-
-fn printed(lines: [Str]) -> CommandResult { CommandResult { stdout: lines.join("\n") + "\n" } }
-
-fn grade(n: Int, date: Str) -> Text {
-  "begin t; put t emp/1 Ada, clerk, grade {n}; commit t at {date}"
-}
-
-fn three_grades() -> Text {
-  "{grade(1, "1990-01-01")}; {grade(2, "1990-02-01")}; {grade(3, "1990-03-01")}"
-}
+import ./commands { grade, printed, run, sealed_bytes, three_grades, with_database }
 
 fn sealed_pages() -> Text {
   outcome = run_command("check db")
@@ -131,7 +109,7 @@ test "open transactions keep their writes, snapshots and conflicts over a seal" 
       exit_code: 1,
     }
 
-    expect not (scenarios.read_file_bytes("db/history") else []).contains("unconfirmed")
+    expect not sealed_bytes().contains("unconfirmed")
   })
 }
 
@@ -156,27 +134,5 @@ test "a seal is kept if a mistake follows it, and needs no newline" with scenari
     outcome = run_command("run db", input: input)
     expect (outcome.stdout, outcome.exit_code) == ("1 leaf sealed\n", exit_code)
     expect sealed_pages() == "1 leaf and 0 indexes"
-  })
-}
-
-test "a transaction reads today's records from current pages, until another takes a stamp"
-    with scenarios {
-  with_database("", () => {
-    expect run("{three_grades()}; seal").exit_code == 0
-    ada = "emp/1\tAda, clerk, grade 3"
-    today = "2 pages visited: 2 current, 0 sealed"
-    expect run("begin q; scan in q; get emp/1 in q; scan; commit q")
-      == printed(List.filled(3, "{ada}\n# 1 record; {today}") + ["q committed: nothing changed"])
-
-    writes = "begin q; put q emp/2 Bram; begin r; commit r; scan in q; delete q emp/1; scan in q"
-    hire = "begin t; put t emp/3 Cleo; commit t at 1991-01-01"
-    expect run("{writes}; {hire}; get emp/3 in q; abort q") == printed([
-      "r committed: nothing changed",
-      "{ada}\nemp/2\tBram\n# 2 records; {today}",
-      "emp/2\tBram\n# 1 record; {today}",
-      "t committed at 1991-01-01T00:00:00.000Z",
-      "# 0 records; 3 pages visited: 2 current, 1 sealed",
-      "q aborted",
-    ])
   })
 }
