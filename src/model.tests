@@ -14,7 +14,7 @@ import ./regions { Region }
 import ./samples { second }
 import ./script
 import ./session { BatchLimits, Session }
-import ./sessions { flush }
+import ./sessions { execute, flush }
 import ./store { Store }
 
 with Fs, Disk, FileInfo, FileControl = FakeDisk.new(), Stdout, Console = FakeStdout.new()
@@ -78,10 +78,12 @@ fn Model.commit(edit self, name: Str, is_dated: Bool = true) -> List<Text> {
   ["{name} committed at {@stamp(@commits.size - 1)}"]
 }
 
-// The time at which to run a statement that should print this. It's long after any date that's yet
-// to be committed, unless the statement takes a stamp.
+// This is long after any date that's yet to be committed.
+const much_later = second(1_000_000)
+
+// The time at which to run a statement that should print this.
 fn clock(output: [Text]) -> Moment {
-  stamp = output.first()?.cut_text(" committed at ").1 else return second(1_000_000)
+  stamp = output.first()?.cut_text(" committed at ").1 else return much_later
   time.parse(stamp) else panic("not a stamp")
 }
 
@@ -240,8 +242,7 @@ test "interleaved transactions do what the model says, over several runs" (seed:
     var session = Session(store.open_to_write("db"), true, limits), expected = List<Text>()
     for step in 1..=400 {
       (line, output) = model.step(edit rng, keys)
-      statement = script.parse(line) else panic("a blank line")
-      session.execute(statement, clock(output))
+      execute(edit session, line, clock(output))
       expected.extend(output)
       if step < 400 and rng.below(30) != 0 and not session.is_batch_full() { continue }
 
@@ -263,14 +264,13 @@ test "interleaved transactions do what the model says, over several runs" (seed:
 
 // Takes a statement on the engine, which has to print what the model did.
 fn expect_output(edit session: Session, line: Str, output: [Text]) {
-  statement = script.parse(line) else panic("a blank line")
-  session.execute(statement, clock(output))
+  execute(edit session, line, clock(output))
   printed = flush(edit session)
   expect without_pages(printed) == output.join("\n")
 
   // With room for only a few rows at a time, a listing has the same rows and counts.
-  if statement is :changes(request) {
-    session.execute(:changes(Request { ..request, window_bytes: 1000 }), second(1_000_000))
+  if script.parse(line) is some(:changes(request)) {
+    session.execute(:changes(Request { ..request, window_bytes: 1000 }), much_later)
     cramped = flush(edit session)
     expect without_pages(cramped) == output.join("\n")
     expect cramped.lines().last() == printed.lines().last()
@@ -395,7 +395,7 @@ test "a database loaded from an export reads like the original throughout the pe
   var session = Session(store.open_to_write("db"), true)
   for _ in 0..500 {
     (line, output) = model.step(edit rng, keys)
-    session.execute(script.parse(line) else panic("a blank line"), clock(output))
+    execute(edit session, line, clock(output))
   }
 
   _ = flush(edit session)
@@ -409,10 +409,7 @@ test "a database loaded from an export reads like the original throughout the pe
 
   store.create("new", draw_policy(edit rng))
   var loaded = Session(store.open_to_write("new"), true)
-  for line in exported.lines() {
-    if script.parse(line) is some(statement) { loaded.execute(statement, second(1_000_000)) }
-  }
-
+  for line in exported.lines() { execute(edit loaded, line, much_later) }
   _ = flush(edit loaded)
   for n in since..=until {
     expect_output(edit loaded, "scan at {model.stamp(n)}", scan(model.state(n + 1), first, last))
@@ -426,9 +423,7 @@ test "a database loaded from an export reads like the original throughout the pe
 fn ask(edit session: Session, query: Str) -> Text {
   (start, name) = query.cut_text(" in ")
   lines: List<Text> = if name is none { [query] } else { ["begin q", "{start} in q", "abort q"] }
-  for line in lines {
-    session.execute(script.parse(line) else panic("a blank line"), second(1_000_000))
-  }
+  for line in lines { execute(edit session, line, much_later) }
 
   flush(edit session)
 }
@@ -463,7 +458,7 @@ test "a query reports the pages that a new reader takes from the disk" (seed: u1
     if ["scan", "history", "changes"].any(verb => line.starts_with(verb)) {
       queries.push(line)
     } else {
-      writer.execute(script.parse(line) else panic("a blank line"), clock(output))
+      execute(edit writer, line, clock(output))
     }
   }
 
@@ -483,7 +478,7 @@ test "a query reports the pages that a new reader takes from the disk" (seed: u1
 
 // The pages that a query visits, as its trace names them.
 fn visited(edit session: Session, query: Str) -> List<Text> {
-  session.execute(script.parse(query) else panic("a blank line"), second(1_000_000))
+  execute(edit session, query, much_later)
   flush(edit session).lines().filter(line => line.starts_with("# visited")).map(Text)
 }
 

@@ -5,15 +5,13 @@ import ./head_file
 import ./pages
 import ./regions
 import ./samples { second, small_store }
-import ./sessions { flush, take_printed }
+import ./sessions { execute, flush, take_printed }
 
 with Fs, Disk, FileInfo, FileControl = FakeDisk.new(), Stdout, Console = FakeStdout.new()
 
 // Runs statements that are separated by semicolons, with the clock at one second past 1970.
 fn Session.run(edit self, statements: Str) {
-  for line in statements.split(';') {
-    @execute(script.parse(line) else panic("a blank statement"), second(1))
-  }
+  for line in statements.split(';') { execute(edit self, line, second(1)) }
 }
 
 fn saved_head() -> head_file.Head { head_file.read(io.Folder.open_to_read("db")) }

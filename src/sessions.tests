@@ -1,8 +1,14 @@
 // Helpers for the tests that drive a Session, with no main around it.
 import system { FakeStdout }
+import ./script
 import ./session { Session }
 
 with Stdout, Console = FakeStdout.new()
+
+// Parses a line, and carries it out with the clock at `now`. The batch goes on, even if it's full.
+pub fn execute(edit session: Session, line: Str, now: Moment) {
+  if script.parse(line) is some(statement) { session.execute(statement, now) }
+}
 
 // Returns what has been printed since the last call.
 pub fn take_printed() -> Text {
