@@ -1,15 +1,11 @@
 #!/usr/bin/env python3
 """Fills a batch of the real size with one open transaction, and kills the program after that save."""
-import os
 import subprocess
 
-PROGRAM = os.environ["PROGRAM"]
+from common import PROGRAM, load, puts, run, transaction, write_script
+
 STAFF = [f"emp/{n:05}" for n in range(24_000)]
 EARLY_STAFF = STAFF[::4]
-
-
-def run(*arguments):
-    return subprocess.run([PROGRAM, *arguments], check=True, stdout=subprocess.PIPE, text=True).stdout
 
 
 def contents(path):
@@ -17,23 +13,13 @@ def contents(path):
         return file.read()
 
 
-def puts(name, keys, value):
-    return f"begin {name}\n" + "".join(f"put {name} {key} {value}\n" for key in keys)
-
-
-with open("past", "w") as script:
-    for post in ["junior clerk", "senior clerk"]:
-        script.write(puts("t", EARLY_STAFF, f"{post} in the pension office") + "commit t\n")
+POSTS = ["junior clerk in the pension office", "senior clerk in the pension office"]
+load((transaction(puts(EARLY_STAFF, post)) for post in POSTS), "--superseded", "10")
+before, sealed = run("scan", "db").splitlines()[:-1], contents("db/history")
 
 # The scan's rows are held until the first batch is full. They're more than a pipe takes, so the
 # program then stalls, just after that save and with the transaction still open.
-with open("large", "w") as script:
-    script.write("scan\n" + puts("large", STAFF, "unconfirmed " * 250) + "commit large\n")
-
-run("init", "db", "--superseded", "10")
-run("run", "db", "past")
-before, sealed = run("scan", "db").splitlines()[:-1], contents("db/history")
-
+write_script("large", ["scan\n", transaction(puts(STAFF, "unconfirmed " * 250))])
 writer = subprocess.Popen([PROGRAM, "run", "db", "large"], stdout=subprocess.PIPE, pipesize=4096)
 writer.stdout.readline()
 writer.kill()
@@ -47,6 +33,6 @@ assert run("scan", "db").splitlines()[:-1] == before
 assert run("check", "db").startswith("records: 6000\nversions: 12000\n")
 
 # Left alone, the same transaction commits the drafts from both sides of that save.
-assert "large committed" in run("run", "db", "large")
+assert "t committed" in run("run", "db", "large")
 assert run("check", "db").startswith("records: 24000\nversions: 36000\n")
 assert contents("db/history").startswith(history)

@@ -5,14 +5,14 @@ Every answer is compared with a plain log. To try another size, pass the numbers
 changes a day.
 """
 import datetime
-import os
 import random
 import re
 import subprocess
 import sys
 import time
 
-PROGRAM = os.environ["PROGRAM"]
+from common import PROGRAM, measure, run, write_script
+
 STAFF, CHANGES_A_DAY = map(int, sys.argv[1:]) if sys.argv[1:] else (10_000, 20)
 FIRST_DAY = datetime.date(1980, 1, 1)
 DATES = [str(FIRST_DAY + datetime.timedelta(days)) for days in range(14_610)]
@@ -33,17 +33,12 @@ def made_up_day():
 DAYS = [made_up_day() for _ in DATES]
 
 
-def write_script(first, end):
-    with open("script", "w") as script:
-        for date, changes in zip(DATES[first:end], DAYS[first:end]):
-            script.write("begin day\n")
-            for key, value in changes.items():
-                script.write(f"put day {key} {value}\n" if value else f"delete day {key}\n")
-            script.write(f"commit day at {date}\n")
-
-
-def run(*arguments):
-    return subprocess.run([PROGRAM, *arguments], check=True, stdout=subprocess.PIPE, text=True).stdout
+def statements(first, end):
+    for date, changes in zip(DATES[first:end], DAYS[first:end]):
+        yield "begin day\n"
+        for key, value in changes.items():
+            yield f"put day {key} {value}\n" if value else f"delete day {key}\n"
+        yield f"commit day at {date}\n"
 
 
 def query(*arguments):
@@ -74,7 +69,7 @@ def load_with_kills():
     """Returns how many days were saved. A pipe makes the program save often."""
     saved, state, sealed = 0, {}, b""
     for _ in range(12):
-        write_script(saved, saved + 1000)
+        write_script("script", statements(saved, saved + 1000))
         feeder = subprocess.Popen(["cat", "script"], stdout=subprocess.PIPE)
         writer = subprocess.Popen([PROGRAM, "run", "db"], stdin=feeder.stdout, stdout=subprocess.PIPE)
         feeder.stdout.close()
@@ -99,10 +94,8 @@ def load_with_kills():
 
 
 run("init", "db")
-write_script(load_with_kills(), len(DAYS))
-started = time.monotonic()
-run("run", "db", "script")
-print(f"the rest was loaded in {time.monotonic() - started:.1f} s")
+write_script("script", statements(load_with_kills(), len(DAYS)))
+measure("run", "db", "script")
 totals = run("check", "db")
 print(totals)
 levels = int(re.search(r"levels: (\d+)", totals).group(1))

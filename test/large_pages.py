@@ -1,31 +1,21 @@
 #!/usr/bin/env python3
 """Writes with each size of page, and holds the largest to about the time of the default."""
-import os
 import random
-import shutil
-import subprocess
 
-PROGRAM = os.environ["PROGRAM"]
+from common import deletes, load, puts, run, transaction
+
 STAFF = [f"emp/{n:06}" for n in range(20_000)]
 DEFAULT, LARGEST = 4096, 1_048_576
 
 
 def pay(keys, month, ending="commit t"):
-    puts = "".join(f"put t {key} pay {month}\n" for key in keys)
-    return f"begin t\n{puts}{ending}\n"
+    return transaction(puts(keys, f"pay {month}"), ending)
 
 
 def seconds_to_run(script, page_size, versions):
-    """This is processor time, since other tests run beside this one."""
-    shutil.rmtree("db", ignore_errors=True)
-    with open("script", "w") as file:
-        file.write(script)
-    subprocess.run([PROGRAM, "init", "db", "--page-size", str(page_size)], check=True)
-    writer = subprocess.Popen([PROGRAM, "run", "db", "script"], stdout=subprocess.DEVNULL)
-    _, status, usage = os.wait4(writer.pid, 0)
-    assert status == 0
-    assert f"\nversions: {versions}\n" in subprocess.check_output([PROGRAM, "check", "db"], text=True)
-    return usage.ru_utime + usage.ru_stime
+    took = load([script], "--page-size", str(page_size))
+    assert f"\nversions: {versions}\n" in run("check", "db")
+    return took.processor_seconds
 
 
 five_years = "".join(pay(STAFF, month) for month in range(1, 61))
@@ -37,8 +27,8 @@ for page_size in [DEFAULT, 65_536, LARGEST]:
 # However the writes come, none may take a step for each record or version in its page.
 MONTHS = range(12)
 shuffled = random.Random(1).sample(STAFF, len(STAFF))
-leave = "begin t\n" + "".join(f"delete t {key}\n" for key in STAFF) + "commit t\n"
-review = "begin t\n" + "".join(f"get {key} in t\nput t {key} pay\n" for key in STAFF) + "commit t\n"
+leave = transaction(deletes(STAFF))
+review = transaction("".join(f"get {key} in t\nput t {key} pay\n" for key in STAFF))
 for name, pieces, versions in [
     ("descending keys", (pay(STAFF[::-1], month) for month in MONTHS), 240_000),
     ("shuffled keys", (pay(shuffled, month) for month in MONTHS), 240_000),

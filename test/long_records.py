@@ -2,43 +2,23 @@
 """Hires many staff beside one long record, which mustn't cost each of them space or time."""
 import os
 import re
-import shutil
-import subprocess
 
-PROGRAM = os.environ["PROGRAM"]
+from common import load, measure, measured_output, puts, run, transaction
 
 
-def run(*arguments):
-    return subprocess.run([PROGRAM, *arguments], check=True, stdout=subprocess.PIPE, text=True).stdout
-
-
-def transaction(keys, value, year):
-    puts = "".join(f"put t {key} {value}\n" for key in keys)
-    return f"begin t\n{puts}commit t at {year}-01-01\n"
-
-
-def load(script):
-    shutil.rmtree("db", ignore_errors=True)
-    with open("script", "w") as file:
-        file.write(script)
-    run("init", "db")
-    run("run", "db", "script")
+def put_in(year, keys, value):
+    return transaction(puts(keys, value), f"commit t at {year}-01-01")
 
 
 def expect_quick(arguments, most_seconds):
-    """Returns the output. It goes by processor time, since other tests run beside this one."""
-    with open("output", "w+b") as output:
-        _, status, usage = os.wait4(subprocess.Popen([PROGRAM, *arguments], stdout=output).pid, 0)
-        seconds = usage.ru_utime + usage.ru_stime
-        print(*arguments, f"took {seconds:.1f} s")
-        assert status == 0 and seconds <= most_seconds
-        output.seek(0)
-        return output.read().decode()
+    """Returns the output."""
+    assert measure(*arguments).processor_seconds <= most_seconds
+    return measured_output()
 
 
 staff = [f"emp/{n:06}" for n in range(1, 200_001)]
 for size in [5000, 4000, 2500]:
-    load(transaction(["about"], "x" * size, 1980) + transaction(reversed(staff), "clerk", 1990))
+    load([put_in(1980, ["about"], "x" * size), put_in(1990, reversed(staff), "clerk")])
     *rows, report = run("scan", "db").splitlines()
     file_size = os.path.getsize("db/current")
     print(f"beside {size} bytes: {file_size} bytes, and {report}")
@@ -47,8 +27,8 @@ for size in [5000, 4000, 2500]:
     run("check", "db")
 
 staff, handbook = [f"emp/{n:07}" for n in range(1, 1_000_001)], "x" * 5_000_000
-editions = [transaction(["handbook"], handbook, year) for year in [1980, 1981]]
-load("".join(editions) + transaction(staff, "clerk", 1990))
+editions = [put_in(year, ["handbook"], handbook) for year in [1980, 1981]]
+load([*editions, put_in(1990, staff, "clerk")])
 scanned = expect_quick(["scan", "db", "--at", "1980-06-01"], 1)
 assert scanned.startswith(f"handbook\t{handbook}\n# 1 record; ") and scanned.endswith(" 1 sealed\n")
 assert expect_quick(["check", "db"], 3).startswith("records: 1000001\nversions: 1000002\n")

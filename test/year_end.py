@@ -4,6 +4,7 @@
 To try another size, pass the number of staff.
 """
 import hashlib
+import itertools
 import os
 import re
 import shutil
@@ -11,16 +12,13 @@ import subprocess
 import sys
 import time
 
-PROGRAM = os.environ["PROGRAM"]
+from common import PROGRAM, load, measure, measured_output, puts, run, transaction, write_script
+
 STAFF = range(int(sys.argv[1]) if sys.argv[1:] else 300_000)
 QUERIES = [["scan"], ["scan", "--at", "1990-01-01"], ["changes"]]
 
 # One batch, and the indexes, which a writer keeps in memory.
 MAX_BYTES = 90_000_000 + 40 * len(STAFF)
-
-
-def run(*arguments):
-    return subprocess.run([PROGRAM, *arguments], check=True, stdout=subprocess.PIPE, text=True).stdout
 
 
 def rows():
@@ -39,29 +37,21 @@ def leaves():
     return [int(count) for count in re.findall(r"pages: (\d+) lea", run("check", "db"))]
 
 
-# Staff are hired in order, which leaves each page half full, so their retirement fills none.
-with open("script", "w") as script:
+def put_all(value, date):
     for first in STAFF[::1000]:
-        puts = "".join(f"put t emp/{n:07} {'pay ' * 50}\n" for n in STAFF[first:][:1000])
-        script.write(f"begin t\n{puts}commit t at 1990-01-01\n")
-    for first in STAFF[::1000]:
-        puts = "".join(f"put t emp/{n:07} {'pension ' * 12}\n" for n in STAFF[first:][:1000])
-        script.write(f"begin t\n{puts}commit t at 1991-01-01\n")
-with open("seal", "w") as script:
-    script.write("seal\n")
+        keys = (f"emp/{n:07}" for n in STAFF[first:][:1000])
+        yield transaction(puts(keys, value), f"commit t at {date}")
 
-run("init", "db")
-run("run", "db", "script")
+
+# Staff are hired in order, which leaves each page half full, so their retirement fills none.
+load(itertools.chain(put_all("pay " * 50, "1990-01-01"), put_all("pension " * 12, "1991-01-01")))
+write_script("seal", ["seal\n"])
 before, (current, sealed) = rows(), leaves()
 assert sealed == 0
 
 shutil.copytree("db", "backup")
-started = time.monotonic()
-writer = subprocess.Popen([PROGRAM, "run", "db", "seal"], stdout=subprocess.PIPE, text=True)
-_, status, usage = os.wait4(writer.pid, 0)
-output, memory = writer.stdout.read(), usage.ru_maxrss * 1024
-print(f"{output.strip()} in {time.monotonic() - started:.1f} s and {memory // 1_000_000} MB")
-assert status == 0 and output == f"{current} leaves sealed\n" and memory <= MAX_BYTES
+assert measure("run", "db", "seal").memory_bytes <= MAX_BYTES
+assert measured_output() == f"{current} leaves sealed\n"
 assert leaves() == [current, current] and rows() == before
 
 shutil.rmtree("db")
