@@ -25,8 +25,7 @@ pub fn merge_pages(edit store: Store, merge: Merge) {
     if taken_pages_fit() { added.fits(its_region) }
   }
 
-  place = store.head.root else panic("there are pages to merge")
-  root = CurrentLink { region: regions.everything(), place }
+  root = root_link(store) else panic("there are pages to merge")
   set_top(edit store, merge_below(edit store, root, merge, 0))
 }
 

@@ -3,8 +3,8 @@ part of tree
 
 // Returns the lowest key of each leaf that's ready to be sealed. Sealing one changes no other leaf.
 pub fn leaves_to_seal(store: Store) -> List<Text> {
-  place = store.head.root else return []
-  ready_below(store, CurrentLink { region: regions.everything(), place })
+  root = root_link(store) else return []
+  ready_below(store, root)
 }
 
 fn ready_below(store: Store, link: CurrentLink) -> List<Text> {
@@ -33,8 +33,7 @@ pub fn seal_leaf(edit store: Store, key: Str) {
     if taken_pages_fit() { added.fits(its_region) }
   }
 
-  place = store.head.root else panic("there's a leaf to seal")
-  root = CurrentLink { region: regions.everything(), place }
+  root = root_link(store) else panic("there's a leaf to seal")
   set_top(edit store, seal_below(edit store, root, key))
 }
 
@@ -60,9 +59,5 @@ fn seal_below(edit store: Store, link: CurrentLink, key: Str) -> Index {
 
   :by_time(boundary, past) =
     take page.split_on_request(store.head.policy) else panic("only a leaf that's ready is sealed")
-  (earlier, later) = link.region.cut_at_time(boundary)
-  sealed = link_sealed(edit store, past, earlier)
-  var parts = add_parts(edit store, page, later)
-  parts.append(sealed)
-  parts
+  add_time_parts(edit store, past, page, link.region, boundary)
 }

@@ -46,8 +46,8 @@ pub fn change_leaf(edit store: Store, key: Str, change: Change) -> Outcome {
     if change is :commit(_) { leaf.drafts.is_empty() }
   }
 
-  root = if store.head.root is some(place) {
-    take_linked(edit store, CurrentLink { region: regions.everything(), place })
+  root = if root_link(store) is some(link) {
+    take_linked(edit store, link)
   } else {
     Page.leaf(Leaf([]))
   }
@@ -56,6 +56,11 @@ pub fn change_leaf(edit store: Store, key: Str, change: Change) -> Outcome {
   top = change_below(edit store, root, regions.everything(), key, change, edit outcome)
   set_top(edit store, top)
   outcome
+}
+
+// Returns none if the database has no pages yet.
+fn root_link(store: Store) -> CurrentLink? {
+  CurrentLink { region: regions.everything(), place: try store.head.root }
 }
 
 // Makes a root of whatever the old one has become, with new levels above it if it was split.
@@ -133,13 +138,7 @@ fn add_parts(edit store: Store, take page: Page, take region: Region) -> Index {
 
   match take page.split(store.head.policy) {
     :not_split => link_current(edit store, page, region)
-    :by_time(boundary, past) => {
-      (earlier, later) = region.cut_at_time(boundary)
-      sealed = link_sealed(edit store, past, earlier)
-      var parts = add_parts(edit store, page, later)
-      parts.append(sealed)
-      parts
-    }
+    :by_time(boundary, past) => add_time_parts(edit store, past, page, region, boundary)
     :by_key(boundary, upper_page) => {
       if boundary <= region.low or not is_below(boundary, region.high) {
         panic("a page's keys are in its region")
@@ -151,6 +150,29 @@ fn add_parts(edit store: Store, take page: Page, take region: Region) -> Index {
       parts
     }
   }
+}
+
+// Adds both parts of a page that has been split by time, and returns the links to them.
+fn add_time_parts(
+  edit store: Store,
+  take past: SealedPage,
+  take present: Page,
+  region: Region,
+  boundary: Moment,
+) -> Index {
+  proved require is_below(region.low, region.high)
+  claim if succeeds { replaces(result, region) }
+  claim before Leaf.split_off_past(part) {
+    present is :leaf(leaf)
+      and not present.has_room(old store.head.policy)
+      and part.drafts.size <= leaf.drafts.size
+  }
+
+  (earlier, later) = region.cut_at_time(boundary)
+  sealed = link_sealed(edit store, past, earlier)
+  var parts = add_parts(edit store, present, later)
+  parts.append(sealed)
+  parts
 }
 
 // Every page leaves or enters the store by one of these three, where a claim can see its region
