@@ -175,7 +175,7 @@ pub fn Page.split(edit self, policy: Policy) -> Split {
 }
 
 // Whether the part that left a page, and the part that was kept, each fit their side of its region.
-spec fn Split.fits(self, kept: Page, region: Region) -> Bool {
+pub spec fn Split.fits(self, kept: Page, region: Region) -> Bool {
   match self {
     :not_split => kept.fits(region)
     :by_time(boundary, past) => {

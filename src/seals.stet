@@ -24,14 +24,7 @@ fn ready_below(store: Store, link: CurrentLink) -> List<Text> {
 pub fn seal_leaf(edit store: Store, key: Str) {
   claim store.head.last_commit == old store.head.last_commit
 
-  // If the pages that it takes fit their links, so do all those that it puts back.
-  claim before link_current(_, added, its_region) {
-    if taken_pages_fit() { added.fits(its_region) }
-  }
-
-  claim before link_sealed(_, added, its_region) {
-    if taken_pages_fit() { added.fits(its_region) }
-  }
+  claim before add_linked(_, added, its_region) { stays_fitting(added, its_region) }
 
   root = root_link(store) else panic("there's a leaf to seal")
   set_top(edit store, seal_below(edit store, root, key))
@@ -41,13 +34,7 @@ pub fn seal_leaf(edit store: Store, key: Str) {
 fn seal_below(edit store: Store, link: CurrentLink, key: Str) -> Index {
   proved require is_below(link.region.low, link.region.high)
   claim if succeeds { replaces(result, link.region) }
-  claim before link_current(_, added, its_region) {
-    if taken_pages_fit() { added.fits(its_region) }
-  }
-
-  claim before link_sealed(_, added, its_region) {
-    if taken_pages_fit() { added.fits(its_region) }
-  }
+  claim before add_linked(_, added, its_region) { stays_fitting(added, its_region) }
 
   var page = take_linked(edit store, link)
   if edit page is :index(index) {

@@ -3,7 +3,7 @@ part merges, seals
 
 import ./indexes { CurrentLink, Index, SealedLink, links_at }
 import ./leaves { Change, Leaf }
-import ./pages { Page, SealedPage }
+import ./pages { Page, SealedPage, Split }
 import ./records { Record }
 import ./regions { Region, is_below }
 import ./store { Store }
@@ -12,10 +12,6 @@ import ./store { Store }
 spec fn replaces(parts: Index, region: Region) -> Bool {
   parts.spans(region.low, region.high)
     and every key: Text, time: Moment { parts.links_at(key, time) == region.share(key, time) }
-}
-
-spec fn taken_pages_fit() -> Bool {
-  every take_linked(_, link) returned page { page.fits(link.region) }
 }
 
 pub data Outcome {
@@ -33,14 +29,7 @@ pub fn change_leaf(edit store: Store, key: Str, change: Change) -> Outcome {
     result.is_applied == (Leaf.commit_draft returned true)
   }
 
-  // If the pages that it takes fit their links, so do all those that it puts back.
-  claim before link_current(_, added, its_region) {
-    if taken_pages_fit() { added.fits(its_region) }
-  }
-
-  claim before link_sealed(_, added, its_region) {
-    if taken_pages_fit() { added.fits(its_region) }
-  }
+  claim before add_linked(_, added, its_region) { stays_fitting(added, its_region) }
 
   claim before Leaf.split_off_past(leaf) {
     if change is :commit(_) { leaf.drafts.is_empty() }
@@ -92,12 +81,8 @@ fn change_below(
     if change is :commit(_) { leaf.drafts.is_empty() }
   }
 
-  claim before link_current(_, added, its_region) {
-    if page.fits(region) and region.has_key(key) and taken_pages_fit() { added.fits(its_region) }
-  }
-
-  claim before link_sealed(_, added, its_region) {
-    if page.fits(region) and region.has_key(key) and taken_pages_fit() { added.fits(its_region) }
+  claim before add_linked(_, added, its_region) {
+    if page.fits(region) and region.has_key(key) { stays_fitting(added, its_region) }
   }
 
   match edit page {
@@ -128,16 +113,12 @@ fn add_parts(edit store: Store, take page: Page, take region: Region) -> Index {
       and part.drafts.size <= leaf.drafts.size
   }
 
-  claim before link_current(_, added, its_region) {
-    if page.fits(region) { added.fits(its_region) }
-  }
-
-  claim before link_sealed(_, added, its_region) {
+  claim before add_linked(_, added, its_region) {
     if page.fits(region) { added.fits(its_region) }
   }
 
   match take page.split(store.head.policy) {
-    :not_split => link_current(edit store, page, region)
+    :not_split => add_linked(edit store, :current(page), region)
     :by_time(boundary, past) => add_time_parts(edit store, past, page, region, boundary)
     :by_key(boundary, upper_page) => {
       if boundary <= region.low or not is_below(boundary, region.high) {
@@ -168,24 +149,46 @@ fn add_time_parts(
       and part.drafts.size <= leaf.drafts.size
   }
 
+  claim before add_linked(_, added, its_region) {
+    if Split.by_time(boundary, past).fits(present, region) { added.fits(its_region) }
+  }
+
   (earlier, later) = region.cut_at_time(boundary)
-  sealed = link_sealed(edit store, past, earlier)
+  sealed = add_linked(edit store, :sealed(past), earlier)
   var parts = add_parts(edit store, present, later)
   parts.append(sealed)
   parts
 }
 
-// Every page leaves or enters the store by one of these three, where a claim can see its region
-// too.
+// Every page leaves or enters the store by one of these two, where a claim can see its region too.
 fn take_linked(edit store: Store, link: CurrentLink) -> Page { store.take_page(link.place) }
 
-fn link_current(edit store: Store, take page: Page, take region: Region) -> Index {
-  proved require page.is_settled(store.head.policy)
-  proved require is_below(region.low, region.high)
+fn add_linked(edit store: Store, take added: AddedPage, take region: Region) -> Index {
+  proved require if added is :current(page) {
+    page.is_settled(store.head.policy) and is_below(region.low, region.high)
+  }
 
-  Index.of_current(CurrentLink { region, place: store.add_page(page) })
+  match take added {
+    :current(page) => Index.of_current(CurrentLink { region, place: store.add_page(page) })
+    :sealed(page) => Index.of_sealed([SealedLink { region, extent: store.seal(page) }])
+  }
 }
 
-fn link_sealed(edit store: Store, page: SealedPage, take region: Region) -> Index {
-  Index.of_sealed([SealedLink { region, extent: store.seal(page) }])
+type AddedPage = current(Page) | sealed(SealedPage)
+
+spec fn AddedPage.fits(self, region: Region) -> Bool {
+  match self {
+    :current(page) => page.fits(region)
+    :sealed(page) => page.fits(region)
+  }
+}
+
+spec fn taken_pages_fit() -> Bool {
+  every take_linked(_, link) returned page { page.fits(link.region) }
+}
+
+// What every change to the tree claims: if the pages that it has taken fit their links, so does
+// each one that it puts back or seals.
+spec fn stays_fitting(added: AddedPage, region: Region) -> Bool {
+  if taken_pages_fit() { added.fits(region) } else { true }
 }
