@@ -14,6 +14,13 @@ pub type TransactionId = distinct Int
 // What a transaction does to one record. A value of none deletes it.
 pub type Change = write(owner: TransactionId, value: Text?) | commit(stamp: Moment) | roll_back
 
+// What came of a Change.
+pub type Effect =
+  | drafted    // A write was made.
+  | refused    // A write met another transaction's draft, and changed nothing.
+  | stamped    // A draft became a version.
+  | discarded  // A draft was rolled back, or was committed but deleted nothing.
+
 pub type Leaf {
   pub readonly records: List<Record>,
   pub readonly drafts: List<Box<Draft>>,  // Boxed, so that one comes or goes without moving much.
@@ -157,15 +164,19 @@ pub fn Leaf.commit_draft(edit self, key: Str, stamp: Moment) -> Bool {
   true
 }
 
-// Returns false if a write conflicts with another transaction's draft, or a commit adds no version.
-pub fn Leaf.apply(edit self, key: Str, change: Change) -> Bool {
+pub fn Leaf.apply(edit self, key: Str, change: Change) -> Effect {
   match change {
-    :write(owner, value) => return @add_draft(Draft { key, owner, value })
-    :commit(stamp) => return @commit_draft(key, stamp)
-    :roll_back => _ = @remove_draft(key)
+    :write(owner, value) => if @add_draft(Draft { key, owner, value }) {
+      :drafted
+    } else {
+      :refused
+    }
+    :commit(stamp) => if @commit_draft(key, stamp) { :stamped } else { :discarded }
+    :roll_back => {
+      _ = @remove_draft(key)
+      :discarded
+    }
   }
-
-  true
 }
 
 spec fn Leaf.has_key(self, key: Str) -> Bool {

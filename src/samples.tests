@@ -37,8 +37,8 @@ pub fn write(edit pages: Store, key: Str, value: Str, n: Int) {
   drafted: Text? = if value.is_empty() { none } else { value }
   var existed = false, visits = queries.Visits()
   queries.scan(pages, regions.of_key(key), second(n), edit visits, (_, _) => existed = true)
-  expect tree.change_leaf(edit pages, key, :write(TransactionId(0), drafted)).is_applied
-  expect tree.change_leaf(edit pages, key, :commit(second(n))).is_applied
-    == (existed or drafted is not none)
+  expect tree.change_leaf(edit pages, key, :write(TransactionId(0), drafted)).effect is :drafted
+  expect tree.change_leaf(edit pages, key, :commit(second(n))).effect
+    == if existed or drafted is not none { :stamped } else { :discarded }
   pages.set_last_commit(second(n))
 }

@@ -28,9 +28,9 @@ pub fn Transaction.write(
 ) -> Bool {
   if conflicts.has_version_after(key, @snapshot) { return false }
 
-  is_added = tree.change_leaf(edit store, key, :write(@id, value)).is_applied
-  if is_added { _ = @written.add(key) }
-  is_added
+  if tree.change_leaf(edit store, key, :write(@id, value)).effect is :refused { return false }
+  _ = @written.add(key)
+  true
 }
 
 // Gives all the drafts one stamp, and returns it. An undated commit that adds no version takes no
@@ -81,7 +81,7 @@ fn Transaction.stamp_drafts(
   var has_version = false, sparse = List<Str>()
   for key in @written {
     outcome = tree.change_leaf(edit store, key, :commit(stamp))
-    if outcome.is_applied {
+    if outcome.effect is :stamped {
       has_version = true
       conflicts.add_version(key, stamp)
     }

@@ -2,7 +2,7 @@
 part merges, seals
 
 import ./indexes { CurrentLink, Index, SealedLink, links_at }
-import ./leaves { Change, Leaf }
+import ./leaves { Change, Effect, Leaf }
 import ./pages { Page, SealedPage, Split }
 import ./records { Record }
 import ./regions { Region, is_below }
@@ -15,18 +15,15 @@ spec fn replaces(parts: Index, region: Region) -> Bool {
 }
 
 pub data Outcome {
-  // This is false if a write conflicts with another transaction's draft, or a commit adds no
-  // version.
-  is_applied: Bool = false,
-
-  // A draft has ended, and so little is left in its leaf that it may be worth merging.
-  is_sparse: Bool = false,
+  effect: Effect,
+  // A draft has ended, and left so little in its leaf that a merge may be worth it.
+  is_sparse: Bool,
 }
 
 // Changes the current leaf that covers `key`, and splits the pages that this fills.
 pub fn change_leaf(edit store: Store, key: Str, change: Change) -> Outcome {
   claim if succeeds and change is :commit(_) {
-    result.is_applied == (Leaf.commit_draft returned true)
+    (result.effect is :stamped) == (Leaf.commit_draft returned true)
   }
 
   claim before add_linked(_, added, its_region) { stays_fitting(added, its_region) }
@@ -41,8 +38,7 @@ pub fn change_leaf(edit store: Store, key: Str, change: Change) -> Outcome {
     Page.leaf(Leaf([]))
   }
 
-  var outcome = Outcome {}
-  top = change_below(edit store, root, regions.everything(), key, change, edit outcome)
+  (top, outcome) = change_below(edit store, root, regions.everything(), key, change)
   set_top(edit store, top)
   outcome
 }
@@ -61,20 +57,19 @@ fn set_top(edit store: Store, take top: Index) {
   store.set_root(top.current[0].place)
 }
 
-// Returns the links to what the page has become.
+// Returns the links to what the page has become, and what happened in the leaf.
 fn change_below(
   edit store: Store,
   take page: Page,
   take region: Region,
   key: Str,
   change: Change,
-  edit outcome: Outcome,
-) -> Index {
+) -> (Index, Outcome) {
   proved require page.is_settled(store.head.policy)
   proved require is_below(region.low, region.high)
-  claim if succeeds { replaces(result, region) }
+  claim if succeeds { replaces(result.0, region) }
   claim if succeeds and change is :commit(_) {
-    outcome.is_applied == (Leaf.commit_draft returned true)
+    (result.1.effect is :stamped) == (Leaf.commit_draft returned true)
   }
 
   claim before Leaf.split_off_past(leaf) {
@@ -85,22 +80,24 @@ fn change_below(
     if page.fits(region) and region.has_key(key) { stays_fitting(added, its_region) }
   }
 
-  match edit page {
+  outcome = match edit page {
     :leaf(leaf) => {
-      outcome.is_applied = leaf.apply(key, change)
-      outcome.is_sparse =
-        change is not :write(_, _) and not leaf.keeps_more_than(store.head.policy.sparse_weight())
+      effect = leaf.apply(key, change)
+      is_sparse = effect is :stamped | :discarded
+        and not leaf.keeps_more_than(store.head.policy.sparse_weight())
+      Outcome { effect, is_sparse }
     }
     :index(index) => {
       at = index.position_of(key)
       link = index.current[at]
       child = take_linked(edit store, link)
-      parts = change_below(edit store, child, link.region, key, change, edit outcome)
+      (parts, below) = change_below(edit store, child, link.region, key, change)
       index.replace_link(at, parts)
+      below
     }
   }
 
-  add_parts(edit store, page, region)
+  (add_parts(edit store, page, region), outcome)
 }
 
 // Adds a page to the store, split as often as it needs to be, and returns the links to its parts.

@@ -53,8 +53,8 @@ fn scanned(tree: Store, n: Int) -> List<Text> {
 test "leaves that began together are merged with nothing sealed" {
   var tree = small_store()
   for n in 0..2 { write(edit tree, "k{n}", "clerk", n) }
-  expect change_leaf(edit tree, "k2", :write(TransactionId(1), "clerk")).is_applied
-  expect change_leaf(edit tree, "k2", :roll_back).is_applied
+  expect change_leaf(edit tree, "k2", :write(TransactionId(1), "clerk")).effect is :drafted
+  expect change_leaf(edit tree, "k2", :roll_back).effect is :discarded
   merge_pages(edit tree, Merge { path: [0], height: 0, boundary: regions.before_time })
 
   :index(root) = take_root(edit tree) else panic("the root wasn't split")
@@ -69,7 +69,7 @@ test "merging indexes seals all that's below them, and keeps the records and dra
   for n, key in keys { write(edit tree, key, "clerk", n) }
   for n, key in keys[..9] { write(edit tree, key, "", 10 + n) }
   for n in 19..22 { write(edit tree, "k9", "v", n) }
-  expect change_leaf(edit tree, "a", :write(TransactionId(1), "new")).is_applied
+  expect change_leaf(edit tree, "a", :write(TransactionId(1), "new")).effect is :drafted
   before = List.filled_by(22, n => scanned(tree, n))
 
   merge_pages(edit tree, Merge { path: [0], height: 1, boundary: second(21) })
@@ -77,7 +77,7 @@ test "merging indexes seals all that's below them, and keeps the records and dra
   totals = audit.check(tree)
   expect (totals.height, totals.current.leaves, totals.sealed.indexes) == (3, 1, 2)
   expect List.filled_by(22, n => scanned(tree, n)) == before
-  expect change_leaf(edit tree, "a", :commit(second(22))).is_applied
+  expect change_leaf(edit tree, "a", :commit(second(22))).effect is :stamped
   expect scanned(tree, 22) == ["a", "k9"]
 }
 
