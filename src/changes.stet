@@ -1,6 +1,8 @@
 // What a listing of changes asks for, and the row that each version gets in it.
+import ./mistakes { Mistake }
 import ./records { Record }
-import ./regions { Region, before_time }
+import ./regions { Region, before_time, end_of_time }
+import ./stamps { Period }
 
 pub type Order = by_key | by_time
 
@@ -10,6 +12,24 @@ pub data Request {
   order: Order = :by_key,
   window_bytes: Size = 32 << 20,  // The memory for rows that wait to be sorted.
 } where region.after < region.through
+
+// What a user asks for, in a command or a script: the keys from `first` through `last`, from the
+// start of `since` through the end of `until`. A limit that's none is left open.
+pub fn Request.new(
+  first: Str?,
+  last: Str?,
+  since: Period?,
+  until: Period?,
+  has_opening: Bool = false,
+  is_by_time: Bool = false,
+) -> Request {
+  after = since.map(period => period.first - 1us) else before_time
+  through = until?.last else end_of_time
+  if through <= after { fail Mistake { message: "the period ends before it begins" } }
+
+  region = Region { ..regions.of_keys(first, last), after, through }
+  Request { region, has_opening, order: if is_by_time { :by_time } else { :by_key } }
+}
 
 pub type Kind = added | changed | deleted | held
 

@@ -4,17 +4,18 @@ import io
 import system
 import ./answers
 import ./audit
-import ./changes { Order, Request }
+import ./changes { Request }
 import ./checksums { Damaged }
 import ./current_file { CurrentFile }
 import ./head_file { sealed_pages_end_by }
 import ./history_file { HistoryFile }
+import ./mistakes { Mistake }
 import ./pages { Policy }
 import ./regions
-import ./script { Mistake }
+import ./script
 import ./session { BatchLimits, Session }
 import ./stamps { Period }
-import ./store { FolderProblem }
+import ./store { FolderProblem, Store }
 import ./transactions { Transaction }
 
 // Keeps every version of some records, and reads them as they stood on any date.
@@ -154,11 +155,16 @@ fn run(command: Command, traces: Bool, limits: BatchLimits) -> u8 {
       print_records(folder.path(), regions.of_keys(range.from, range.to), range.at, traces)
     }
     :history(folder, key) => {
-      database = store.open_to_read(folder.path())
-      io.with_stdout(add => answers.history(database, key, traces, text => add(text)))
+      print_answer(folder.path(), (db, print) => answers.history(db, key, traces, print))
     }
-    :changes(folder, listing) => print_changes(folder.path(), listing, traces)
-    :export(folder, export) => print_export(folder.path(), export, traces)
+    :changes(folder, Listing { from, to, since, until, opening, by_time }) => {
+      request = Request(from, to, since, until, opening, by_time)
+      print_answer(folder.path(), (db, print) => answers.listing(db, request, traces, print))
+    }
+    :export(folder, Export { from, to, since, until }) => {
+      region = Request(from, to, since, until).region
+      print_answer(folder.path(), (db, print) => answers.export(db, region, traces, print))
+    }
     :check(folder) => io.write_stdout(audit.check(store.open_to_read(folder.path())).report())
   }
 
@@ -166,22 +172,13 @@ fn run(command: Command, traces: Bool, limits: BatchLimits) -> u8 {
 }
 
 fn print_records(folder: Path, keys: regions.Region, at: Period?, traces: Bool) {
-  database = store.open_to_read(folder)
-  io.with_stdout(add => answers.records(database, keys, at, traces, text => add(text)))
+  print_answer(folder, (db, print) => answers.records(db, keys, at, traces, print))
 }
 
-fn print_changes(folder: Path, listing: Listing, traces: Bool) {
-  region = script.during(regions.of_keys(listing.from, listing.to), listing.since, listing.until)
-  order: Order = if listing.by_time { :by_time } else { :by_key }
-  request = Request { region, has_opening: listing.opening, order }
+// Opens the database beside any writer, and prints a query's answer as it goes.
+fn print_answer<E>(folder: Path, answer: fn(Store, fn(Str) fails io.Error) fails E) {
   database = store.open_to_read(folder)
-  io.with_stdout(add => answers.listing(database, request, traces, text => add(text)))
-}
-
-fn print_export(folder: Path, export: Export, traces: Bool) {
-  region = script.during(regions.of_keys(export.from, export.to), export.since, export.until)
-  database = store.open_to_read(folder)
-  io.with_stdout(add => answers.export(database, region, traces, text => add(text)))
+  io.with_stdout(add => answer(database, text => add(text)))
 }
 
 fn run_script(folder: Path, file: Path?, traces: Bool, limits: BatchLimits) -> u8 {

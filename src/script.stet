@@ -1,7 +1,8 @@
 // The language of scripts, which has one statement on each line.
 import io
 import ./changes { Request }
-import ./regions { Region, before_time, end_of_time }
+import ./mistakes { Mistake }
+import ./regions { Region }
 import ./stamps { Period }
 
 pub type Statement =
@@ -28,9 +29,6 @@ table Verb | usage: Str {
   changes  | "changes [from KEY] [to KEY] [since TIME] [until TIME] [opening] [by-time]"
   seal     | "seal"
 }
-
-// A line that can't be carried out. It ends the script.
-pub data Mistake { message: Text }
 
 // Only a script's last line can lack its newline, and then some of it may be missing too.
 pub type Line { bytes: List<u8>, pub readonly has_newline: Bool }
@@ -111,17 +109,8 @@ fn parse_changes(operands: [Str]) -> Statement? {
   (is_by_time, rest) = parse_flag("by-time", after_opening)
   if not rest.is_empty() { return none }
 
-  region = during(regions.of_keys(first, last), since.map(parse_period), until.map(parse_period))
-  :changes(Request { region, has_opening, order: if is_by_time { :by_time } else { :by_key } })
-}
-
-// The same keys from the start of `since` through the end of `until`. An end that's none is left
-// open.
-pub fn during(keys: Region, since: Period?, until: Period?) -> Region {
-  after = since.map(period => period.first - 1us) else before_time
-  through = until?.last else end_of_time
-  if through <= after { fail Mistake { message: "the period ends before it begins" } }
-  Region { ..keys, after, through }
+  (start, end) = (since.map(parse_period), until.map(parse_period))
+  :changes(Request(first, last, start, end, has_opening, is_by_time))
 }
 
 // Returns whether the words begin with `keyword`, and the words that remain.
@@ -144,7 +133,5 @@ fn parse_view(words: [Str]) -> View? {
 }
 
 fn parse_period(word: Str) -> Period {
-  Period.parse(word) else fail Mistake {
-    message: "{word} isn't a date such as 1994-03-01, or a time such as 1994-03-01T09:30:00Z",
-  }
+  Period.parse(word) else fail Mistake { message: "{word} isn't {stamps.time_forms}" }
 }

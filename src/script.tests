@@ -28,6 +28,10 @@ test "a mistake says what was expected" {
   expect parse("fetch ann") fails Mistake { message: "there's no statement called fetch" }
   expect parse("seal {each("now", "# the year's end")}") fails Mistake { message: "expected seal" }
   expect parse([0xff]) fails Mistake { message: "the line isn't UTF-8" }
+  expect parse("scan at noon") fails Mistake {
+    message: "noon isn't a date such as 1994-03-01, or a time such as 1994-03-01T09:30:00Z",
+  }
+
   line = each("begin", "commit t 1994-03-01", "scan from", "scan to b from a", "get a at noon")
   expect parse(line) fails Mistake { .. }
 }

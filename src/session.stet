@@ -8,7 +8,8 @@ import ./conflicts { Conflicts }
 import ./head_file { sealed_pages_end_by }
 import ./history_file { HistoryFile }
 import ./leaves { TransactionId }
-import ./script { Line, Mistake, Statement }
+import ./mistakes { Mistake }
+import ./script { Line, Statement }
 import ./stamps { Period, StampProblem }
 import ./store { Store }
 import ./transactions { Transaction }

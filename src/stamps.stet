@@ -4,6 +4,8 @@ import time
 // A whole day in UTC, or a single instant.
 pub data Period { first: Moment, last: Moment } where first <= last
 
+pub const time_forms = "a date such as 1994-03-01, or a time such as 1994-03-01T09:30:00Z"
+
 pub fn Period.parse(text: Str) -> Period? {
   if time.Date.parse(text) is some(date) {
     return Period { first: date.start_of_day(), last: date.start_of_day() + (24h - 1us) }
@@ -19,7 +21,7 @@ pub Period is Shown, FromText {
   }
 
   fn read(text: Str) -> Period? { Period.parse(text) }
-  misfit = "must be a date such as 1994-03-01, or a time such as 1994-03-01T09:30:00Z"
+  misfit = "must be {time_forms}"
 }
 
 pub type StampProblem = too_early(last_commit: Moment) | in_the_future
