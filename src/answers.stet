@@ -6,31 +6,36 @@ import ./stamps { Period }
 import ./store { Store }
 import ./transactions { Transaction }
 
-// The records as they stood at the end of the period, or as they stand now.
+// The records as they stood at the end of a period, or stand now, or as a transaction sees them.
+pub type Viewpoint = committed(Period?) | inside(read Transaction)
+
 pub fn records<E>(
   store: Store,
   keys: Region,
-  period: Period?,
+  viewpoint: Viewpoint,
   traces: Bool,
   print: fn(Str) fails E,
 ) {
   var visits = Visits(), count = 0
-  queries.scan(store, keys, period?.last else end_of_time, edit visits, (key, value) => {
+  viewpoint.scan(store, keys, edit visits, (key, value) => {
     count += 1
-    print(record_row(key, value))
+    print("{key}\t{value}\n")
   })
 
   print(report(counted(count, "record", "records"), visits, traces))
 }
 
-pub fn records_in(store: Store, keys: Region, reader: Transaction, traces: Bool, print: fn(Str)) {
-  var visits = Visits(), count = 0
-  reader.scan(store, keys, edit visits, (key, value) => {
-    count += 1
-    print(record_row(key, value))
-  })
-
-  print(report(counted(count, "record", "records"), visits, traces))
+fn Viewpoint.scan<E>(
+  self,
+  store: Store,
+  keys: Region,
+  edit visits: Visits,
+  found: fn(Str, Str) fails E,
+) {
+  match self {
+    :committed(at) => queries.scan(store, keys, at?.last else end_of_time, edit visits, found)
+    :inside(reader) => reader.scan(store, keys, edit visits, found)
+  }
 }
 
 pub fn history<E>(store: Store, key: Str, traces: Bool, print: fn(Str) fails E) {
@@ -90,8 +95,6 @@ fn commit_line(stamp: Moment) -> Text { "commit t at {stamp}\n" }
 
 // The number has no commas, so that programs can read it too.
 pub fn counted(n: Int, one: Str, many: Str) -> Text { "{n} {if n == 1 { one } else { many }}" }
-
-fn record_row(key: Str, value: Str) -> Text { "{key}\t{value}\n" }
 
 // With `traces`, each page gets a line too.
 fn report(found: Str, visits: Visits, traces: Bool) -> Text {

@@ -14,10 +14,10 @@ fn career() -> Store {
 }
 
 test "a read prints its records, and counts its pages" {
-  db = career()
+  (db, earlier) = (career(), Period.parse("1970-01-01T00:00:01Z"))
   var text = ""
-  records(db, regions.everything(), Period.parse("1970-01-01T00:00:01Z"), false, s => text.add(s))
-  records(db, regions.everything(), none, false, s => text.add(s))
+  records(db, regions.everything(), :committed(earlier), false, s => text.add(s))
+  records(db, regions.everything(), :committed(none), false, s => text.add(s))
   expect text.lines() == [
     "ann\tsenior clerk",
     "# 1 record; 2 pages visited: 1 current, 1 sealed",

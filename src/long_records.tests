@@ -97,7 +97,7 @@ test "however many staff came later, no query keeps reading a long old record" (
   later = regions.Region { after: time }
 
   // One read may be in vain, and one finds the record. `check` also reads the page for itself.
-  expect most_reads(2000, () => answers.records(db, all, then, false, _ => {})) <= 2
+  expect most_reads(2000, () => answers.records(db, all, :committed(then), false, _ => {})) <= 2
   expect most_reads(2000, () => { _ = audit.check(db) }) <= 3
 
   // A period needs the record again in each part that time splits of the indexes have made of it.

@@ -172,7 +172,7 @@ fn run(command: Command, traces: Bool, limits: BatchLimits) -> u8 {
 }
 
 fn print_records(folder: Path, keys: regions.Region, at: Period?, traces: Bool) {
-  print_answer(folder, (db, print) => answers.records(db, keys, at, traces, print))
+  print_answer(folder, (db, print) => answers.records(db, keys, :committed(at), traces, print))
 }
 
 // Opens the database beside any writer, and prints a query's answer as it goes.

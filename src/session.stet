@@ -2,14 +2,15 @@
 part batches
 
 import io
-import ./answers
+import ./answers { Viewpoint }
 import ./changes { Request }
 import ./conflicts { Conflicts }
 import ./head_file { sealed_pages_end_by }
 import ./history_file { HistoryFile }
 import ./leaves { TransactionId }
 import ./mistakes { Mistake }
-import ./script { Line, Statement }
+import ./regions { Region }
+import ./script { Line, Statement, View }
 import ./stamps { Period, StampProblem }
 import ./store { Store }
 import ./transactions { Transaction }
@@ -58,12 +59,7 @@ pub fn Session.run_line(edit self, line: Line) {
 // After a Mistake, the commits so far can still be saved. After any other failure they can't.
 pub fn Session.execute(edit self, statement: Statement, now: Moment) {
   // However long the past grows, only a query reads it.
-  claim never uses Store.sealed_page except [
-    answers.records,
-    answers.records_in,
-    answers.history,
-    answers.listing,
-  ]
+  claim never uses Store.sealed_page except [answers.records, answers.history, answers.listing]
 
   // A long `seal` or `changes` may save, so these repeat `Store.save`'s claims, as `end_batch`
   // does.
@@ -89,13 +85,7 @@ pub fn Session.execute(edit self, statement: Statement, now: Moment) {
 
       @output.add("{name} aborted\n")
     }
-    :scan(keys, :committed(period)) => {
-      answers.records(@store, keys, period, @traces, text => @output.add(text))
-    }
-    :scan(keys, :inside(name)) => match @named.get(name) else fail not_begun(name) {
-      :open(reader) => answers.records_in(@store, keys, reader, @traces, text => @output.add(text))
-      :rolled_back => @output.add("{name} can't read: it was rolled back\n")
-    }
+    :scan(keys, view) => @scan(keys, view)
     :history(key) => answers.history(@store, key, @traces, text => @output.add(text))
     :changes(request) => @list(request)
     :seal => @seal()
@@ -144,6 +134,18 @@ fn Session.commit(edit self, name: Str, asked: Period?, now: Moment) {
     some(taken) => "{name} committed at {taken}\n"
     none => "{name} committed: nothing changed\n"
   })
+}
+
+fn Session.scan(edit self, keys: Region, view: View) {
+  viewpoint: Viewpoint = match view {
+    :committed(at) => :committed(at)
+    :inside(name) => match @named.get(name) else fail not_begun(name) {
+      :open(reader) => :inside(reader)
+      :rolled_back => return @output.add("{name} can't read: it was rolled back\n")
+    }
+  }
+
+  answers.records(@store, keys, viewpoint, @traces, text => @output.add(text))
 }
 
 fn Session.seal(edit self) {

@@ -103,12 +103,12 @@ pub fn Transaction.roll_back(take self, edit store: Store, edit conflicts: Confl
 }
 
 // Passes `found` each record among the region's keys as this transaction sees it, in order.
-pub fn Transaction.scan(
+pub fn Transaction.scan<E>(
   self,
   store: Store,
   keys: Region,
   edit visits: Visits,
-  found: fn(Str, Str),
+  found: fn(Str, Str) fails E,
 ) {
   // The last commit's instant may have been sealed, but until the next commit, the current pages
   // have the same records.
