@@ -2,12 +2,12 @@
 import ./changes { Request, Totals }
 import ./queries { Visits }
 import ./regions { Region, end_of_time }
-import ./stamps { Period }
+import ./stamps { DayOrInstant }
 import ./store { Store }
 import ./transactions { Transaction }
 
-// The records as they stood at the end of a period, or stand now, or as a transaction sees them.
-pub type Viewpoint = committed(Period?) | inside(read Transaction)
+// The records as of a day's end or an instant, or as they stand now, or as a transaction sees them.
+pub type Viewpoint = committed(DayOrInstant?) | inside(read Transaction)
 
 pub fn records<E>(
   store: Store,

@@ -14,7 +14,7 @@ fn career() -> Store {
 }
 
 test "a read prints its records, and counts its pages" {
-  (db, earlier) = (career(), Period.parse("1970-01-01T00:00:01Z"))
+  (db, earlier) = (career(), DayOrInstant.parse("1970-01-01T00:00:01Z"))
   var text = ""
   records(db, regions.everything(), :committed(earlier), false, s => text.add(s))
   records(db, regions.everything(), :committed(none), false, s => text.add(s))

@@ -10,7 +10,8 @@ import ./store { Store }
 
 pub data PageCount { leaves: Int = 0, indexes: Int = 0, bytes: Int = 0 }
 
-pub data Totals {
+// What a database holds.
+pub data Inventory {
   height: Int = 0,
   records: Int = 0,   // These exist today.
   versions: Int = 0,  // Each is counted once.
@@ -20,14 +21,14 @@ pub data Totals {
 }
 
 type Audit {
-  totals: Totals = Totals {},
+  inventory: Inventory = Inventory {},
   slots: List<Slot> = [],
   seen: Set<Address> = Set(),
   visits: Visits = Visits(),  // The scans of what came before each leaf share what they learn.
 }
 
 // Fails with Damaged at the first thing that's wrong.
-pub fn check(store: Store) -> Totals {
+pub fn check(store: Store) -> Inventory {
   var audit = Audit {}
   if store.head.root is some(root) { audit.current_page(store, root, regions.everything(), 1) }
 
@@ -38,11 +39,11 @@ pub fn check(store: Store) -> Totals {
     fail Damaged { problem: "a block has been lost, or has two uses" }
   }
 
-  if audit.totals.sealed.bytes != store.head.history_size {
+  if audit.inventory.sealed.bytes != store.head.history_size {
     fail Damaged { problem: "a sealed page has been lost" }
   }
 
-  audit.totals
+  audit.inventory
 }
 
 fn damaged(address: Address, problem: Str) -> Damaged {
@@ -56,16 +57,16 @@ fn Audit.current_page(edit self, store: Store, place: Place, region: Region, dep
 
   saved = store.read_page(place)
   @slots.extend(saved.slots)
-  @totals.current.bytes += saved.slots.size * store.head.policy.page_size
-  @totals.height = max(@totals.height, depth)
+  @inventory.current.bytes += saved.slots.size * store.head.policy.page_size
+  @inventory.height = max(@inventory.height, depth)
   match saved.page {
     :leaf(leaf) => {
-      @totals.current.leaves += 1
-      @totals.records += leaf.records.count(record => not record.is_deleted())
+      @inventory.current.leaves += 1
+      @inventory.records += leaf.records.count(record => not record.is_deleted())
       @check_records(store, address, leaf.records, region)
     }
     :index(index) => {
-      @totals.current.indexes += 1
+      @inventory.current.indexes += 1
       check_links(address, index, region)
       for link in index.current { @current_page(store, link.place, link.region, depth + 1) }
       for link in index.sealed { @sealed_page(store, link) }
@@ -78,16 +79,16 @@ fn Audit.sealed_page(edit self, store: Store, link: SealedLink) {
   if not @seen.add(address) { return }
   if link.region.through > store.head.last_commit { fail damaged(address, "reaches the future") }
 
-  @totals.sealed.bytes += link.extent.size
+  @inventory.sealed.bytes += link.extent.size
   (superseded, weight) = match take store.sealed_page(link.extent) {
     :leaf(records) => {
-      @totals.sealed.leaves += 1
+      @inventory.sealed.leaves += 1
       @check_records(store, address, records, link.region)
       leaf = Leaf(records)
       (leaf.superseded_weight, leaf.weight())
     }
     :index(links) => {
-      @totals.sealed.indexes += 1
+      @inventory.sealed.indexes += 1
       check_links(address, Index.of_sealed(links), link.region)
       for child in links { @sealed_page(store, child) }
       ended = links.filter(child => child.region.through <= link.region.through)
@@ -119,7 +120,7 @@ fn Audit.check_records(
       if version.stamp <= region.after {
         copies.push((record.key, version.value))
       } else {
-        @totals.versions += 1
+        @inventory.versions += 1
       }
     }
   }
@@ -136,7 +137,7 @@ fn Audit.check_records(
     fail damaged(address, "doesn't begin as the pages before it end")
   }
 
-  @totals.copies += copies.size
+  @inventory.copies += copies.size
 }
 
 fn check_links(address: Address, index: Index, region: Region) {
@@ -175,7 +176,7 @@ fn fills_time(parts: [Region], key: Str, whole: Region) -> Bool {
   reached == whole.through
 }
 
-pub fn Totals.report(self) -> Text {
+pub fn Inventory.report(self) -> Text {
   """
     records: {@records}
     versions: {@versions}

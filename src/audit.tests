@@ -7,9 +7,13 @@ import ./samples { record, second, small_store, write }
 with Fs, Disk, FileInfo, FileControl = FakeDisk.new()
 
 // Builds a tree by hand, which was split by time at second 3, and checks it.
-fn check_split(past: List<Record>, present: List<Record>, present_after: Int = 3) -> Totals {
+fn check_split(past: List<Record>, present: List<Record>, present_after: Int = 3) -> Inventory {
   var db = small_store()
-  sealed = SealedLink { region: Region { through: second(3) }, extent: db.seal(:leaf(past)) }
+  sealed = SealedLink {
+    region: Region { through: second(3) },
+    extent: db.add_sealed_page(:leaf(past)),
+  }
+
   place = db.add_page(:leaf(Leaf(present)))
   current = CurrentLink { region: Region { after: second(present_after) }, place }
   var root = Index.of_current(current)
@@ -27,10 +31,10 @@ fn busy() -> Record {
 fn spanning() -> Record { record("ann", [(3, "chef")]) }
 
 test "a sound tree is counted" {
-  totals = check_split([busy()], [spanning(), record("bo", [(4, "cook"), (5, "")])])
-  expect (totals.records, totals.versions, totals.copies, totals.height) == (1, 6, 1, 2)
-  expect totals.current == PageCount { leaves: 1, indexes: 1, bytes: 2 * 128 }
-  expect totals.sealed.leaves == 1
+  inventory = check_split([busy()], [spanning(), record("bo", [(4, "cook"), (5, "")])])
+  expect (inventory.records, inventory.versions, inventory.copies, inventory.height) == (1, 6, 1, 2)
+  expect inventory.current == PageCount { leaves: 1, indexes: 1, bytes: 2 * 128 }
+  expect inventory.sealed.leaves == 1
 }
 
 test "a copy that's missing or wrong is found" {
@@ -113,7 +117,12 @@ test "a sealed page that a later commit could fall in is found" {
 test "a page that nothing links to is found" {
   var db = small_store()
   write(edit db, "ann", "cook", 0)
-  if each(true, false) { _ = db.add_page(Page.leaf(Leaf([]))) } else { _ = db.seal(:leaf([])) }
+  if each(true, false) {
+    _ = db.add_page(Page.leaf(Leaf([])))
+  } else {
+    _ = db.add_sealed_page(:leaf([]))
+  }
+
   db.save()
   expect check(db) fails Damaged { .. }
 }
@@ -141,7 +150,7 @@ fn save_values(sizes: [u8]) {
   }
 }
 
-fn open_and_check() -> Totals { check(store.open_to_read("db")) }
+fn open_and_check() -> Inventory { check(store.open_to_read("db")) }
 
 test "a file that's cut short anywhere is found, as a writer finds it" (sizes: [u8; 5], cut: u16) {
   _ = small_store()
@@ -158,9 +167,9 @@ test "what a writer cuts off during a check isn't damage" (earlier: [u8; 5], lat
   _ = small_store()
   save_values(earlier)
   reader = store.open_to_read("db")
-  totals = check(reader)
+  inventory = check(reader)
   for size in later {
     save_values([size])
-    expect check(reader) == totals
+    expect check(reader) == inventory
   }
 }

@@ -2,7 +2,7 @@
 import ./mistakes { Mistake }
 import ./records { Record }
 import ./regions { Region, before_time, end_of_time }
-import ./stamps { Period }
+import ./stamps { DayOrInstant }
 
 pub type Order = by_key | by_time
 
@@ -18,12 +18,12 @@ pub data Request {
 pub fn Request.new(
   first: Str?,
   last: Str?,
-  since: Period?,
-  until: Period?,
+  since: DayOrInstant?,
+  until: DayOrInstant?,
   has_opening: Bool = false,
   is_by_time: Bool = false,
 ) -> Request {
-  after = since.map(period => period.first - 1us) else before_time
+  after = since.map(start => start.first - 1us) else before_time
   through = until?.last else end_of_time
   if through <= after { fail Mistake { message: "the period ends before it begins" } }
 

@@ -167,8 +167,8 @@ const reads_of_leavers: List<Text> = [
 test "the leavers' script merges leaves and indexes" with scenarios {
   with_leavers(() => {
     expect run_command("run db leave").exit_code == 0
-    totals = run_command("check db").stdout
-    expect totals.contains("levels: 3\ncurrent pages: 1 leaf and 2 indexes")
+    inventory = run_command("check db").stdout
+    expect inventory.contains("levels: 3\ncurrent pages: 1 leaf and 2 indexes")
     expect rows("scan db --at 1985-01-01") == clerks.map(name => "{name}\tclerk")
     expect rows("history db emp/00") == ["1980-01-01T00:00:00.000Z\tput\tclerk"]
   })

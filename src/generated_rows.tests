@@ -40,9 +40,9 @@ test "interleaved transactions do what the model says, over several runs" (seed:
 
     // The run ends with transactions still open, and none of their drafts may show.
     model.open.clear()
-    totals = audit.check(store.open_to_read("db"))
-    expect totals.versions == model.commits.sum(commit => commit.size)
-    expect totals.records == rows(model.state(model.commits.size), "", "z").size
+    inventory = audit.check(store.open_to_read("db"))
+    expect inventory.versions == model.commits.sum(commit => commit.size)
+    expect inventory.records == rows(model.state(model.commits.size), "", "z").size
   }
 }
 
@@ -77,9 +77,9 @@ test "however staff come and go, their past is kept and their pages aren't" (see
     write_all(edit model, edit session, leavers, "", true)
   }
 
-  totals = audit.check(store.open_to_read("db"))
-  expect totals.current.leaves == 1
-  expect totals.versions == model.commits.sum(commit => commit.size)
+  inventory = audit.check(store.open_to_read("db"))
+  expect inventory.current.leaves == 1
+  expect inventory.versions == model.commits.sum(commit => commit.size)
   for key in keys {
     expect_output(edit session, "history {key}", model.history(key))
   }

@@ -7,7 +7,7 @@ import ./changes { Request }
 import ./pages { Policy }
 import ./regions
 import ./samples { second, write }
-import ./stamps { Period }
+import ./stamps { DayOrInstant }
 import ./store
 
 with Fs, Disk, FileInfo, FileControl = FakeDisk.new()
@@ -93,7 +93,7 @@ test "however many staff came later, no query keeps reading a long old record" (
 
   db.save()
   (all, time) = (regions.everything(), second(rng.below(14)))
-  then = Period { first: time, last: time }
+  then = DayOrInstant { first: time, last: time }
   later = regions.Region { after: time }
 
   // One read may be in vain, and one finds the record. `check` also reads the page for itself.

@@ -14,7 +14,7 @@ import ./pages { Policy }
 import ./regions
 import ./script
 import ./session { BatchLimits, Session }
-import ./stamps { Period }
+import ./stamps { DayOrInstant }
 import ./store { FolderProblem, Store }
 import ./transactions { Transaction }
 
@@ -40,29 +40,29 @@ data Init {
 }
 
 data When {
-  at: Period?,  // read as of this time, or the end of this date
+  at: DayOrInstant?,  // read as of this time, or the end of this date
 }
 
 data Range {
-  from: Text?,  // the first key
-  to: Text?,    // the last key
-  at: Period?,  // read as of this time, or the end of this date
+  from: Text?,        // the first key
+  to: Text?,          // the last key
+  at: DayOrInstant?,  // read as of this time, or the end of this date
 }
 
 data Listing {
-  from: Text?,     // the first key
-  to: Text?,       // the last key
-  since: Period?,  // begin at this time, or the start of this date
-  until: Period?,  // end at this time, or the end of this date
-  opening: Bool,   // also print each record as it stood just before the period
-  by_time: Bool,   // order the rows by stamp, and then by key
+  from: Text?,           // the first key
+  to: Text?,             // the last key
+  since: DayOrInstant?,  // begin at this time, or the start of this date
+  until: DayOrInstant?,  // end at this time, or the end of this date
+  opening: Bool,         // also print each record as it stood just before the period
+  by_time: Bool,         // order the rows by stamp, and then by key
 }
 
 data Export {
-  from: Text?,     // the first key
-  to: Text?,       // the last key
-  since: Period?,  // begin at this time, or the start of this date
-  until: Period?,  // end at this time, or the end of this date
+  from: Text?,           // the first key
+  to: Text?,             // the last key
+  since: DayOrInstant?,  // begin at this time, or the start of this date
+  until: DayOrInstant?,  // end at this time, or the end of this date
 }
 
 Decades is cli.Cli { command as "COMMAND" }
@@ -88,7 +88,7 @@ claim before Transaction.commit(_, _, _, _, _) {
 }
 
 // The only pages that are ever sealed are those that one of these three chose to split off by time.
-claim before store.Store.seal(_, page) {
+claim before store.Store.add_sealed_page(_, page) {
   any pages.Page.split(_, _) returned split { split is :by_time(_, past) and past == page }
     or any pages.Page.split_early(_, _, _) returned past { past == page }
     or any pages.Page.split_on_request(_, _) returned split {
@@ -171,7 +171,7 @@ fn run(command: Command, traces: Bool, limits: BatchLimits) -> u8 {
   0
 }
 
-fn print_records(folder: Path, keys: regions.Region, at: Period?, traces: Bool) {
+fn print_records(folder: Path, keys: regions.Region, at: DayOrInstant?, traces: Bool) {
   print_answer(folder, (db, print) => answers.records(db, keys, :committed(at), traces, print))
 }
 

@@ -3,19 +3,19 @@ import io
 import ./changes { Request }
 import ./mistakes { Mistake }
 import ./regions { Region }
-import ./stamps { Period }
+import ./stamps { DayOrInstant }
 
 pub type Statement =
   | begin(name: Text)
   | write(name: Text, key: Text, value: Text?)
-  | commit(name: Text, asked: Period?)
+  | commit(name: Text, asked: DayOrInstant?)
   | abort(name: Text)
   | scan(keys: Region, view: View)
   | history(key: Text)
   | changes(Request)
   | seal
 
-pub type View = committed(Period?) | inside(name: Text)
+pub type View = committed(DayOrInstant?) | inside(name: Text)
 
 table Verb | usage: Str {
   begin    | "begin NAME"
@@ -76,7 +76,7 @@ fn parse_operands(verb: Verb, operands: [Str], line: Str) -> Statement? {
     (:put, [name, key, _, ..]) => :write(name, key, after_words(line, ["put", name, key]))
     (:delete, [name, key]) => :write(name, key, none)
     (:commit, [name]) => :commit(name, none)
-    (:commit, [name, "at", time]) => :commit(name, parse_period(time))
+    (:commit, [name, "at", time]) => :commit(name, parse_time(time))
     (:abort, [name]) => :abort(name)
     (:get, [key, ..]) => :scan(regions.of_key(key), try parse_view(operands[1..]))
     (:scan, _) => parse_scan(operands)
@@ -109,7 +109,7 @@ fn parse_changes(operands: [Str]) -> Statement? {
   (is_by_time, rest) = parse_flag("by-time", after_opening)
   if not rest.is_empty() { return none }
 
-  (start, end) = (since.map(parse_period), until.map(parse_period))
+  (start, end) = (since.map(parse_time), until.map(parse_time))
   :changes(Request(first, last, start, end, has_opening, is_by_time))
 }
 
@@ -126,12 +126,12 @@ fn parse_option(keyword: Str, words: [Str]) -> (Str?, [Str]) {
 fn parse_view(words: [Str]) -> View? {
   match words {
     [] => :committed(none)
-    ["at", time] => :committed(parse_period(time))
+    ["at", time] => :committed(parse_time(time))
     ["in", name] => :inside(name)
     else => none
   }
 }
 
-fn parse_period(word: Str) -> Period {
-  Period.parse(word) else fail Mistake { message: "{word} isn't {stamps.time_forms}" }
+fn parse_time(word: Str) -> DayOrInstant {
+  DayOrInstant.parse(word) else fail Mistake { message: "{word} isn't {stamps.time_forms}" }
 }

@@ -1,5 +1,5 @@
 test "each statement is read" {
-  day = Period.parse("1994-03-01")
+  day = DayOrInstant.parse("1994-03-01")
   expect parse("begin t") == :begin("t")
   expect parse("delete t ann") == :write("t", "ann", none)
   expect parse("commit t") == :commit("t", none)

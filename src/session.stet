@@ -11,7 +11,7 @@ import ./leaves { TransactionId }
 import ./mistakes { Mistake }
 import ./regions { Region }
 import ./script { Line, Statement, View }
-import ./stamps { Period, StampProblem }
+import ./stamps { DayOrInstant, StampProblem }
 import ./store { Store }
 import ./transactions { Transaction }
 import ./tree
@@ -117,7 +117,7 @@ fn Session.write(edit self, name: Str, key: Str, value: Str?) {
   @output.add("{name} rolled back: another transaction wrote {key}\n")
 }
 
-fn Session.commit(edit self, name: Str, asked: Period?, now: Moment) {
+fn Session.commit(edit self, name: Str, asked: DayOrInstant?, now: Moment) {
   :open(transaction) =
     take @remove(name) else return @output.add("{name} not committed: it was rolled back\n")
 

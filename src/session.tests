@@ -105,8 +105,8 @@ test "a load that's rolled back leaves no pages, even if they were saved and no 
   // It's aborted, has a conflict, or is left open.
   session.run(each("abort big", "put big ann cook", "put big bo cook"))
   session.end()
-  totals = audit.check(store.open_to_read("db"))
-  expect totals.records == 1 and totals.current.leaves == 1
+  inventory = audit.check(store.open_to_read("db"))
+  expect inventory.records == 1 and inventory.current.leaves == 1
 }
 
 test "a load that's deleted again takes no stamp and leaves no pages, even if they were saved" {

@@ -1,15 +1,15 @@
 fn at(text: Str) -> Moment { time.parse(text) else panic("not a time") }
 
 fn stamp(last_commit: Str, asked: Str) -> Moment {
-  next_stamp(at(last_commit), at("2020-06-01T12:00:00Z"), Period.parse(asked))
+  next_stamp(at(last_commit), at("2020-06-01T12:00:00Z"), DayOrInstant.parse(asked))
 }
 
 test "a date is its whole day, and a time is one instant" {
-  expect Period.parse("1969-12-31")
-    == Period { first: at("1969-12-31T00:00:00Z"), last: at("1969-12-31T23:59:59.999999Z") }
+  expect DayOrInstant.parse("1969-12-31")
+    == DayOrInstant { first: at("1969-12-31T00:00:00Z"), last: at("1969-12-31T23:59:59.999999Z") }
   noon = at("1990-01-01T12:00:00Z")
-  expect Period.parse("1990-01-01T13:00:00+01:00") == Period { first: noon, last: noon }
-  expect Period.parse(each("1990-02-30", "1990", "yesterday", "")) is none
+  expect DayOrInstant.parse("1990-01-01T13:00:00+01:00") == DayOrInstant { first: noon, last: noon }
+  expect DayOrInstant.parse(each("1990-02-30", "1990", "yesterday", "")) is none
 }
 
 test "commits on one date get its first free microseconds" {

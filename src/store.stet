@@ -193,7 +193,8 @@ pub fn Store.add_page(edit self, take page: Page) -> Place {
   Place { slot, generation: @next_generation() }
 }
 
-pub fn Store.seal(edit self, page: SealedPage) -> Extent {
+// Puts a page at the end of the history, whichever kind of split made it.
+pub fn Store.add_sealed_page(edit self, page: SealedPage) -> Extent {
   extent = @history.add(bytes.encode(page))
   @head.history_size = @history.size()
   extent

@@ -12,7 +12,7 @@ test "saved pages of any size are there when the store is opened again" {
   past = SealedPage.leaf([record("bo", [(1, "cook")])])
   var store = small_store()
   place = store.add_page(page)
-  extent = store.seal(past)
+  extent = store.add_sealed_page(past)
   store.set_root(place)
   store.save()
   _ = take store

@@ -43,19 +43,19 @@ fn Survey.boundary(self, head: Head) -> Moment? {
 }
 
 // An index on the way to a key, and the position of the link that leads on.
-data Step { parent: Place, at: Int, has_neighbor: Bool }
+data Ancestor { parent: Place, at: Int, has_neighbor: Bool }
 
 // Tries the key's leaf with each of its neighbors, and then each index above it with theirs.
 fn find_merge(edit store: Store, key: Str) -> Merge? {
   // The write has just changed all these pages, so they're in memory.
-  var route = List<Step>(), place = try store.head.root
+  var route = List<Ancestor>(), place = try store.head.root
   while store.in_memory(place) is some(:index(index)) {
     at = index.position_of(key)
-    route.push(Step { parent: place, at, has_neighbor: index.current.size > 1 })
+    route.push(Ancestor { parent: place, at, has_neighbor: index.current.size > 1 })
     place = index.current[at].place
   }
 
-  for depth, Step { parent, at, has_neighbor } in reverse route {
+  for depth, Ancestor { parent, at, has_neighbor } in reverse route {
     if not has_neighbor { continue }
 
     height = route.size - 1 - depth
@@ -63,7 +63,7 @@ fn find_merge(edit store: Store, key: Str) -> Merge? {
     for neighbor in [at - 1, at + 1] {
       other = survey_child(edit store, parent, neighbor, height) else continue
       boundary = own.plus(other).boundary(store.head) else continue
-      path = route[..depth].map(step => step.at) + [min(at, neighbor)]
+      path = route[..depth].map(ancestor => ancestor.at) + [min(at, neighbor)]
       return Merge { path, height, boundary }
     }
   }

@@ -4,7 +4,7 @@ import ./conflicts { Conflicts }
 import ./leaves { Leaf, TransactionId }
 import ./queries { Visits }
 import ./regions { Region, end_of_time }
-import ./stamps { Period }
+import ./stamps { DayOrInstant }
 import ./store { Store }
 import ./surveys
 import ./tree
@@ -40,7 +40,7 @@ pub fn Transaction.commit(
   edit store: Store,
   edit conflicts: Conflicts,
   now: Moment,
-  asked: Period?,
+  asked: DayOrInstant?,
 ) -> Moment? {
   // The dates that are left to commit change just if it's dated, or a leaf gains a version.
   claim if succeeds {

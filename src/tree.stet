@@ -167,7 +167,7 @@ fn add_linked(edit store: Store, take added: AddedPage, take region: Region) -> 
 
   match take added {
     :current(page) => Index.of_current(CurrentLink { region, place: store.add_page(page) })
-    :sealed(page) => Index.of_sealed([SealedLink { region, extent: store.seal(page) }])
+    :sealed(page) => Index.of_sealed([SealedLink { region, extent: store.add_sealed_page(page) }])
   }
 }
 

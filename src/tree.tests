@@ -74,8 +74,8 @@ test "merging indexes seals all that's below them, and keeps the records and dra
 
   merge_pages(edit tree, Merge { path: [0], height: 1, boundary: second(21) })
   tree.save()
-  totals = audit.check(tree)
-  expect (totals.height, totals.current.leaves, totals.sealed.indexes) == (3, 1, 2)
+  inventory = audit.check(tree)
+  expect (inventory.height, inventory.current.leaves, inventory.sealed.indexes) == (3, 1, 2)
   expect List.filled_by(22, n => scanned(tree, n)) == before
   expect change_leaf(edit tree, "a", :commit(second(22))).effect is :stamped
   expect scanned(tree, 22) == ["a", "k9"]
