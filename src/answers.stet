@@ -1,6 +1,6 @@
 // The text that a query prints: a line with a tab for each row, and then the pages that it visited.
 import ./changes { Request, Totals }
-import ./queries { Visits }
+import ./queries { Walker }
 import ./regions { Region, end_of_time }
 import ./stamps { DayOrInstant }
 import ./store { Store }
@@ -16,31 +16,31 @@ pub fn records<E>(
   traces: Bool,
   print: fn(Str) fails E,
 ) {
-  var visits = Visits(), count = 0
-  viewpoint.scan(store, keys, edit visits, (key, value) => {
+  var walker = Walker(), count = 0
+  viewpoint.scan(store, keys, edit walker, (key, value) => {
     count += 1
     print("{key}\t{value}\n")
   })
 
-  print(report(counted(count, "record", "records"), visits, traces))
+  print(report(counted(count, "record", "records"), walker, traces))
 }
 
 fn Viewpoint.scan<E>(
   self,
   store: Store,
   keys: Region,
-  edit visits: Visits,
+  edit walker: Walker,
   found: fn(Str, Str) fails E,
 ) {
   match self {
-    :committed(at) => queries.scan(store, keys, at?.last else end_of_time, edit visits, found)
-    :inside(reader) => reader.scan(store, keys, edit visits, found)
+    :committed(at) => queries.scan(store, keys, at?.last else end_of_time, edit walker, found)
+    :inside(reader) => reader.scan(store, keys, edit walker, found)
   }
 }
 
 pub fn history<E>(store: Store, key: Str, traces: Bool, print: fn(Str) fails E) {
-  var visits = Visits(), count = 0
-  queries.history(store, key, edit visits, version => {
+  var walker = Walker(), count = 0
+  queries.history(store, key, edit walker, version => {
     count += 1
     print(match version.value {
       some(value) => "{version.stamp}\tput\t{value}\n"
@@ -48,20 +48,20 @@ pub fn history<E>(store: Store, key: Str, traces: Bool, print: fn(Str) fails E) 
     })
   })
 
-  print(report(counted(count, "version", "versions"), visits, traces))
+  print(report(counted(count, "version", "versions"), walker, traces))
 }
 
 pub fn listing<E>(store: Store, request: Request, traces: Bool, print: fn(Str) fails E) {
-  var visits = Visits(), count = 0
-  var totals = Totals { at_start: queries.count_at_start(store, request, edit visits) }
-  queries.list_changes(store, request, edit visits, row => {
+  var walker = Walker(), count = 0
+  var totals = Totals { at_start: queries.count_at_start(store, request, edit walker) }
+  queries.list_changes(store, request, edit walker, row => {
     count += 1
     totals.add(row.kind)
     print("{row.stamp}\t{row.key}\t{row.kind.name}\t{row.value}\n")
   })
 
   print(totals_line(totals))
-  print(report(counted(count, "version", "versions"), visits, traces))
+  print(report(counted(count, "version", "versions"), walker, traces))
 }
 
 fn totals_line(totals: Totals) -> Text {
@@ -71,9 +71,9 @@ fn totals_line(totals: Totals) -> Text {
 
 // A script that makes the region's versions again, after those that were in force as it began.
 pub fn export<E>(store: Store, region: Region, traces: Bool, print: fn(Str) fails E) {
-  var visits = Visits(), count = 0, open: Moment? = none
+  var walker = Walker(), count = 0, open: Moment? = none
   request = Request { region, has_opening: true, order: :by_time }
-  queries.list_changes(store, request, edit visits, row => {
+  queries.list_changes(store, request, edit walker, row => {
     // Only a later stamp, or the end, shows that damage has kept nothing out of a transaction.
     if open != row.stamp {
       if open is some(stamp) { print(commit_line(stamp)) }
@@ -88,7 +88,7 @@ pub fn export<E>(store: Store, region: Region, traces: Bool, print: fn(Str) fail
   })
 
   if open is some(stamp) { print(commit_line(stamp)) }
-  print(report(counted(count, "version", "versions"), visits, traces))
+  print(report(counted(count, "version", "versions"), walker, traces))
 }
 
 fn commit_line(stamp: Moment) -> Text { "commit t at {stamp}\n" }
@@ -97,14 +97,14 @@ fn commit_line(stamp: Moment) -> Text { "commit t at {stamp}\n" }
 pub fn counted(n: Int, one: Str, many: Str) -> Text { "{n} {if n == 1 { one } else { many }}" }
 
 // With `traces`, each page gets a line too.
-fn report(found: Str, visits: Visits, traces: Bool) -> Text {
+fn report(found: Str, walker: Walker, traces: Bool) -> Text {
   var text = ""
   if traces {
-    for page in visits.pages { text.add("# visited {page.name()}\n") }
+    for page in walker.visited { text.add("# visited {page.name()}\n") }
   }
 
-  total = visits.pages.size
-  sealed = visits.sealed_count()
+  total = walker.visited.size
+  sealed = walker.sealed_count()
   pages = counted(total, "page", "pages")
   text + "# {found}; {pages} visited: {total - sealed} current, {sealed} sealed\n"
 }

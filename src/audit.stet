@@ -3,7 +3,7 @@ import ./answers { counted }
 import ./checksums { Damaged }
 import ./indexes { Index, Place, SealedLink, Slot }
 import ./leaves { Leaf }
-import ./queries { Address, Visits }
+import ./queries { Address, Walker }
 import ./records { Record }
 import ./regions { Region, end_of_time }
 import ./store { Store }
@@ -24,7 +24,7 @@ type Audit {
   inventory: Inventory = Inventory {},
   slots: List<Slot> = [],
   seen: Set<Address> = Set(),
-  visits: Visits = Visits(),  // The scans of what came before each leaf share what they learn.
+  walker: Walker = Walker(),  // One walker makes all the scans, so they share its cache.
 }
 
 // Fails with Damaged at the first thing that's wrong.
@@ -130,7 +130,7 @@ fn Audit.check_records(
     store,
     region,
     region.after,
-    edit @visits,
+    edit @walker,
     (key, value) => in_force.push((key, value)),
   )
   if copies != in_force {

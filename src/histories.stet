@@ -2,7 +2,7 @@
 part of queries
 
 // Passes `found` each version of a record, oldest first.
-pub fn history<E>(store: Store, key: Str, edit visits: Visits, found: fn(Version) fails E) {
+pub fn history<E>(store: Store, key: Str, edit walker: Walker, found: fn(Version) fails E) {
   // No version is listed twice, however many pages hold copies.
   claim every version: Version { not indexes_tile() or times_listed(version) <= 1 }
 
@@ -39,7 +39,7 @@ pub fn history<E>(store: Store, key: Str, edit visits: Visits, found: fn(Version
       }
     }
 
-    pending.append(history_step(store, key, step, edit visits, found))
+    pending.append(history_step(store, key, step, edit walker, found))
   }
 }
 
@@ -48,7 +48,7 @@ fn history_step<E>(
   store: Store,
   key: Str,
   step: Step,
-  edit visits: Visits,
+  edit walker: Walker,
   found: fn(Version) fails E,
 ) -> List<Step> {
   proved require step.part.has_only(key)
@@ -66,7 +66,7 @@ fn history_step<E>(
     }
   }
 
-  visit(store, step, edit visits, (records, _) => list_originals(records, key, step.part, found))
+  visit(store, step, edit walker, (records, _) => list_originals(records, key, step.part, found))
 }
 
 spec fn times_listed(version: Version) -> Int { list_version(version: version).calls.size }

@@ -2,9 +2,9 @@
 part of queries
 
 // How many of the records existed just before the period.
-pub fn count_at_start(store: Store, request: Request, edit visits: Visits) -> Int {
+pub fn count_at_start(store: Store, request: Request, edit walker: Walker) -> Int {
   var count = 0
-  walk_from_root(store, request.region.at(request.start()), edit visits, (records, _, part) => {
+  walk_from_root(store, request.region.at(request.start()), edit walker, (records, _, part) => {
     count += within(records, part).count(record => record.value_at(part.after) is not none)
   })
 
@@ -15,7 +15,7 @@ pub fn count_at_start(store: Store, request: Request, edit visits: Visits) -> In
 pub fn list_changes<E>(
   store: Store,
   request: Request,
-  edit visits: Visits,
+  edit walker: Walker,
   found: fn(Row) fails E,
 ) {
   // No version is listed twice, however many pages hold copies, and none that wasn't asked for.
@@ -53,14 +53,14 @@ pub fn list_changes<E>(
       }
     }
 
-    window = fill_window(store, request, region, edit visits)
+    window = fill_window(store, request, region, edit walker)
     list_rows(window.rows, found)
     pending.extend(window.cut_off)
   }
 }
 
 // Returns the region's first rows, in order.
-fn fill_window(store: Store, request: Request, region: Region, edit visits: Visits) -> Window {
+fn fill_window(store: Store, request: Request, region: Region, edit walker: Walker) -> Window {
   claim if succeeds { result.rows.all(row => is_from_its_leaf(request, row)) }
   claim every key: Text, stamp: Moment {
     if succeeds { result.share(key, stamp) == region.share(key, stamp) }
@@ -101,7 +101,7 @@ fn fill_window(store: Store, request: Request, region: Region, edit visits: Visi
       visit(
         store,
         step,
-        edit visits,
+        edit walker,
         (records, _) => add_rows(edit window, request, records, step.part),
       )
     )

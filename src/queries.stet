@@ -10,7 +10,7 @@ import ./indexes { CurrentLink, Extent, Place, SealedLink, links_at, tiles }
 import ./leaves { Draft, TransactionId }
 import ./records { Record, Version, has_version, in_key_order }
 import ./regions { Region, before_time, end_of_time }
-import ./spans { Spans }
+import ./key_ranges { KeyRangeCache }
 import ./store { Store }
 import ./windows { Window, regions_at, rows_at }
 
@@ -38,23 +38,25 @@ pub fn PageId.name(self) -> Text {
 // A page, and the part of the query that it has to answer.
 data Step { address: Address, part: Region }
 
-// The pages that a query read, in the order that it first reached them, and what it has learned
-// of them.
-pub type Visits { pub readonly pages: Set<PageId> = Set(), spans: Spans = Spans() }
+// What's carried from page to page, through all the walks of one query or one `check`.
+pub type Walker {
+  pub readonly visited: Set<PageId> = Set(),  // In the order that they were first reached.
+  key_ranges: KeyRangeCache = KeyRangeCache(),
+}
 
-pub fn Visits.new() -> Visits { Visits {} }
+pub fn Walker.new() -> Walker { Walker {} }
 
-pub fn Visits.sealed_count(self) -> Int { @pages.count(page => page.is_sealed()) }
+pub fn Walker.sealed_count(self) -> Int { @visited.count(page => page.is_sealed()) }
 
 // Passes `found` each record among the region's keys as it stood at `time`, in the order of keys.
 pub fn scan<E>(
   store: Store,
   keys: Region,
   time: Moment,
-  edit visits: Visits,
+  edit walker: Walker,
   found: fn(Str, Str) fails E,
 ) {
-  walk_from_root(store, keys.at(time), edit visits, (records, _, part) => {
+  walk_from_root(store, keys.at(time), edit walker, (records, _, part) => {
     for record in within(records, part) {
       if record.value_at(time) is some(value) { found(record.key, value) }
     }
@@ -66,10 +68,10 @@ pub fn drafts(
   store: Store,
   keys: Region,
   owner: TransactionId,
-  edit visits: Visits,
+  edit walker: Walker,
 ) -> List<Draft> {
   var found = List<Draft>()
-  walk_from_root(store, keys.at(end_of_time), edit visits, (_, in_leaf, part) => {
+  walk_from_root(store, keys.at(end_of_time), edit walker, (_, in_leaf, part) => {
     for draft in in_leaf[in_leaf.partition_point(other => other.key < part.low)..] {
       if not part.has_key(draft.key) { break }
       if draft.owner == owner { found.push(draft) }
@@ -94,13 +96,13 @@ fn within(records: [Record], part: Region) -> [Record] {
 fn walk_from_root<E>(
   store: Store,
   region: Region,
-  edit visits: Visits,
+  edit walker: Walker,
   found: fn([Record], [Box<Draft>], Region) fails E,
 ) {
   var pending = first_steps(store, region)
   while pending.pop() is some(step) {
     pending.append(
-      visit(store, step, edit visits, (records, in_leaf) => found(records, in_leaf, step.part))
+      visit(store, step, edit walker, (records, in_leaf) => found(records, in_leaf, step.part))
     )
   }
 }
@@ -124,7 +126,7 @@ spec fn indexes_tile() -> Bool {
 fn visit<E>(
   store: Store,
   step: Step,
-  edit visits: Visits,
+  edit walker: Walker,
   found: fn([Record], [Box<Draft>]) fails E,
 ) -> List<Step> {
   claim if succeeds {
@@ -143,17 +145,17 @@ fn visit<E>(
     }
   }
 
-  _ = visits.pages.add(step.address.id())
+  _ = walker.visited.add(step.address.id())
   var below = List<Step>()
   match step.address {
     :current(place) => store.with_page(place, page => match page {
       :leaf(leaf) => found(leaf.records, leaf.drafts)
       :index(index) => below = steps_below(index.current, index.sealed, step.part)
     })
-    :sealed(extent) if visits.spans.misses(extent, step.part) => found([], [])
+    :sealed(extent) if walker.key_ranges.misses(extent, step.part) => found([], [])
     :sealed(extent) => match store.sealed_page(extent) {
       :leaf(records) => {
-        visits.spans.note(extent, records, step.part)
+        walker.key_ranges.note(extent, records, step.part)
         found(records, [])
       }
       :index(links) => below = steps_below([], links, step.part)

@@ -7,32 +7,32 @@ import ./surveys
 
 with Fs, Disk, FileInfo, FileControl = FakeDisk.new()
 
-fn scanned(tree: Store, keys: Region, time: Moment, edit visits: Visits) -> List<Text> {
+fn scanned(tree: Store, keys: Region, time: Moment, edit walker: Walker) -> List<Text> {
   var rows = List<Text>()
-  scan(tree, keys, time, edit visits, (key, value) => rows.push("{key}={value}"))
+  scan(tree, keys, time, edit walker, (key, value) => rows.push("{key}={value}"))
   rows
 }
 
-fn listed(tree: Store, key: Str, edit visits: Visits) -> List<(Moment, Text)> {
+fn listed(tree: Store, key: Str, edit walker: Walker) -> List<(Moment, Text)> {
   var rows = List<(Moment, Text)>()
-  history(tree, key, edit visits, version => { rows.push((version.stamp, version.value else "")) })
+  history(tree, key, edit walker, version => { rows.push((version.stamp, version.value else "")) })
 
   rows
 }
 
 test "an empty database has no records and no pages" {
-  var visits = Visits()
-  expect scanned(small_store(), regions.everything(), end_of_time, edit visits).is_empty()
-  expect visits.pages.is_empty()
+  var walker = Walker()
+  expect scanned(small_store(), regions.everything(), end_of_time, edit walker).is_empty()
+  expect walker.visited.is_empty()
 }
 
 test "a version that's copied into many pages is listed once" {
   store.create("db", Policy { page_size: 256 })
-  var tree = store.open_to_write("db"), visits = Visits()
+  var tree = store.open_to_write("db"), walker = Walker()
   write(edit tree, "a", "1", 0)
   for n in 1..500 { write(edit tree, "b", "{n}", n) }
-  expect listed(tree, "a", edit visits) == [(second(0), "1")]
-  expect visits.sealed_count() > 40
+  expect listed(tree, "a", edit walker) == [(second(0), "1")]
+  expect walker.sealed_count() > 40
 }
 
 // The log has the key and the value that were committed at each second.
@@ -65,19 +65,19 @@ test "a deep tree answers as a plain log does" (seed: u8, key_count: u8) {
     if rng.below(50) == 0 { tree.save() }
   }
 
-  var visits = Visits()
+  var walker = Walker()
   for key in keys {
-    expect listed(tree, key, edit visits) == model_history(log, key)
+    expect listed(tree, key, edit walker) == model_history(log, key)
   }
 
   for n in 0..400 {
     (first, last) = if n % 2 == 0 { ("", "z") } else { ("k{rng.below(40)}", "k{rng.below(40)}") }
-    expect scanned(tree, regions.of_keys(first, last), second(n), edit visits)
+    expect scanned(tree, regions.of_keys(first, last), second(n), edit walker)
       == model_scan(log, first, last, n)
   }
 
-  expect visits.sealed_count() > 0
-  var today = Visits()
+  expect walker.sealed_count() > 0
+  var today = Walker()
   expect scanned(tree, regions.everything(), end_of_time, edit today)
     == model_scan(log, "", "z", 400)
   expect today.sealed_count() == 0
@@ -89,12 +89,12 @@ test "a deep tree answers as a plain log does" (seed: u8, key_count: u8) {
 // Every page, with the whole region that its link gives it.
 fn all_pages(tree: Store) -> Map<PageId, Region> {
   var found = Map<PageId, Region>(), pending = first_steps(tree, regions.everything())
-  var visits = Visits()
+  var walker = Walker()
   while pending.pop() is some(step) {
     if found.has(step.address.id()) { continue }
     found[step.address.id()] = step.part
     whole = Step { ..step, part: regions.everything() }
-    pending.append(visit(tree, whole, edit visits, (_, _) => {}))
+    pending.append(visit(tree, whole, edit walker, (_, _) => {}))
   }
 
   found
@@ -122,9 +122,9 @@ test "a listing visits just the pages whose keys and times meet those asked for"
       window_bytes: rng.below(5000),
     }
 
-    var visits = Visits()
-    _ = count_at_start(tree, request, edit visits)
-    list_changes(tree, request, edit visits, _ => {})
+    var walker = Walker()
+    _ = count_at_start(tree, request, edit walker)
+    list_changes(tree, request, edit walker, _ => {})
     met = everywhere.filter((_, page) => {
       page.low <= last
         and first < (page.high else "z")
@@ -132,7 +132,7 @@ test "a listing visits just the pages whose keys and times meet those asked for"
         and since <= page.through
     })
 
-    expect visits.pages == Set.of(met.keys())
-    if n == 0 { expect visits.sealed_count() == 0 }
+    expect walker.visited == Set.of(met.keys())
+    if n == 0 { expect walker.sealed_count() == 0 }
   }
 }

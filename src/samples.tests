@@ -35,8 +35,8 @@ pub fn small_store() -> Store {
 // Commits one version at that second, where "" is a deletion.
 pub fn write(edit pages: Store, key: Str, value: Str, n: Int) {
   drafted: Text? = if value.is_empty() { none } else { value }
-  var existed = false, visits = queries.Visits()
-  queries.scan(pages, regions.of_key(key), second(n), edit visits, (_, _) => existed = true)
+  var existed = false, walker = queries.Walker()
+  queries.scan(pages, regions.of_key(key), second(n), edit walker, (_, _) => existed = true)
   expect tree.change_leaf(edit pages, key, :write(TransactionId(0), drafted)).effect is :drafted
   expect tree.change_leaf(edit pages, key, :commit(second(n))).effect
     == if existed or drafted is not none { :stamped } else { :discarded }

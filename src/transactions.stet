@@ -2,7 +2,7 @@
 // its own drafts on top. It can't write a record that another has written since then.
 import ./conflicts { Conflicts }
 import ./leaves { Leaf, TransactionId }
-import ./queries { Visits }
+import ./queries { Walker }
 import ./regions { Region, end_of_time }
 import ./stamps { DayOrInstant }
 import ./store { Store }
@@ -107,15 +107,15 @@ pub fn Transaction.scan<E>(
   self,
   store: Store,
   keys: Region,
-  edit visits: Visits,
+  edit walker: Walker,
   found: fn(Str, Str) fails E,
 ) {
   // The last commit's instant may have been sealed, but until the next commit, the current pages
   // have the same records.
   time = if @snapshot == store.head.last_commit { end_of_time } else { @snapshot }
-  drafts = queries.drafts(store, keys, @id, edit visits)
+  drafts = queries.drafts(store, keys, @id, edit walker)
   var next = 0
-  queries.scan(store, keys, time, edit visits, (key, value) => {
+  queries.scan(store, keys, time, edit walker, (key, value) => {
     while drafts.get(next) is some(draft) and draft.key <= key {
       if draft.value is some(drafted) { found(draft.key, drafted) }
       next += 1

@@ -6,8 +6,8 @@ import ./samples { second, small_store, write }
 with Fs, Disk, FileInfo, FileControl = FakeDisk.new()
 
 fn Transaction.sees(self, store: Store) -> Text {
-  var rows = List<Text>(), visits = Visits()
-  @scan(store, regions.everything(), edit visits, (key, value) => rows.push("{key}={value}"))
+  var rows = List<Text>(), walker = Walker()
+  @scan(store, regions.everything(), edit walker, (key, value) => rows.push("{key}={value}"))
   rows.join(" ")
 }
 

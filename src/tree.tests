@@ -45,8 +45,8 @@ test "keys that are longer than a page still make a tree" {
 }
 
 fn scanned(tree: Store, n: Int) -> List<Text> {
-  var keys = List<Text>(), visits = queries.Visits()
-  queries.scan(tree, regions.everything(), second(n), edit visits, (key, _) => keys.push(key))
+  var keys = List<Text>(), walker = queries.Walker()
+  queries.scan(tree, regions.everything(), second(n), edit walker, (key, _) => keys.push(key))
   keys
 }
 

@@ -6,21 +6,23 @@ import ./indexes { Extent }
 import ./records { Record, in_key_order }
 import ./regions { Region }
 
-pub type Spans { max_bytes: Size, bytes: Int = 0, of_leaf: Map<Extent, Region> = Map() }
+pub type KeyRangeCache { max_bytes: Size, bytes: Int = 0, of_leaf: Map<Extent, Region> = Map() }
 
-pub fn Spans.new(max_bytes: Size = 16 << 20) -> Spans { Spans { max_bytes } }
-
-// What a span takes in memory besides its keys, roughly.
-const span_overhead = 256
-
-// Whether that leaf is known to have no record among the part's keys.
-pub fn Spans.misses(self, leaf: Extent, part: Region) -> Bool {
-  @of_leaf.get(leaf) is some(span) and not span.shares_keys(part)
+pub fn KeyRangeCache.new(max_bytes: Size = 16 << 20) -> KeyRangeCache {
+  KeyRangeCache { max_bytes }
 }
 
-// Remembers a leaf's span if it was read in vain. When there's no more room, the others are
-// forgotten, which costs each of them one more read.
-pub fn Spans.note(edit self, leaf: Extent, records: [Record], part: Region) {
+// What a range takes in memory besides its keys, roughly.
+const range_overhead = 256
+
+// Whether that leaf is known to have no record among the part's keys.
+pub fn KeyRangeCache.misses(self, leaf: Extent, part: Region) -> Bool {
+  @of_leaf.get(leaf) is some(range) and not range.shares_keys(part)
+}
+
+// Remembers a leaf's range of keys if it was read in vain. When there's no more room, the others
+// are forgotten, which costs each of them one more read.
+pub fn KeyRangeCache.note(edit self, leaf: Extent, records: [Record], part: Region) {
   proved require in_key_order(records)
 
   // No leaf comes to be passed over but this one, and never for keys that it has a record among.
@@ -32,11 +34,11 @@ pub fn Spans.note(edit self, leaf: Extent, records: [Record], part: Region) {
 
   if records.is_empty() { return }
   (first, last) = (records[0].key[..], records[records.size - 1].key[..])
-  span = regions.of_keys(first, last)
-  if span.shares_keys(part) { return }
+  range = regions.of_keys(first, last)
+  if range.shares_keys(part) { return }
 
-  bytes = span_overhead + first.size + last.size
-  if @bytes + bytes > @max_bytes { self = Spans(@max_bytes) }
+  bytes = range_overhead + first.size + last.size
+  if @bytes + bytes > @max_bytes { self = KeyRangeCache(@max_bytes) }
   @bytes += bytes
-  @of_leaf[leaf] = span
+  @of_leaf[leaf] = range
 }
