@@ -114,6 +114,9 @@ pub spec fn Request.agrees(self, row: Row, record: Record) -> Bool {
 }
 
 // A record has one held row if it existed just before the period, and otherwise none.
+//
+// No other proof uses this. `list_changes` claims to list just the versions that `is_due` picks,
+// and this is what shows that those are the right opening rows.
 pub proof fn held_once(request: Request, record: Record) {
   spec earlier = record.versions.find_last_where(version => version.stamp <= request.region.after)
   claim if record.value_at(request.region.after) is not none { earlier is not none }

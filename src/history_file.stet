@@ -1,4 +1,5 @@
-// The file of sealed pages, which follow one another with no padding. It's only ever added to.
+// The file of sealed pages, which follow one another with no padding. A page that has been saved
+// never changes, but a save first cuts off whatever an unfinished one left after the last page.
 import io
 import ./checksums { Damaged }
 import ./indexes { Extent }
@@ -10,7 +11,7 @@ pub type HistoryFile {
   pub readonly saved_size: Size,
   pub readonly unsaved: List<u8> = [],
 }
-  // The file never shrinks, and what has been saved stays saved.
+  // No page is ever dropped, and what has been saved stays saved.
   claim every method {
     @size() >= (old self).size() and @saved_size >= old @saved_size
   }

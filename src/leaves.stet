@@ -54,15 +54,6 @@ spec fn drafts_in_key_order(drafts: [Box<Draft>]) -> Bool {
   every i in 1..drafts.size { drafts[i - 1].key < drafts[i].key }
 }
 
-proof fn drafts_ascend(drafts: [Box<Draft>]) {
-  require drafts_in_key_order(drafts)
-
-  about drafts_in_key_order
-  claim every j in 0..drafts.size {
-    every i in 0..j { drafts[i].key < drafts[j].key }
-  }
-}
-
 pub fn Leaf.new(take records: List<Record>) -> Leaf {
   require are_ordered(records)
 
@@ -276,6 +267,9 @@ pub fn Leaf.key_boundary(self) -> Text? {
   }
 
   best = try candidates.min_by(cut => cut.excess.abs())
+
+  // Records of like size seldom divide exactly, but 16 or more of them come within a sixteenth. So
+  // only more than that is taken as the sign of a long record.
   key_between(best.last, best.next, is_near_last: best.excess > total / 16)
 }
 

@@ -1,4 +1,6 @@
-// Reading the tree. Every query is one walk over the pages that overlap a region.
+// Reading the tree, by walks over the pages that overlap a region. A scan or a history is one walk,
+// and a read in a transaction makes another for its drafts. A listing makes one for each window of
+// its rows, and `changes` one more to count the records at the start.
 //
 // On the way down, the region is narrowed to each link's. The regions that reach the leaves then
 // tile the one that was asked for, even where two index pages link to the same sealed page. So each

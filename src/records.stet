@@ -22,15 +22,6 @@ pub fn are_ordered(records: [Record]) -> Bool {
   every i in 1..records.size { records[i - 1].key < records[i].key }
 }
 
-pub proof fn records_ascend(records: [Record]) {
-  require in_key_order(records)
-
-  about in_key_order
-  claim every j in 0..records.size {
-    every i in 0..j { records[i].key < records[j].key }
-  }
-}
-
 pub spec fn has_version(records: [Record], key: Str, version: Version) -> Bool {
   any record in records { record.key == key and record.versions.has(version) }
 }

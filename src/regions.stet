@@ -34,6 +34,10 @@ pub fn next_key(key: Str) -> Text {
 
 // A boundary is kept in the links on both sides of it, where a long one would crowd out the others.
 const short_key_size = 64
+
+// Cutting a key short moves it down, which would put a boundary below the key that it has to
+// follow. Adding the highest character moves it back up, past nearly every key that begins the same
+// way.
 const last_char = "\u{10ffff}"
 
 // A boundary between two keys, as near to one of them as it can be without being needlessly long.

@@ -164,6 +164,9 @@ pub fn Store.weigh_leaf(edit self, place: Place) -> Weights? {
 pub fn Store.read_page(self, place: Place) -> SavedPage {
   (stored, slots) = @current.read(place)
   page = bytes.try_decode<Page>(stored) else fail current_file.damaged(place)
+
+  // This can't happen, since a SavedLeaf has no place for a draft. But the prover doesn't see into
+  // decoding, and needs the fact to show that each page in memory is settled.
   if page is :leaf(leaf) and not leaf.drafts.is_empty() { panic("drafts are never saved") }
   SavedPage { page, slots }
 }
