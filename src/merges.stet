@@ -15,8 +15,7 @@ pub data Merge {
 pub fn merge_pages(edit store: Store, merge: Merge) {
   // So no later commit falls in the time that's sealed.
   require merge.boundary <= store.head.last_commit
-
-  claim before add_linked(_, added, its_region) { stays_fitting(added, its_region) }
+  claim before note_link(fits) { stays_fitting(fits) }
 
   root = root_link(store) else panic("there are pages to merge")
   set_top(edit store, merge_below(edit store, root, merge, 0))
@@ -26,7 +25,7 @@ pub fn merge_pages(edit store: Store, merge: Merge) {
 fn merge_below(edit store: Store, link: CurrentLink, merge: Merge, depth: Int) -> Index {
   proved require is_below(link.region.low, link.region.high)
   claim if succeeds { replaces(result, link.region) }
-  claim before add_linked(_, added, its_region) { stays_fitting(added, its_region) }
+  claim before note_link(fits) { stays_fitting(fits) }
 
   var page = take_linked(edit store, link)
   :index(index) = edit page else panic("a merge's path leads through indexes")
@@ -50,7 +49,7 @@ fn merge_pair(edit store: Store, lower: CurrentLink, upper: CurrentLink, merge: 
     }
   }
 
-  claim before add_linked(_, added, its_region) { stays_fitting(added, its_region) }
+  claim before note_link(fits) { stays_fitting(fits) }
 
   claim if succeeds { past_is_sealed(merge.boundary) }
 
@@ -99,7 +98,7 @@ fn Remains.append(edit self, take upper: Remains) {
 // `boundary`.
 fn take_apart(edit store: Store, link: CurrentLink, boundary: Moment) -> Remains {
   require link.region.after <= boundary
-  claim Store.add_page never called
+  claim link_current never called
   claim if succeeds { past_is_sealed(boundary) }
   claim if succeeds { loses_nothing(result.present, boundary) }
   claim if succeeds { invents_nothing(result.present, boundary) }
@@ -111,7 +110,7 @@ fn take_apart(edit store: Store, link: CurrentLink, boundary: Moment) -> Remains
     }
   }
 
-  claim before add_linked(_, added, its_region) { stays_fitting(added, its_region) }
+  claim before note_link(fits) { stays_fitting(fits) }
 
   var page = take_linked(edit store, link)
   if page is :index(index) {
@@ -129,7 +128,7 @@ fn take_apart(edit store: Store, link: CurrentLink, boundary: Moment) -> Remains
 }
 
 fn take_children_apart(edit store: Store, index: Index, boundary: Moment) -> Remains {
-  claim Store.add_page never called
+  claim link_current never called
   claim if succeeds { past_is_sealed(boundary) }
   claim if succeeds { loses_nothing(result.present, boundary) }
   claim if succeeds { invents_nothing(result.present, boundary) }
@@ -146,7 +145,7 @@ fn take_children_apart(edit store: Store, index: Index, boundary: Moment) -> Rem
     }
   }
 
-  claim before add_linked(_, added, its_region) { stays_fitting(added, its_region) }
+  claim before note_link(fits) { stays_fitting(fits) }
 
   var all = Remains {}
   for at, child in index.current {
@@ -181,7 +180,7 @@ fn seal_through(
   if region.after == boundary { return [] }
 
   past = page.split_early(store.head.policy, boundary) else panic("a merge seals only what it may")
-  add_linked(edit store, :sealed(past), region.cut_at_time(boundary).0).sealed
+  link_sealed(edit store, past, region.cut_at_time(boundary).0).sealed
 }
 
 // Whether each leaf that has been taken, and began before the boundary, has been sealed whole.
@@ -191,8 +190,8 @@ spec fn past_is_sealed(boundary: Moment) -> Bool {
       or not (any take_linked(_, link) returned page {
         link.region == region and page == :leaf(was)
       })
-      or any add_linked(_, added, earlier) returned _ {
-        added == :sealed(:leaf(was.records)) and earlier == region.cut_at_time(boundary).0
+      or any link_sealed(_, past, earlier) returned _ {
+        past == :leaf(was.records) and earlier == region.cut_at_time(boundary).0
       }
   }
 }

@@ -23,8 +23,7 @@ fn ready_below(store: Store, link: CurrentLink) -> List<Text> {
 // leaf has to be ready, and no commit may have drafts left to stamp.
 pub fn seal_leaf(edit store: Store, key: Str) {
   claim store.head.last_commit == old store.head.last_commit
-
-  claim before add_linked(_, added, its_region) { stays_fitting(added, its_region) }
+  claim before note_link(fits) { stays_fitting(fits) }
 
   root = root_link(store) else panic("there's a leaf to seal")
   set_top(edit store, seal_below(edit store, root, key))
@@ -34,7 +33,7 @@ pub fn seal_leaf(edit store: Store, key: Str) {
 fn seal_below(edit store: Store, link: CurrentLink, key: Str) -> Index {
   proved require is_below(link.region.low, link.region.high)
   claim if succeeds { replaces(result, link.region) }
-  claim before add_linked(_, added, its_region) { stays_fitting(added, its_region) }
+  claim before note_link(fits) { stays_fitting(fits) }
 
   var page = take_linked(edit store, link)
   if edit page is :index(index) {

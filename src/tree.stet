@@ -26,7 +26,7 @@ pub fn change_leaf(edit store: Store, key: Str, change: Change) -> Outcome {
     (result.effect is :stamped) == (Leaf.commit_draft returned true)
   }
 
-  claim before add_linked(_, added, its_region) { stays_fitting(added, its_region) }
+  claim before note_link(fits) { stays_fitting(fits) }
 
   claim before Leaf.split_off_past(leaf) {
     if change is :commit(_) { leaf.drafts.is_empty() }
@@ -76,8 +76,8 @@ fn change_below(
     if change is :commit(_) { leaf.drafts.is_empty() }
   }
 
-  claim before add_linked(_, added, its_region) {
-    if page.fits(region) and region.has_key(key) { stays_fitting(added, its_region) }
+  claim before note_link(fits) {
+    if page.fits(region) and region.has_key(key) { stays_fitting(fits) }
   }
 
   outcome = match edit page {
@@ -110,12 +110,12 @@ fn add_parts(edit store: Store, take page: Page, take region: Region) -> Index {
       and part.drafts.size <= leaf.drafts.size
   }
 
-  claim before add_linked(_, added, its_region) {
-    if page.fits(region) { added.fits(its_region) }
+  claim before note_link(fits) {
+    if page.fits(region) { fits }
   }
 
   match take page.split(store.head.policy) {
-    :not_split => add_linked(edit store, :current(page), region)
+    :not_split => link_current(edit store, page, region)
     :by_time(boundary, past) => add_time_parts(edit store, past, page, region, boundary)
     :by_key(boundary, upper_page) => {
       if boundary <= region.low or not is_below(boundary, region.high) {
@@ -133,7 +133,7 @@ fn add_parts(edit store: Store, take page: Page, take region: Region) -> Index {
 // Adds both parts of a page that has been split by time, and returns the links to them.
 fn add_time_parts(
   edit store: Store,
-  take past: SealedPage,
+  past: SealedPage,
   take present: Page,
   region: Region,
   boundary: Moment,
@@ -146,39 +146,39 @@ fn add_time_parts(
       and part.drafts.size <= leaf.drafts.size
   }
 
-  claim before add_linked(_, added, its_region) {
-    if Split.by_time(boundary, past).fits(present, region) { added.fits(its_region) }
+  claim before note_link(fits) {
+    if Split.by_time(boundary, past).fits(present, region) { fits }
   }
 
   (earlier, later) = region.cut_at_time(boundary)
-  sealed = add_linked(edit store, :sealed(past), earlier)
+  sealed = link_sealed(edit store, past, earlier)
   var parts = add_parts(edit store, present, later)
   parts.append(sealed)
   parts
 }
 
-// Every page leaves or enters the store by one of these two, where a claim can see its region too.
+// Every page leaves or enters the store by one of these three, where a claim can see its region
+// too.
 fn take_linked(edit store: Store, link: CurrentLink) -> Page { store.take_page(link.place) }
 
-fn add_linked(edit store: Store, take added: AddedPage, take region: Region) -> Index {
-  proved require if added is :current(page) {
-    page.is_settled(store.head.policy) and is_below(region.low, region.high)
-  }
+fn link_current(edit store: Store, take page: Page, take region: Region) -> Index {
+  proved require page.is_settled(store.head.policy)
+  proved require is_below(region.low, region.high)
+  claim note_link called
 
-  match take added {
-    :current(page) => Index.of_current(CurrentLink { region, place: store.add_page(page) })
-    :sealed(page) => Index.of_sealed([SealedLink { region, extent: store.add_sealed_page(page) }])
-  }
+  note_link(proof_only(page.fits(region)))
+  Index.of_current(CurrentLink { region, place: store.add_page(page) })
 }
 
-type AddedPage = current(Page) | sealed(SealedPage)
+fn link_sealed(edit store: Store, page: SealedPage, take region: Region) -> Index {
+  claim note_link called
 
-spec fn AddedPage.fits(self, region: Region) -> Bool {
-  match self {
-    :current(page) => page.fits(region)
-    :sealed(page) => page.fits(region)
-  }
+  note_link(proof_only(page.fits(region)))
+  Index.of_sealed([SealedLink { region, extent: store.add_sealed_page(page) }])
 }
+
+// This does nothing, but lets one claim cover both kinds of link.
+fn note_link(_fits: ProofOnly<Bool>) {}
 
 spec fn taken_pages_fit() -> Bool {
   every take_linked(_, link) returned page { page.fits(link.region) }
@@ -186,6 +186,4 @@ spec fn taken_pages_fit() -> Bool {
 
 // What every change to the tree claims: if the pages that it has taken fit their links, so does
 // each one that it puts back or seals.
-spec fn stays_fitting(added: AddedPage, region: Region) -> Bool {
-  if taken_pages_fit() { added.fits(region) } else { true }
-}
+spec fn stays_fitting(new_page_fits: Bool) -> Bool { new_page_fits or not taken_pages_fit() }
