@@ -1,5 +1,5 @@
 #!/bin/sh
-# Runs the examples in README.md on the built program, $PROGRAM. It starts in an empty folder.
+# Runs examples/careers.txt on the built program, $PROGRAM, and queries it.
 set -eu
 project=$(dirname "$0")/..
 
