@@ -39,6 +39,7 @@
 ### Scripts
 - After a conflict the script goes on, and skips that transaction's writes until its `commit` or
   `abort`.
+- Every statement but `commit` is carried out even if the script ends before its newline.
 - A mistake ends a script. The commits before it are kept, and open transactions are dropped.
 - The pages that an open transaction has written stay in memory until it ends, and so do the keys
   that others commit meanwhile.
@@ -49,6 +50,8 @@
 - A period whose ends are the same instant has that microsecond.
 - A query counts each page once, whether it came from memory or from disk, and however often it was
   read.
+- A query remembers the first and last keys of each sealed leaf that it read in vain, in up to 16 MiB.
+  So a long old value isn't read again for each page of staff who came later.
 - An export has no transaction for a commit that added no version to its keys. Its commits are dated,
   so a machine whose clock is behind one of its stamps stops loading there.
 
@@ -67,9 +70,12 @@
   whole and in order.
 
 ### Splitting, merging and sealing
-- A version is superseded once a later one is committed, and so is all of a deleted record. In an
-  index, a link is superseded if its page ended before any of the index's current children began.
-  An empty page counts as wholly superseded.
+- All of a deleted record is superseded, and so is an empty page. In an index, a link is superseded
+  if its page ended before any of the index's current children began.
+- When a leaf fills or a `seal` takes it, its sealed part ends at that leaf's last commit. The count
+  that `seal` prints leaves out indexes.
+- Pages that began at the same time are merged just by joining them. Otherwise their past is sealed
+  first, though they aren't full.
 - A page that has just been merged, or split by a `seal`, has nothing superseded. So it can't join
   one that began at another time until more of its own records change.
 - Only pages under the same index are merged, and two indexes only when all that's below them makes
